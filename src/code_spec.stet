@@ -12,6 +12,10 @@ pub data Cable { name: Text, utility: Text }
 // One way to read a word of a field code.
 pub type Meaning = cable(Cable) | start | end
 
+pub fn Meaning.as_cable(self) -> Cable? {
+  if self is :cable(cable) { cable } else { none }
+}
+
 pub type SpecError = bad_line(number: Int, reason: Text) | missing_role(keyword: Text)
 
 pub fn SpecError.message(self) -> Text {

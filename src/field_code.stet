@@ -1,0 +1,64 @@
+// Reads the code that a crew typed at one point, such as "EL1 ST".
+import ./code_spec { Cable, CodeSpec, Meaning }
+
+pub data FieldCode { cable: Cable, is_start: Bool, is_end: Bool }
+
+pub type CodeProblem =
+  | unknown(word: Text)
+  | ambiguous(word: Text, meanings: List<Meaning>)
+  | no_cable
+  | several(Kind)
+
+// The kinds of word that a point may have only one of.
+pub type Kind = cable
+
+pub data BadCode { problems: List<CodeProblem> }
+
+pub fn CodeProblem.message(self) -> Text {
+  match self {
+    :unknown(word) => "unknown code \"{word}\""
+    :ambiguous(word, meanings) => {
+      choices = meanings.map(meaning => describe(meaning)).join(" or ")
+      "ambiguous code \"{word}\": it could be {choices}"
+    }
+    :no_cable => "the code names no cable"
+    :several(kind) => "ambiguous code: it has more than one {kind.name}"
+  }
+}
+
+fn describe(meaning: Meaning) -> Text {
+  match meaning {
+    :cable(cable) => "a cable ({cable.utility})"
+    :start => "a start"
+    :end => "an end"
+  }
+}
+
+// The words may come in any order.
+pub fn read(codes: CodeSpec, words: [Str]) -> FieldCode {
+  meanings = sole_meanings(codes, words)
+  cables = meanings.filter_map(meaning => meaning.as_cable())
+  if cables.size > 1 { fail BadCode { problems: [:several(:cable)] } }
+
+  FieldCode {
+    cable: cables.first() else fail BadCode { problems: [:no_cable] },
+    is_start: meanings.any(meaning => meaning is :start),
+    is_end: meanings.any(meaning => meaning is :end),
+  }
+}
+
+// Returns the one meaning of each word, or fails with every word that has none or several.
+fn sole_meanings(codes: CodeSpec, words: [Str]) -> List<Meaning> {
+  var meanings = List<Meaning>(), problems = List<CodeProblem>()
+  for word in words {
+    candidates = codes.meanings(word)
+    match candidates {
+      [] => problems.push(:unknown(word))
+      [meaning] => meanings.push(meaning)
+      else => problems.push(:ambiguous(word, candidates))
+    }
+  }
+
+  if not problems.is_empty() { fail BadCode { problems } }
+  meanings
+}

@@ -1,0 +1,29 @@
+// W1 is both a water pipe and the end code.
+const sample_spec = "line EL electric\nline W water\nstart ST\nend END\nend W1"
+
+fn read_sample(code: Str) -> FieldCode { read(code_spec.parse(sample_spec), code.words().list()) }
+
+fn messages(code: Str) -> List<Text> {
+  _ = read_sample(code) catch BadCode(bad) { return bad.problems.map(each => each.message()) }
+  []
+}
+
+test "words may come in any order" {
+  code = read_sample(each("EL2 ST", "ST EL2"))
+  expect code.cable == Cable { name: "EL2", utility: "electric" }
+  expect code.is_start and not code.is_end
+  expect read_sample("END W2").is_end
+}
+
+test "every unknown or ambiguous word is reported" {
+  expect messages("LE1 ST W1 st") == [
+    `unknown code "LE1"`,
+    `ambiguous code "W1": it could be a cable (water) or an end`,
+    `unknown code "st"`,
+  ]
+}
+
+test "a code names exactly one cable" {
+  expect messages(each("", "END")) == ["the code names no cable"]
+  expect messages("EL1 W2") == ["ambiguous code: it has more than one cable"]
+}
