@@ -1,0 +1,50 @@
+fn read_sample(text: Str) -> List<Point> {
+  read(code_spec.parse("line EL electric\nstart ST"), text)
+}
+
+fn problems_in(text: Str) -> List<Text> {
+  _ = read_sample(text) catch Rejected(rejected) {
+    return rejected.problems.map(each => each.text())
+  }
+
+  []
+}
+
+test "columns are found by name" {
+  points = read_sample("\u{feff}Code,note, LAT,Lon,ID\r\n EL1 ST ,\"a, b\", 51.5,-0.125,P7\r\n")
+  expect points.size == 1
+  expect points[0].row == 2 and points[0].id == "P7" and points[0].typed_code == "EL1 ST"
+  expect points[0].position == Position { longitude: -0.125, latitude: 51.5 }
+}
+
+test "an id is optional" {
+  text = each("lon,lat,code\n1,2,EL", "id,lon,lat,code\n ,1,2,EL")
+  expect read_sample(text)[0].id is none
+}
+
+test "rows are numbered as in a spreadsheet" {
+  points = read_sample("lon,lat,code,note\n\n1,2,EL,\"two\nlines\"\n,,,\n3,4,EL,\n")
+  expect points.map(point => point.row) == [3, 5]
+}
+
+test "a header needs each column once" {
+  expect problems_in("") == ["row 1: there is no header row"]
+  expect problems_in("lon,code") == ["row 1: there is no latitude column"]
+  expect problems_in("lon,lat,code,longitude") == ["row 1: there is more than one longitude column"]
+}
+
+test "a position has to be on the globe" {
+  expect problems_in("lon,lat,code\n-180,90,EL\n180,-90,EL").is_empty()
+  expect problems_in("lon,lat,code\n{each("180.01", "-181", "", "nan", "inf", "1W")},0,EL")
+    == ["row 2: the longitude isn't a number from -180 to 180"]
+}
+
+test "every row's problems are reported, up to where the CSV is broken" {
+  expect problems_in("lon,lat,code\n0,91,XX\n0,0\n0,0,EL\n0,0,\n0,0,\"EL") == [
+    "row 2: the latitude isn't a number from -90 to 90",
+    `row 2: unknown code "XX"`,
+    "row 3: expected 3 cells, but found 2",
+    "row 5: the code names no cable",
+    "line 6: a quote isn't closed",
+  ]
+}
