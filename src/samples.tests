@@ -1,0 +1,21 @@
+// Helpers that build small surveys for other tests.
+import ./code_spec
+import ./survey { Point }
+
+pub const sample_spec = """
+  line EL electric
+  line W water
+  start ST
+  end END
+  """
+
+// Returns a CSV file with a point for each code. The ids count from 100, and the rows from 2.
+pub fn sample_csv(codes: [Str]) -> Text {
+  var text = "id,lon,lat,code\n"
+  for at, code in codes { text.add("{100 + at},{at},50,{code}\n") }
+  text
+}
+
+pub fn sample_points(codes: [Str]) -> List<Point> {
+  survey.read(code_spec.parse(sample_spec), sample_csv(codes))
+}
