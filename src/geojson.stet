@@ -1,0 +1,80 @@
+// Describes the points and lines as GeoJSON features (RFC 7946).
+import json { Json }
+import ./lines { Line }
+import ./survey { Point, Position }
+
+data PointGeometry { kind: Text = "Point", coordinates: [F64; 2] }
+data LineGeometry { kind: Text = "LineString", coordinates: List<[F64; 2]> }
+
+data PointProperties { cable: Text, utility: Text, row: Int, id: Text?, code: Text }
+
+// `rows` has an item for each of the line's positions.
+data LineProperties { cable: Text, utility: Text, begins: Beginning, ends: Ending, rows: List<Int> }
+
+type Beginning = start
+
+// A line is left `open` if the survey stops before its cable's end code.
+type Ending = end | open
+
+data PointFeature { kind: Text = "Feature", geometry: PointGeometry, properties: PointProperties }
+data LineFeature { kind: Text = "Feature", geometry: LineGeometry, properties: LineProperties }
+
+PointFeature is Json { kind as "type" }
+LineFeature is Json { kind as "type" }
+PointGeometry is Json { kind as "type" }
+LineGeometry is Json { kind as "type" }
+PointProperties is Json { writes_null = true }
+LineProperties is Json { writes_null = true }
+
+// Passes a FeatureCollection to `add` in pieces, with each feature on a line of its own. The points
+// come last, so that a viewer draws them on top.
+pub fn write<E>(points: [Point], all_lines: [Line], add: fn([u8]) fails E) {
+  add(`{"type":"FeatureCollection","features":[`)
+  var separator: Str = "\n"
+  for line in all_lines {
+    feature = line_feature(points, line) else continue
+    add("{separator}{json.encode(feature)}")
+    separator = ",\n"
+  }
+
+  for point in points {
+    add("{separator}{json.encode(point_feature(point))}")
+    separator = ",\n"
+  }
+
+  add("\n]}\n")
+}
+
+fn point_feature(point: Point) -> PointFeature {
+  PointFeature {
+    geometry: PointGeometry { coordinates: coordinates_of(point.position) },
+    properties: PointProperties {
+      cable: point.code.cable.name,
+      utility: point.code.cable.utility,
+      row: point.row,
+      id: point.id,
+      code: point.typed_code,
+    },
+  }
+}
+
+// Returns none for a lone point, since a LineString needs two positions.
+fn line_feature(points: [Point], line: Line) -> LineFeature? {
+  if line.points.size < 2 { return none }
+
+  last = points[line.points[line.points.size - 1]]
+  LineFeature {
+    geometry: LineGeometry {
+      coordinates: line.points.map(at => coordinates_of(points[at].position)),
+    },
+    properties: LineProperties {
+      cable: last.code.cable.name,
+      utility: last.code.cable.utility,
+      begins: :start,
+      ends: if last.code.is_end { :end } else { :open },
+      rows: line.points.map(at => points[at].row),
+    },
+  }
+}
+
+fn coordinates_of(position: Position) -> [F64; 2] { [position.longitude, position.latitude] }
