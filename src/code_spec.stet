@@ -1,7 +1,7 @@
 // The user's code spec, which says what each word of a field code means.
 
 // What a code does to the point that it's typed on.
-pub type Role = line(utility: Text) | start | end
+pub type Role = line(utility: Text) | start | end | lost
 
 pub data Definition { code: Text, role: Role }
 pub data CodeSpec { definitions: List<Definition> }
@@ -10,7 +10,7 @@ pub data CodeSpec { definitions: List<Definition> }
 pub data Cable { name: Text, utility: Text }
 
 // One way to read a word of a field code.
-pub type Meaning = cable(Cable) | start | end
+pub type Meaning = cable(Cable) | start | end | lost
 
 pub fn Meaning.as_cable(self) -> Cable? {
   if self is :cable(cable) { cable } else { none }
@@ -55,6 +55,7 @@ fn parse_definition(words: [Str], line_number: Int) -> Definition {
     ["line", code, _, ..] => Definition { code, role: :line(words[2..].join(" ")) }
     ["start", code] => Definition { code, role: :start }
     ["end", code] => Definition { code, role: :end }
+    ["lost", code] => Definition { code, role: :lost }
     else => fail SpecError.bad_line(line_number, "expected {expected_form(words[0])}")
   }
 }
@@ -63,7 +64,8 @@ table expected_form(keyword: Str) -> Str {
   "line"  => "line CODE UTILITY"
   "start" => "start CODE"
   "end"   => "end CODE"
-  else    => "line, start or end"
+  "lost"  => "lost CODE"
+  else    => "line, start, end or lost"
 }
 
 // Returns every way to read a word. No code takes precedence over another, so that a word which
@@ -78,6 +80,7 @@ fn Definition.meaning_of(self, word: Str) -> Meaning? {
     :line(utility) if is_all_digits(suffix) => :cable(Cable { name: word, utility })
     :start if suffix.is_empty() => :start
     :end if suffix.is_empty() => :end
+    :lost if suffix.is_empty() => :lost
     else => none
   }
 }

@@ -1,7 +1,12 @@
 // Reads the code that a crew typed at one point, such as "EL1 ST".
 import ./code_spec { Cable, CodeSpec, Meaning }
 
-pub data FieldCode { cable: Cable, is_start: Bool, is_end: Bool }
+pub data FieldCode {
+  cable: Cable,
+  is_start: Bool,
+  is_end: Bool,
+  loses_signal: Bool,  // This is the last point before a gap.
+}
 
 pub type CodeProblem =
   | unknown(word: Text)
@@ -31,6 +36,7 @@ fn describe(meaning: Meaning) -> Text {
     :cable(cable) => "a cable ({cable.utility})"
     :start => "a start"
     :end => "an end"
+    :lost => "a signal loss"
   }
 }
 
@@ -44,6 +50,7 @@ pub fn read(codes: CodeSpec, words: [Str]) -> FieldCode {
     cable: cables.first() else fail BadCode { problems: [:no_cable] },
     is_start: meanings.any(meaning => meaning is :start),
     is_end: meanings.any(meaning => meaning is :end),
+    loses_signal: meanings.any(meaning => meaning is :lost),
   }
 }
 

@@ -1,20 +1,29 @@
 // Describes the points and lines as GeoJSON features (RFC 7946).
 import json { Json }
+import ./field_code { FieldCode }
+import ./joins { Opening }
 import ./lines { Line }
 import ./survey { Point, Position }
 
 data PointGeometry { kind: Text = "Point", coordinates: [F64; 2] }
 data LineGeometry { kind: Text = "LineString", coordinates: List<[F64; 2]> }
 
-data PointProperties { cable: Text, utility: Text, row: Int, id: Text?, code: Text }
+data PointProperties {
+  cable: Text,
+  utility: Text,
+  row: Int,
+  id: Text?,
+  code: Text,
+  signal_lost: Bool,
+}
 
 // `rows` has an item for each of the line's positions.
 data LineProperties { cable: Text, utility: Text, begins: Beginning, ends: Ending, rows: List<Int> }
 
-type Beginning = start
+type Beginning = start | after_gap
 
 // A line is left `open` if the survey stops before its cable's end code.
-type Ending = end | open
+type Ending = end | signal_lost | open
 
 data PointFeature { kind: Text = "Feature", geometry: PointGeometry, properties: PointProperties }
 data LineFeature { kind: Text = "Feature", geometry: LineGeometry, properties: LineProperties }
@@ -54,6 +63,7 @@ fn point_feature(point: Point) -> PointFeature {
       row: point.row,
       id: point.id,
       code: point.typed_code,
+      signal_lost: point.code.loses_signal,
     },
   }
 }
@@ -70,11 +80,21 @@ fn line_feature(points: [Point], line: Line) -> LineFeature? {
     properties: LineProperties {
       cable: last.code.cable.name,
       utility: last.code.cable.utility,
-      begins: :start,
-      ends: if last.code.is_end { :end } else { :open },
+      begins: beginning(line.opening),
+      ends: ending(last.code),
       rows: line.points.map(at => points[at].row),
     },
   }
+}
+
+table beginning(opening: Opening) -> Beginning {
+  :start     => :start
+  :after_gap => :after_gap
+}
+
+// A loss outranks an end code, since it warns that the cable may go on.
+fn ending(last: FieldCode) -> Ending {
+  if last.loses_signal { :signal_lost } else if last.is_end { :end } else { :open }
 }
 
 fn coordinates_of(position: Position) -> [F64; 2] { [position.longitude, position.latitude] }

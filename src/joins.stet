@@ -5,7 +5,7 @@ import ./survey { Point }
 pub type Join = opens(Opening) | follows(Size)
 
 // Why a new line begins at a point.
-pub type Opening = start
+pub type Opening = start | after_gap
 
 // Why a point's code doesn't fit the points before it.
 type Conflict = not_started | not_ended(last_row: Int)
@@ -41,6 +41,10 @@ pub fn find(points: [Point]) -> List<Join> {
 fn join_for(points: [Point], at: Size, previous: Size?) -> Join {
   code = points[at].code
   if previous is some(last) and not points[last].code.is_end {
+    if points[last].code.loses_signal {
+      return :opens(if code.is_start { :start } else { :after_gap })
+    }
+
     if code.is_start { fail Conflict.not_ended(points[last].row) }
     return :follows(last)
   }

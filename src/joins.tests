@@ -35,3 +35,15 @@ test "two open cables can't share a name" {
   expect problems_in(["EL1 ST", "EL1", "EL1 ST"])
     == ["row 4: EL1 is started again, but it wasn't ended at row 3"]
 }
+
+test "a signal loss breaks its own cable and no other" {
+  expect joins_of(["EL ST", "W ST", "EL LS", "W", "EL", "EL"])
+    == [:opens(:start), :opens(:start), :follows(0), :follows(1), :opens(:after_gap), :follows(4)]
+}
+
+test "after a loss, a start code is optional unless the cable has also ended" {
+  expect joins_of(["EL ST LS", "EL LS", "EL ST"])
+    == [:opens(:start), :opens(:after_gap), :opens(:start)]
+  expect problems_in(["EL ST LS END", "EL"])
+    == ["row 3: EL hasn't been started, or has already ended"]
+}

@@ -14,11 +14,14 @@ test "lines come first, and a lone point has none" with scenarios {
       + `"properties":{"cable":"EL","utility":"electric","begins":"start","ends":"end",`
       + `"rows":[2,4]}},`,
     `{"type":"Feature","geometry":{"type":"Point","coordinates":[0,50]},`
-      + `"properties":{"cable":"EL","utility":"electric","row":2,"id":"100","code":"EL ST"}},`,
+      + `"properties":{"cable":"EL","utility":"electric","row":2,"id":"100","code":"EL ST",`
+      + `"signal_lost":false}},`,
     `{"type":"Feature","geometry":{"type":"Point","coordinates":[1,50]},`
-      + `"properties":{"cable":"W","utility":"water","row":3,"id":"101","code":"W ST"}},`,
+      + `"properties":{"cable":"W","utility":"water","row":3,"id":"101","code":"W ST",`
+      + `"signal_lost":false}},`,
     `{"type":"Feature","geometry":{"type":"Point","coordinates":[2,50]},`
-      + `"properties":{"cable":"EL","utility":"electric","row":4,"id":"102","code":"EL END"}}`,
+      + `"properties":{"cable":"EL","utility":"electric","row":4,"id":"102","code":"EL END",`
+      + `"signal_lost":false}}`,
     "]}\n",
   ]
   with_tool(() => {

@@ -7,6 +7,7 @@ pub const sample_spec = """
   line W water
   start ST
   end END
+  lost LS
   """
 
 // Returns a CSV file with a point for each code. The ids count from 100, and the rows from 2.
