@@ -1,19 +1,27 @@
 // The user's code spec, which says what each word of a field code means.
 
+const depth_units: List<Text> = ["m", "cm", "mm", "ft", "in"]
+
 // What a code does to the point that it's typed on.
-pub type Role = line(utility: Text) | start | end | lost
+pub type Role = line(utility: Text) | start | end | lost | depth(unit: Text)
 
 pub data Definition { code: Text, role: Role }
-pub data CodeSpec { definitions: List<Definition> }
+
+// A spec has at most one unit of depth, so that the depths on a map can be compared.
+pub data CodeSpec { definitions: List<Definition>, depth_unit: Text? }
 
 // A cable's name is its line code, with any number after it, such as EL or EL2.
 pub data Cable { name: Text, utility: Text }
 
 // One way to read a word of a field code.
-pub type Meaning = cable(Cable) | start | end | lost
+pub type Meaning = cable(Cable) | start | end | lost | depth(F64)
 
 pub fn Meaning.as_cable(self) -> Cable? {
   if self is :cable(cable) { cable } else { none }
+}
+
+pub fn Meaning.as_depth(self) -> F64? {
+  if self is :depth(depth) { depth } else { none }
 }
 
 pub type SpecError = bad_line(number: Int, reason: Text) | missing_role(keyword: Text)
@@ -26,7 +34,7 @@ pub fn SpecError.message(self) -> Text {
 }
 
 pub fn parse(text: Str) -> CodeSpec {
-  var definitions = List<Definition>()
+  var definitions = List<Definition>(), depth_unit: Text? = none
   for index, line in text.trim_prefix("\u{feff}").lines() {
     words = words_before_comment(line)
     if words.is_empty() { continue }
@@ -36,12 +44,20 @@ pub fn parse(text: Str) -> CodeSpec {
       fail SpecError.bad_line(index + 1, "\"{definition.code}\" is already defined")
     }
 
+    if definition.role is :depth(unit) {
+      if depth_unit is some(earlier) and earlier != unit {
+        fail SpecError.bad_line(index + 1, "depths are already in {earlier}")
+      }
+
+      depth_unit = unit
+    }
+
     definitions.push(definition)
   }
 
   if not definitions.any(each => each.role is :line(_)) { fail SpecError.missing_role("line") }
   if not definitions.any(each => each.role is :start) { fail SpecError.missing_role("start") }
-  CodeSpec { definitions }
+  CodeSpec { definitions, depth_unit }
 }
 
 fn words_before_comment(line: Str) -> List<Str> {
@@ -56,6 +72,7 @@ fn parse_definition(words: [Str], line_number: Int) -> Definition {
     ["start", code] => Definition { code, role: :start }
     ["end", code] => Definition { code, role: :end }
     ["lost", code] => Definition { code, role: :lost }
+    ["depth", code, unit] if depth_units.has(unit) => Definition { code, role: :depth(unit) }
     else => fail SpecError.bad_line(line_number, "expected {expected_form(words[0])}")
   }
 }
@@ -65,7 +82,8 @@ table expected_form(keyword: Str) -> Str {
   "start" => "start CODE"
   "end"   => "end CODE"
   "lost"  => "lost CODE"
-  else    => "line, start, end or lost"
+  "depth" => "depth CODE UNIT, where UNIT is m, cm, mm, ft or in"
+  else    => "line, start, end, lost or depth"
 }
 
 // Returns every way to read a word. No code takes precedence over another, so that a word which
@@ -81,8 +99,16 @@ fn Definition.meaning_of(self, word: Str) -> Meaning? {
     :start if suffix.is_empty() => :start
     :end if suffix.is_empty() => :end
     :lost if suffix.is_empty() => :lost
+    :depth(_) => :depth(try parse_depth(suffix))
     else => none
   }
+}
+
+// Accepts digits with an optional decimal point. A sign or an exponent is more likely a slip.
+fn parse_depth(text: Str) -> F64? {
+  if not text.bytes.all(byte => byte.is_digit() or byte == '.') { return none }
+  depth = try text.to_float()
+  if depth.is_finite() { depth } else { none }
 }
 
 fn is_all_digits(text: Str) -> Bool { text.bytes.all(byte => byte.is_digit()) }

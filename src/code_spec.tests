@@ -14,7 +14,7 @@ test "a spec may have comments, blank lines, CR LF and a byte-order mark" {
 test "a mistake in a spec is reported with its line" {
   expect refusal("line EL") == "line 1: expected line CODE UTILITY"
   expect refusal("\nstart ST B") == "line 2: expected start CODE"
-  expect refusal("polygon P") == "line 1: expected line, start, end or lost"
+  expect refusal("polygon P") == "line 1: expected line, start, end, lost or depth"
   expect refusal("line E electric\nend E") == `line 2: "E" is already defined`
 }
 
@@ -33,4 +33,18 @@ test "a line code may be followed by a number, and nothing else" {
 test "a word that fits two codes has both meanings" {
   codes = parse("line W water\nstart W1")
   expect codes.meanings("W1") == [:cable(Cable { name: "W1", utility: "water" }), :start]
+}
+
+test "a spec has one known unit of depth" {
+  expect refusal("depth D yd")
+    == "line 1: expected depth CODE UNIT, where UNIT is m, cm, mm, ft or in"
+  expect refusal("depth D m\ndepth DP m\ndepth DF ft") == "line 3: depths are already in m"
+}
+
+test "a depth code is followed by a plain number" {
+  codes = parse("line EL electric\nstart ST\ndepth D m")
+  expect codes.meanings(each("D0.5", "D.5", "D00.50")) == [:depth(0.5)]
+  expect codes.meanings("D0") == [:depth(0.0)]
+  expect codes.meanings(each("D", "D.", "D-1", "D1e2", "D1,5", "D1.2.3", "D1m", "Dnan")).is_empty()
+  expect codes.meanings("D" + "9".repeat(400)).is_empty()
 }

@@ -6,6 +6,7 @@ pub data FieldCode {
   is_start: Bool,
   is_end: Bool,
   loses_signal: Bool,  // This is the last point before a gap.
+  depth: F64?,
 }
 
 pub type CodeProblem =
@@ -15,7 +16,7 @@ pub type CodeProblem =
   | several(Kind)
 
 // The kinds of word that a point may have only one of.
-pub type Kind = cable
+pub type Kind = cable | depth
 
 pub data BadCode { problems: List<CodeProblem> }
 
@@ -37,6 +38,7 @@ fn describe(meaning: Meaning) -> Text {
     :start => "a start"
     :end => "an end"
     :lost => "a signal loss"
+    :depth(_) => "a depth"
   }
 }
 
@@ -46,11 +48,15 @@ pub fn read(codes: CodeSpec, words: [Str]) -> FieldCode {
   cables = meanings.filter_map(meaning => meaning.as_cable())
   if cables.size > 1 { fail BadCode { problems: [:several(:cable)] } }
 
+  depths = meanings.filter_map(meaning => meaning.as_depth())
+  if depths.size > 1 { fail BadCode { problems: [:several(:depth)] } }
+
   FieldCode {
     cable: cables.first() else fail BadCode { problems: [:no_cable] },
     is_start: meanings.any(meaning => meaning is :start),
     is_end: meanings.any(meaning => meaning is :end),
     loses_signal: meanings.any(meaning => meaning is :lost),
+    depth: depths.first(),
   }
 }
 

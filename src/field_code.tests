@@ -1,5 +1,5 @@
-// W1 is both a water pipe and the end code.
-const sample_spec = "line EL electric\nline W water\nstart ST\nend END\nend W1"
+// W1 is both a water pipe and an end code.
+const sample_spec = "line EL electric\nline W water\nstart ST\nend END\nend W1\ndepth D m"
 
 fn read_sample(code: Str) -> FieldCode { read(code_spec.parse(sample_spec), code.words().list()) }
 
@@ -26,4 +26,11 @@ test "every unknown or ambiguous word is reported" {
 test "a code names exactly one cable" {
   expect messages(each("", "END")) == ["the code names no cable"]
   expect messages("EL1 W2") == ["ambiguous code: it has more than one cable"]
+}
+
+test "a point has one depth or none" {
+  expect read_sample("EL D1.25").depth == 1.25
+  expect read_sample("EL").depth is none
+  expect messages("EL D1 D2") == ["ambiguous code: it has more than one depth"]
+  expect messages("EL D 1") == [`unknown code "D"`, `unknown code "1"`]
 }

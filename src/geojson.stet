@@ -15,10 +15,21 @@ data PointProperties {
   id: Text?,
   code: Text,
   signal_lost: Bool,
+  depth: F64?,
+  depth_unit: Text?,
 }
 
-// `rows` has an item for each of the line's positions.
-data LineProperties { cable: Text, utility: Text, begins: Beginning, ends: Ending, rows: List<Int> }
+// `rows` and `depths` have an item for each of the line's positions. A depth isn't a third
+// coordinate, since that can't be left out of some positions, and viewers interpolate it.
+data LineProperties {
+  cable: Text,
+  utility: Text,
+  begins: Beginning,
+  ends: Ending,
+  rows: List<Int>,
+  depths: List<F64?>,
+  depth_unit: Text?,
+}
 
 type Beginning = start | after_gap
 
@@ -37,24 +48,24 @@ LineProperties is Json { writes_null = true }
 
 // Passes a FeatureCollection to `add` in pieces, with each feature on a line of its own. The points
 // come last, so that a viewer draws them on top.
-pub fn write<E>(points: [Point], all_lines: [Line], add: fn([u8]) fails E) {
+pub fn write<E>(points: [Point], all_lines: [Line], depth_unit: Text?, add: fn([u8]) fails E) {
   add(`{"type":"FeatureCollection","features":[`)
   var separator: Str = "\n"
   for line in all_lines {
-    feature = line_feature(points, line) else continue
+    feature = line_feature(points, line, depth_unit) else continue
     add("{separator}{json.encode(feature)}")
     separator = ",\n"
   }
 
   for point in points {
-    add("{separator}{json.encode(point_feature(point))}")
+    add("{separator}{json.encode(point_feature(point, depth_unit))}")
     separator = ",\n"
   }
 
   add("\n]}\n")
 }
 
-fn point_feature(point: Point) -> PointFeature {
+fn point_feature(point: Point, depth_unit: Text?) -> PointFeature {
   PointFeature {
     geometry: PointGeometry { coordinates: coordinates_of(point.position) },
     properties: PointProperties {
@@ -64,12 +75,14 @@ fn point_feature(point: Point) -> PointFeature {
       id: point.id,
       code: point.typed_code,
       signal_lost: point.code.loses_signal,
+      depth: point.code.depth,
+      depth_unit,
     },
   }
 }
 
 // Returns none for a lone point, since a LineString needs two positions.
-fn line_feature(points: [Point], line: Line) -> LineFeature? {
+fn line_feature(points: [Point], line: Line, depth_unit: Text?) -> LineFeature? {
   if line.points.size < 2 { return none }
 
   last = points[line.points[line.points.size - 1]]
@@ -83,6 +96,8 @@ fn line_feature(points: [Point], line: Line) -> LineFeature? {
       begins: beginning(line.opening),
       ends: ending(last.code),
       rows: line.points.map(at => points[at].row),
+      depths: line.points.map(at => points[at].code.depth),
+      depth_unit,
     },
   }
 }

@@ -29,7 +29,7 @@ fn convert(options: Options) {
   codes = code_spec.parse(io.read_text(options.codes.path()))
   points = survey.read(codes, read_points_text(options.points))
   all_lines = lines.gather(joins.find(points))
-  io.with_stdout(add => geojson.write(points, all_lines, add)) catch cause {
+  io.with_stdout(add => geojson.write(points, all_lines, codes.depth_unit, add)) catch cause {
     fail OutputLost { cause }
   }
 }

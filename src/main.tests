@@ -12,20 +12,20 @@ test "lines come first, and a lone point has none" with scenarios {
     `{"type":"FeatureCollection","features":[`,
     `{"type":"Feature","geometry":{"type":"LineString","coordinates":[[0,50],[2,50]]},`
       + `"properties":{"cable":"EL","utility":"electric","begins":"start","ends":"end",`
-      + `"rows":[2,4]}},`,
+      + `"rows":[2,4],"depths":[null,0.75],"depth_unit":"m"}},`,
     `{"type":"Feature","geometry":{"type":"Point","coordinates":[0,50]},`
       + `"properties":{"cable":"EL","utility":"electric","row":2,"id":"100","code":"EL ST",`
-      + `"signal_lost":false}},`,
+      + `"signal_lost":false,"depth":null,"depth_unit":"m"}},`,
     `{"type":"Feature","geometry":{"type":"Point","coordinates":[1,50]},`
       + `"properties":{"cable":"W","utility":"water","row":3,"id":"101","code":"W ST",`
-      + `"signal_lost":false}},`,
+      + `"signal_lost":false,"depth":null,"depth_unit":"m"}},`,
     `{"type":"Feature","geometry":{"type":"Point","coordinates":[2,50]},`
-      + `"properties":{"cable":"EL","utility":"electric","row":4,"id":"102","code":"EL END",`
-      + `"signal_lost":false}}`,
+      + `"properties":{"cable":"EL","utility":"electric","row":4,"id":"102","code":"EL END D0.75",`
+      + `"signal_lost":false,"depth":0.75,"depth_unit":"m"}}`,
     "]}\n",
   ]
   with_tool(() => {
-    expect run_command("codes", input: sample_csv(["EL ST", "W ST", "EL END"]))
+    expect run_command("codes", input: sample_csv(["EL ST", "W ST", "EL END D0.75"]))
       == CommandResult { stdout: expected.join("\n") }
   })
 }

@@ -8,6 +8,7 @@ pub const sample_spec = """
   start ST
   end END
   lost LS
+  depth D m
   """
 
 // Returns a CSV file with a point for each code. The ids count from 100, and the rows from 2.
