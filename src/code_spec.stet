@@ -3,7 +3,7 @@
 const depth_units: List<Text> = ["m", "cm", "mm", "ft", "in"]
 
 // What a code does to the point that it's typed on.
-pub type Role = line(utility: Text) | start | end | lost | depth(unit: Text)
+pub type Role = line(utility: Text) | start | end | branch | lost | depth(unit: Text)
 
 pub data Definition { code: Text, role: Role }
 
@@ -14,10 +14,14 @@ pub data CodeSpec { definitions: List<Definition>, depth_unit: Text? }
 pub data Cable { name: Text, utility: Text }
 
 // One way to read a word of a field code.
-pub type Meaning = cable(Cable) | start | end | lost | depth(F64)
+pub type Meaning = cable(Cable) | start | end | branch(target: Text) | lost | depth(F64)
 
 pub fn Meaning.as_cable(self) -> Cable? {
   if self is :cable(cable) { cable } else { none }
+}
+
+pub fn Meaning.as_branch(self) -> Text? {
+  if self is :branch(target) { target } else { none }
 }
 
 pub fn Meaning.as_depth(self) -> F64? {
@@ -71,6 +75,7 @@ fn parse_definition(words: [Str], line_number: Int) -> Definition {
     ["line", code, _, ..] => Definition { code, role: :line(words[2..].join(" ")) }
     ["start", code] => Definition { code, role: :start }
     ["end", code] => Definition { code, role: :end }
+    ["branch", code] => Definition { code, role: :branch }
     ["lost", code] => Definition { code, role: :lost }
     ["depth", code, unit] if depth_units.has(unit) => Definition { code, role: :depth(unit) }
     else => fail SpecError.bad_line(line_number, "expected {expected_form(words[0])}")
@@ -78,12 +83,13 @@ fn parse_definition(words: [Str], line_number: Int) -> Definition {
 }
 
 table expected_form(keyword: Str) -> Str {
-  "line"  => "line CODE UTILITY"
-  "start" => "start CODE"
-  "end"   => "end CODE"
-  "lost"  => "lost CODE"
-  "depth" => "depth CODE UNIT, where UNIT is m, cm, mm, ft or in"
-  else    => "line, start, end, lost or depth"
+  "line"   => "line CODE UTILITY"
+  "start"  => "start CODE"
+  "end"    => "end CODE"
+  "branch" => "branch CODE"
+  "lost"   => "lost CODE"
+  "depth"  => "depth CODE UNIT, where UNIT is m, cm, mm, ft or in"
+  else     => "line, start, end, branch, lost or depth"
 }
 
 // Returns every way to read a word. No code takes precedence over another, so that a word which
@@ -98,6 +104,7 @@ fn Definition.meaning_of(self, word: Str) -> Meaning? {
     :line(utility) if is_all_digits(suffix) => :cable(Cable { name: word, utility })
     :start if suffix.is_empty() => :start
     :end if suffix.is_empty() => :end
+    :branch if not suffix.is_empty() => :branch(suffix)
     :lost if suffix.is_empty() => :lost
     :depth(_) => :depth(try parse_depth(suffix))
     else => none

@@ -14,7 +14,7 @@ test "a spec may have comments, blank lines, CR LF and a byte-order mark" {
 test "a mistake in a spec is reported with its line" {
   expect refusal("line EL") == "line 1: expected line CODE UTILITY"
   expect refusal("\nstart ST B") == "line 2: expected start CODE"
-  expect refusal("polygon P") == "line 1: expected line, start, end, lost or depth"
+  expect refusal("polygon P") == "line 1: expected line, start, end, branch, lost or depth"
   expect refusal("line E electric\nend E") == `line 2: "E" is already defined`
 }
 

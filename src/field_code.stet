@@ -5,7 +5,8 @@ pub data FieldCode {
   cable: Cable,
   is_start: Bool,
   is_end: Bool,
-  loses_signal: Bool,  // This is the last point before a gap.
+  branch_target: Text?,  // A point's id, or a cable's name for its latest point.
+  loses_signal: Bool,    // This is the last point before a gap.
   depth: F64?,
 }
 
@@ -16,7 +17,7 @@ pub type CodeProblem =
   | several(Kind)
 
 // The kinds of word that a point may have only one of.
-pub type Kind = cable | depth
+pub type Kind = cable | branch | depth
 
 pub data BadCode { problems: List<CodeProblem> }
 
@@ -37,6 +38,7 @@ fn describe(meaning: Meaning) -> Text {
     :cable(cable) => "a cable ({cable.utility})"
     :start => "a start"
     :end => "an end"
+    :branch(target) => "a branch from {target}"
     :lost => "a signal loss"
     :depth(_) => "a depth"
   }
@@ -48,6 +50,9 @@ pub fn read(codes: CodeSpec, words: [Str]) -> FieldCode {
   cables = meanings.filter_map(meaning => meaning.as_cable())
   if cables.size > 1 { fail BadCode { problems: [:several(:cable)] } }
 
+  targets = meanings.filter_map(meaning => meaning.as_branch())
+  if targets.size > 1 { fail BadCode { problems: [:several(:branch)] } }
+
   depths = meanings.filter_map(meaning => meaning.as_depth())
   if depths.size > 1 { fail BadCode { problems: [:several(:depth)] } }
 
@@ -55,6 +60,7 @@ pub fn read(codes: CodeSpec, words: [Str]) -> FieldCode {
     cable: cables.first() else fail BadCode { problems: [:no_cable] },
     is_start: meanings.any(meaning => meaning is :start),
     is_end: meanings.any(meaning => meaning is :end),
+    branch_target: targets.first(),
     loses_signal: meanings.any(meaning => meaning is :lost),
     depth: depths.first(),
   }

@@ -1,5 +1,6 @@
 // W1 is both a water pipe and an end code.
-const sample_spec = "line EL electric\nline W water\nstart ST\nend END\nend W1\ndepth D m"
+const sample_spec =
+  "line EL electric\nline W water\nstart ST\nend END\nend W1\ndepth D m\nbranch BR:"
 
 fn read_sample(code: Str) -> FieldCode { read(code_spec.parse(sample_spec), code.words().list()) }
 
@@ -33,4 +34,10 @@ test "a point has one depth or none" {
   expect read_sample("EL").depth is none
   expect messages("EL D1 D2") == ["ambiguous code: it has more than one depth"]
   expect messages("EL D 1") == [`unknown code "D"`, `unknown code "1"`]
+}
+
+test "a branch names one target" {
+  expect read_sample("EL2 BR:104").branch_target == "104"
+  expect messages("EL2 BR:") == [`unknown code "BR:"`]
+  expect messages("EL2 BR:104 BR:EL1") == ["ambiguous code: it has more than one branch"]
 }

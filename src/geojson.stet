@@ -26,12 +26,13 @@ data LineProperties {
   utility: Text,
   begins: Beginning,
   ends: Ending,
+  branches_from: Text?,
   rows: List<Int>,
   depths: List<F64?>,
   depth_unit: Text?,
 }
 
-type Beginning = start | after_gap
+type Beginning = start | after_gap | branch
 
 // A line is left `open` if the survey stops before its cable's end code.
 type Ending = end | signal_lost | open
@@ -83,28 +84,35 @@ fn point_feature(point: Point, depth_unit: Text?) -> PointFeature {
 
 // Returns none for a lone point, since a LineString needs two positions.
 fn line_feature(points: [Point], line: Line, depth_unit: Text?) -> LineFeature? {
-  if line.points.size < 2 { return none }
+  path = line.path()
+  if path.size < 2 { return none }
 
-  last = points[line.points[line.points.size - 1]]
+  last = points[path[path.size - 1]]
+  cable = last.code.cable
   LineFeature {
-    geometry: LineGeometry {
-      coordinates: line.points.map(at => coordinates_of(points[at].position)),
-    },
+    geometry: LineGeometry { coordinates: path.map(at => coordinates_of(points[at].position)) },
     properties: LineProperties {
-      cable: last.code.cable.name,
-      utility: last.code.cable.utility,
+      cable: cable.name,
+      utility: cable.utility,
       begins: beginning(line.opening),
       ends: ending(last.code),
-      rows: line.points.map(at => points[at].row),
-      depths: line.points.map(at => points[at].code.depth),
+      branches_from: if line.opening is :branch(at) { points[at].code.cable.name } else { none },
+      rows: path.map(at => points[at].row),
+      depths: path.map(at => depth_on(cable.name, points[at].code)),
       depth_unit,
     },
   }
 }
 
+// A depth at a junction was measured on the parent, so the branch doesn't inherit it.
+fn depth_on(cable: Str, code: FieldCode) -> F64? {
+  if code.cable.name == cable { code.depth } else { none }
+}
+
 table beginning(opening: Opening) -> Beginning {
   :start     => :start
   :after_gap => :after_gap
+  :branch(_) => :branch
 }
 
 // A loss outranks an end code, since it warns that the cable may go on.

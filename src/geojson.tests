@@ -22,3 +22,13 @@ test "a missing depth isn't carried forward, interpolated or taken for zero" {
   features = line_features(["EL ST D1", "W ST D9", "EL", "EL D3", "EL D0", "EL"])
   expect json.encode(features[0].properties.depths) == "[1,null,3,0,null]"
 }
+
+test "a branch is drawn from its junction, without the parent's depth" {
+  [parent, branch] =
+    line_features(["EL ST", "EL D1", "EL", "SV BR:101 D0.5 END"]) else panic("there are two lines")
+  expect parent.properties.rows == [2, 3, 4] and parent.properties.branches_from is none
+  expect branch.geometry.coordinates == [[1.0, 50.0], [3.0, 50.0]]
+  expect branch.properties.cable == "SV" and branch.properties.branches_from == "EL"
+  expect branch.properties.begins == :branch
+  expect json.encode(branch.properties.depths) == "[null,0.5]"
+}

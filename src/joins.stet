@@ -1,46 +1,82 @@
 // Decides what each point is joined to. Points are named by their index in the survey.
+import ./code_spec { Cable }
 import ./problem { Problem, Rejected }
 import ./survey { Point }
 
 pub type Join = opens(Opening) | follows(Size)
 
 // Why a new line begins at a point.
-pub type Opening = start | after_gap
+pub type Opening = start | after_gap | branch(junction: Size)
 
 // Why a point's code doesn't fit the points before it.
-type Conflict = not_started | not_ended(last_row: Int)
+type Conflict =
+  | not_started
+  | not_ended(last_row: Int)
+  | unknown_target(Text)
+  | ambiguous_target(Text)
+  | branch_from_itself
+  | branch_from_other_utility(junction_row: Int, utility: Text)
+  | branch_from_loss(junction_row: Int)
 
 fn Conflict.message(self, cable: Str) -> Text {
   match self {
     :not_started => "{cable} hasn't been started, or has already ended"
     :not_ended(last_row) => "{cable} is started again, but it wasn't ended at row {last_row}"
+    :unknown_target(target) => "unknown branch: no earlier point or cable is called \"{target}\""
+    :ambiguous_target(target) => "ambiguous branch: \"{target}\" names more than one earlier point"
+    :branch_from_itself => "{cable} can't branch from itself: give the branch a name of its own"
+    :branch_from_other_utility(row, utility) =>
+      "{cable} can't branch from row {row}, which is another utility ({utility})"
+    :branch_from_loss(row) => "{cable} can't branch from row {row}, where the signal was lost"
+  }
+}
+
+// The points that have been walked so far, by the names that a later code can call them.
+type Walked {
+  latest_of_cable: Map<Text, Size> = Map(),
+  latest_with_id: Map<Text, Size> = Map(),
+  repeated_ids: Set<Text> = Set(),
+}
+
+fn Walked.add(edit self, point: Point, at: Size) {
+  @latest_of_cable[point.code.cable.name] = at
+  if point.id is some(id) {
+    if @latest_with_id.has(id) { @repeated_ids.add(id) }
+    @latest_with_id[id] = at
+  }
+}
+
+// Returns the one point that a branch's target names.
+fn Walked.resolve(self, target: Str) -> Size {
+  if @repeated_ids.has(target) { fail Conflict.ambiguous_target(target) }
+  match (@latest_with_id.get(target), @latest_of_cable.get(target)) {
+    (some(by_id), some(by_cable)) if by_id != by_cable => fail Conflict.ambiguous_target(target)
+    (some(at), _) | (none, some(at)) => at
+    (none, none) => fail Conflict.unknown_target(target)
   }
 }
 
 // Returns a join for each point, or fails with every conflict.
 pub fn find(points: [Point]) -> List<Join> {
-  var joins = List<Join>(), problems = List<Problem>(), latest_of_cable = Map<Text, Size>()
+  var joins = List<Join>(), problems = List<Problem>(), walked = Walked {}
   for at, point in points {
-    cable = point.code.cable.name
-    previous = latest_of_cable.get(cable)
-    latest_of_cable[cable] = at
-    join = join_for(points, at, previous) catch conflict {
-      problems.push(problem.at_row(point.row, conflict.message(cable)))
-      continue
+    joins.push(join_for(points, at, walked)) catch conflict {
+      problems.push(problem.at_row(point.row, conflict.message(point.code.cable.name)))
     }
 
-    joins.push(join)
+    walked.add(point, at)
   }
 
   if not problems.is_empty() { fail Rejected { problems } }
   joins
 }
 
-// `previous` is the latest earlier point with the same cable name. A cable never starts by itself,
-// so that a mistyped number, such as EL11 for EL1, is reported and doesn't become a new cable.
-fn join_for(points: [Point], at: Size, previous: Size?) -> Join {
+// A cable never starts by itself, so that a mistyped number, such as EL11 for EL1, is reported and
+// doesn't become a new cable.
+fn join_for(points: [Point], at: Size, walked: Walked) -> Join {
   code = points[at].code
-  if previous is some(last) and not points[last].code.is_end {
+  if walked.latest_of_cable.get(code.cable.name) is some(last) and not points[last].code.is_end {
+    if code.branch_target is not none { fail Conflict.not_ended(points[last].row) }
     if points[last].code.loses_signal {
       return :opens(if code.is_start { :start } else { :after_gap })
     }
@@ -49,6 +85,23 @@ fn join_for(points: [Point], at: Size, previous: Size?) -> Join {
     return :follows(last)
   }
 
+  if code.branch_target is some(target) {
+    junction = walked.resolve(target)
+    check_branch(points[junction], code.cable)
+    return :opens(:branch(junction))
+  }
+
   if not code.is_start { fail Conflict.not_started }
   :opens(:start)
+}
+
+fn check_branch(junction: Point, branch: Cable) {
+  parent = junction.code.cable
+  if parent.name == branch.name { fail Conflict.branch_from_itself }
+  if parent.utility != branch.utility {
+    fail Conflict.branch_from_other_utility(junction.row, parent.utility)
+  }
+
+  // The code doesn't say which way the signal was lost, so the branch might cross the gap.
+  if junction.code.loses_signal { fail Conflict.branch_from_loss(junction.row) }
 }

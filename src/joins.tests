@@ -47,3 +47,49 @@ test "after a loss, a start code is optional unless the cable has also ended" {
   expect problems_in(["EL ST LS END", "EL"])
     == ["row 3: EL hasn't been started, or has already ended"]
 }
+
+test "a branch attaches at the point with its id, or at a cable's latest point" {
+  expect joins_of(["EL ST", "EL", "W ST", "SV1 BR:100", "SV2 ST BR:EL", "EL", "SV1"])[3..]
+    == [:opens(:branch(0)), :opens(:branch(1)), :follows(1), :follows(3)]
+}
+
+test "a branch may leave a branch, or a cable that has ended" {
+  expect joins_of(["EL ST END", "SV1 BR:EL", "SV2 BR:SV1"])
+    == [:opens(:start), :opens(:branch(0)), :opens(:branch(1))]
+}
+
+test "a branch's target has to come before it" {
+  target = each("101", "102", "SV", "EL2", "999")
+  expect problems_in(["EL ST", "SV BR:{target}", "EL2 ST"])
+    == ["row 3: unknown branch: no earlier point or cable is called \"{target}\""]
+}
+
+test "a target that names two points is reported" {
+  var points = sample_points(["EL ST", "EL", "SV BR:101"])
+  points[0].id = "101"
+  expect find(points) fails Rejected {
+    problems: [
+      Problem { message: `ambiguous branch: "101" names more than one earlier point`, .. },
+    ],
+  }
+
+  points = sample_points(["EL ST", "EL", "SV BR:EL"])
+  points[0].id = "EL"
+  expect find(points) fails Rejected {
+    problems: [Problem { message: `ambiguous branch: "EL" names more than one earlier point`, .. }],
+  }
+}
+
+test "a branch can't leave itself, another utility or a signal loss" {
+  expect problems_in(["EL ST END", "EL BR:100"])
+    == ["row 3: EL can't branch from itself: give the branch a name of its own"]
+  expect problems_in(["W ST", "EL BR:W"])
+    == ["row 3: EL can't branch from row 2, which is another utility (water)"]
+  expect problems_in(["EL ST LS", "SV BR:EL"])
+    == ["row 3: SV can't branch from row 2, where the signal was lost"]
+}
+
+test "a branch code can't bridge a gap in its own cable" {
+  expect problems_in(["EL ST", "SV BR:EL LS", "SV BR:EL"])
+    == ["row 4: SV is started again, but it wasn't ended at row 3"]
+}

@@ -4,6 +4,11 @@ import ./joins { Join, Opening }
 // An unbroken stretch of one cable. Its points are indexes into the survey, in walking order.
 pub data Line { opening: Opening, points: List<Size> }
 
+// Returns the points that the line is drawn through: a branch's junction, and then its own.
+pub fn Line.path(self) -> List<Size> {
+  if @opening is :branch(junction) { [junction] + @points } else { @points }
+}
+
 // Returns the lines in the order that they were begun.
 pub fn gather(all_joins: [Join]) -> List<Line> {
   var lines = List<Line>(), line_of_point = List<Size>()

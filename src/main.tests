@@ -12,7 +12,7 @@ test "lines come first, and a lone point has none" with scenarios {
     `{"type":"FeatureCollection","features":[`,
     `{"type":"Feature","geometry":{"type":"LineString","coordinates":[[0,50],[2,50]]},`
       + `"properties":{"cable":"EL","utility":"electric","begins":"start","ends":"end",`
-      + `"rows":[2,4],"depths":[null,0.75],"depth_unit":"m"}},`,
+      + `"branches_from":null,"rows":[2,4],"depths":[null,0.75],"depth_unit":"m"}},`,
     `{"type":"Feature","geometry":{"type":"Point","coordinates":[0,50]},`
       + `"properties":{"cable":"EL","utility":"electric","row":2,"id":"100","code":"EL ST",`
       + `"signal_lost":false,"depth":null,"depth_unit":"m"}},`,

@@ -4,9 +4,11 @@ import ./survey { Point }
 
 pub const sample_spec = """
   line EL electric
+  line SV electric
   line W water
   start ST
   end END
+  branch BR:
   lost LS
   depth D m
   """
