@@ -17,6 +17,7 @@ type Conflict =
   | branch_from_itself
   | branch_from_other_utility(junction_row: Int, utility: Text)
   | branch_from_loss(junction_row: Int)
+  | crosses_antimeridian(from_row: Int)
 
 fn Conflict.message(self, cable: Str) -> Text {
   match self {
@@ -28,6 +29,7 @@ fn Conflict.message(self, cable: Str) -> Text {
     :branch_from_other_utility(row, utility) =>
       "{cable} can't branch from row {row}, which is another utility ({utility})"
     :branch_from_loss(row) => "{cable} can't branch from row {row}, where the signal was lost"
+    :crosses_antimeridian(row) => "{cable} can't be drawn from row {row} across longitude 180"
   }
 }
 
@@ -82,12 +84,14 @@ fn join_for(points: [Point], at: Size, walked: Walked) -> Join {
     }
 
     if code.is_start { fail Conflict.not_ended(points[last].row) }
+    check_span(points[last], points[at])
     return :follows(last)
   }
 
   if code.branch_target is some(target) {
     junction = walked.resolve(target)
     check_branch(points[junction], code.cable)
+    check_span(points[junction], points[at])
     return :opens(:branch(junction))
   }
 
@@ -104,4 +108,11 @@ fn check_branch(junction: Point, branch: Cable) {
 
   // The code doesn't say which way the signal was lost, so the branch might cross the gap.
   if junction.code.loses_signal { fail Conflict.branch_from_loss(junction.row) }
+}
+
+// GeoJSON would draw such a segment the long way round the globe.
+fn check_span(from: Point, to: Point) {
+  if (from.position.longitude - to.position.longitude).abs() > 180.0 {
+    fail Conflict.crosses_antimeridian(from.row)
+  }
 }

@@ -93,3 +93,10 @@ test "a branch code can't bridge a gap in its own cable" {
   expect problems_in(["EL ST", "SV BR:EL LS", "SV BR:EL"])
     == ["row 4: SV is started again, but it wasn't ended at row 3"]
 }
+
+test "a line isn't drawn the long way round the globe" {
+  var points = sample_points(["EL ST", each("EL", "SV BR:EL")])
+  points[0].position.longitude = 179.9999
+  points[1].position.longitude = -179.9999
+  expect find(points) fails Rejected { problems: [Problem { place: :row(3), .. }] }
+}
