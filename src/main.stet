@@ -1,6 +1,6 @@
-// locator CODES [POINTS]
+// locator CODES [POINTS] [-o FILE]
 //
-// Reads a code spec and a CSV file of coded points, and prints the utilities' lines as GeoJSON.
+// Reads a code spec and a CSV file of coded points, and writes the utilities' lines as GeoJSON.
 import cli
 import io
 import system
@@ -15,27 +15,50 @@ import ./survey
 data Options {
   codes: cli.File,    // the spec that says what each code means
   points: cli.File?,  // CSV with longitude, latitude and code columns (default: standard input)
+  out: cli.File?,     // save the map here instead of printing it
 }
 
-Options is cli.Cli { codes as "CODES", points as "POINTS" }
+Options is cli.Cli { codes as "CODES", points as "POINTS", out as "-o --out FILE" }
 
 const exit_bad_survey: u8 = 1
 const exit_bad_input: u8 = 2
 const exit_output_lost: u8 = 3
 
+data OutputIsInput {}
 data OutputLost { cause: io.Error }
 
 fn convert(options: Options) {
+  refuse_to_overwrite(io.stat(options.codes.path()), options.out)
   codes = code_spec.parse(io.read_text(options.codes.path()))
-  points = survey.read(codes, read_points_text(options.points))
+  points = survey.read(codes, decode_points(read_points(options)))
   all_lines = lines.gather(joins.find(points))
-  io.with_stdout(add => geojson.write(points, all_lines, codes.depth_unit, add)) catch cause {
+  io.save_or_print(
+    options.out?.path(),
+    add => geojson.write(points, all_lines, codes.depth_unit, add),
+  ) catch cause {
     fail OutputLost { cause }
   }
 }
 
-fn read_points_text(file: cli.File?) -> Text {
-  bytes = io.reader_or_stdin(file?.path()).read_all()
+fn read_points(options: Options) -> List<u8> {
+  if options.points is some(named) {
+    refuse_to_overwrite(io.stat(named.path()), options.out)
+    return io.reader(named.path()).read_all()
+  }
+
+  redirected = io.open_stdin() else return io.read_stdin()
+  refuse_to_overwrite(redirected.stat(), options.out)
+  redirected.read_all()
+}
+
+fn refuse_to_overwrite(input: io.Stat?, out: cli.File?) {
+  (some(input_stat), some(out_file)) = (input, out) else return
+  if io.stat(out_file.path()) is some(out_stat) and out_stat.is_same_file(input_stat) {
+    fail OutputIsInput {}
+  }
+}
+
+fn decode_points(bytes: [u8]) -> Str {
   if bytes.utf8() is some(text) { return text }
 
   index = bytes.split('\n').list().find_where(line => line.utf8() is none)
@@ -59,6 +82,7 @@ fn main() -> u8 {
       Rejected(rejected) => report_problems(rejected.problems)
       SpecError(e) => report(exit_bad_input, "code spec: {e.message()}")
       io.Error(e) => report(exit_bad_input, "{e}")
+      OutputIsInput(_) => report(exit_bad_input, "--out would overwrite an input")
       OutputLost(lost) => report(exit_output_lost, "the map couldn't be written: {lost.cause}")
     }
   }

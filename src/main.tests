@@ -1,5 +1,7 @@
 // These tests run the real main on a simulated machine.
-import server/scenarios { CommandResult, run_command, start_command, write_file }
+import server/scenarios {
+  CommandResult, check_all_or_nothing, read_file, run_command, start_command, write_file,
+}
 import ./samples { sample_csv, sample_spec }
 
 fn with_tool(scene: fn()) {
@@ -73,5 +75,36 @@ test "a reader that goes away ends the tool with 141" with scenarios {
     process = start_command("codes points")
     process.close_output()
     expect process.wait_for_exit(1m) == 141
+  })
+}
+
+test "--out saves what would be printed, and a bad survey leaves it alone" with scenarios {
+  with_tool(() => {
+    printed = run_command("codes points").stdout
+    expect run_command("codes points -o map") == CommandResult {}
+    expect read_file("map") == printed
+    expect run_command("codes -o map", input: sample_csv(["EL"])).exit_code == 1
+    expect read_file("map") == printed
+  })
+}
+
+test "--out can't be an input" with scenarios {
+  input = each("codes", "./points")
+  with_tool(() => {
+    expect run_command("codes points --out {input}")
+      == CommandResult { exit_code: 2, stderr: "locator: --out would overwrite an input\n" }
+  })
+}
+
+test "a map that can't be saved exits with 3" with scenarios {
+  with_tool(() => {
+    expect run_command("codes points -o missing/map").exit_code == 3
+  })
+}
+
+test "whatever fails, the saved map is the old one or the whole new one" with scenarios {
+  with_tool(() => {
+    write_file("map", "the old map")
+    check_all_or_nothing("codes points -o map")
   })
 }

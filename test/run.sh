@@ -24,6 +24,9 @@ printf 'lon,lat,code\n-1.25,51.5,EL ST\n-1.251,51.501,EL\n' > points
 expect_exit 0 "$PROGRAM" codes points
 expect_text out '"coordinates":[[-1.25,51.5],[-1.251,51.501]]'
 
+expect_exit 2 "$PROGRAM" codes -o points < points
+expect_text err 'would overwrite an input'
+
 echo '0,0,XX' >> points
 expect_exit 1 "$PROGRAM" codes < points
 expect_text err 'row 4: unknown code "XX"'
