@@ -2,6 +2,7 @@
 import server/scenarios {
   CommandResult, check_all_or_nothing, read_file, run_command, start_command, write_file,
 }
+import ./model { Shot }
 import ./samples { sample_csv, sample_spec }
 
 fn with_tool(scene: fn()) {
@@ -106,5 +107,27 @@ test "whatever fails, the saved map is the old one or the whole new one" with sc
   with_tool(() => {
     write_file("map", "the old map")
     check_all_or_nothing("codes points -o map")
+  })
+}
+
+test "the map of a generated walk matches the model" (attempts: List<Shot>) with scenarios {
+  walk = model.valid_walk(attempts)
+  with_tool(() => {
+    expect run_command("codes", input: model.survey_csv(walk))
+      == CommandResult { stdout: model.expected_map(walk) }
+  })
+}
+
+test "a row that the model refuses is reported, and gives no map" (attempts: List<Shot>, last: Shot)
+    with scenarios {
+  walk = model.valid_walk(attempts)
+  with_tool(() => {
+    run = run_command("codes", input: model.survey_csv(walk + [last]))
+    if model.accepts(walk, last) {
+      expect run.exit_code == 0
+    } else {
+      expect run.exit_code == 1 and run.stdout == ""
+      expect run.stderr.starts_with("locator: row {walk.size + 2}: ")
+    }
   })
 }
