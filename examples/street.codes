@@ -1,0 +1,10 @@
+# The cables and pipes, and the utility that each belongs to.
+line EL electric
+line SV electric   # a service, which may branch from EL
+line GAS gas
+
+start ST
+end END
+branch BR:   # BR:103 leaves point 103, and BR:EL1 leaves EL1's latest point
+lost LS      # the last point before the signal was lost
+depth D m    # D0.6

@@ -1,0 +1,28 @@
+#!/bin/sh
+# Converts 200,000 points: 1,000 interleaved cables, which each lose their signal once, and a
+# branch from every point of the first 20 rounds.
+set -e
+
+printf 'line EL electric\nline SV electric\nstart ST\nbranch BR:\nlost LS\ndepth D m\n' > codes
+awk 'BEGIN {
+  print "id,lon,lat,code"
+  for (n = 0; n < 180000; n++) {
+    round = int(n / 1000)
+    mark = round == 0 ? "ST" : round == 90 ? "LS" : round % 2 ? "D0.75" : ""
+    printf "%d,%.7f,%.7f,EL%d %s\n", n, round / 1e5, 51 + n % 1000 / 1e5, n % 1000, mark
+  }
+  for (n = 0; n < 20000; n++) printf "S%d,0.001,50.999,SV%d BR:%d\n", n, n, n
+}' > points
+
+"$PROGRAM" codes points --out map
+
+expect_count() {
+  count=$(grep -cF -- "$2" map)
+  [ "$count" = "$1" ] || { echo "expected $1 features with $2, but got $count"; exit 1; }
+}
+
+expect_count 200000 '"type":"Point"'
+expect_count 22000 '"type":"LineString"'
+expect_count 1000 '"begins":"start","ends":"signal_lost"'
+expect_count 1000 '"begins":"after_gap","ends":"open"'
+expect_count 20000 '"begins":"branch"'
