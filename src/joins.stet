@@ -8,6 +8,59 @@ pub type Join = opens(Opening) | follows(Size)
 // Why a new line begins at a point.
 pub type Opening = start | after_gap | branch(junction: Size)
 
+// Whether `last` is the latest point with this cable name before `at`.
+pub spec fn is_latest_of(points: [Point], cable: Str, last: Int, at: Int) -> Bool {
+  0 <= last < at <= points.size
+    and points[last].code.cable.name == cable
+    and every between in last + 1..at { points[between].code.cable.name != cable }
+}
+
+// Whether `to` is the next point of `from`'s cable, which neither ended nor lost its signal there.
+pub spec fn is_continuation(points: [Point], from: Int, to: Int) -> Bool {
+  0 <= to < points.size
+    and is_latest_of(points, points[to].code.cable.name, from, to)
+    and not points[from].code.is_end
+    and not points[from].code.loses_signal
+}
+
+// Whether a branch code at `at` could mean the point `named` by this target.
+pub spec fn is_named(points: [Point], target: Str, named: Int, at: Int) -> Bool {
+  0 <= named < at <= points.size
+    and ((points[named].id is some(id) and id == target) or is_latest_of(points, target, named, at))
+}
+
+// Whether `to` has a branch code that names `from`, and no other point.
+pub spec fn is_branch(points: [Point], from: Int, to: Int) -> Bool {
+  0 <= to < points.size
+    and points[to].code.branch_target is some(target)
+    and is_named(points, target, from, to)
+    and every other in 0..to {
+      if is_named(points, target, other, to) { other == from }
+    }
+}
+
+// Whether a branch may leave `from`: it's another cable of the same utility, with a signal.
+pub spec fn is_safe_junction(points: [Point], from: Int, to: Int) -> Bool {
+  0 <= from < to < points.size
+    and points[from].code.cable.name != points[to].code.cable.name
+    and points[from].code.cable.utility == points[to].code.cable.utility
+    and not points[from].code.loses_signal
+}
+
+pub spec fn is_right_join(points: [Point], at: Int, join: Join) -> Bool {
+  0 <= at < points.size and match join {
+    :follows(from) => is_continuation(points, from, at) and points[at].code.branch_target is none
+    :opens(:branch(from)) => is_branch(points, from, at)
+      and is_safe_junction(points, from, at)
+      and has_no_predecessor(points, at)
+    :opens(_) => points[at].code.branch_target is none and has_no_predecessor(points, at)
+  }
+}
+
+pub spec fn has_no_predecessor(points: [Point], at: Int) -> Bool {
+  every from in 0..at { not is_continuation(points, from, at) }
+}
+
 // Why a point's code doesn't fit the points before it.
 type Conflict =
   | not_started
@@ -40,7 +93,24 @@ type Walked {
   repeated_ids: Set<Text> = Set(),
 }
 
-fn Walked.add(edit self, point: Point, at: Size) {
+// Whether this describes exactly the points before `at`.
+spec fn Walked.covers(self, points: [Point], at: Int) -> Bool {
+  0 <= at <= points.size
+    and (every cable, last in @latest_of_cable { is_latest_of(points, cable, last, at) })
+    and (every id, last in @latest_with_id { last < at and points[last].id == id })
+    and every earlier in 0..at {
+      @latest_of_cable.has(points[earlier].code.cable.name)
+        and if points[earlier].id is some(id) {
+          @latest_with_id.get(id) == earlier or @repeated_ids.has(id)
+        }
+    }
+}
+
+fn Walked.add(edit self, points: [Point], at: Size) {
+  proved require at < points.size and @covers(points, at)
+  claim @covers(points, at + 1)
+
+  point = points[at]
   @latest_of_cable[point.code.cable.name] = at
   if point.id is some(id) {
     if @latest_with_id.has(id) { @repeated_ids.add(id) }
@@ -60,13 +130,22 @@ fn Walked.resolve(self, target: Str) -> Size {
 
 // Returns a join for each point, or fails with every conflict.
 pub fn find(points: [Point]) -> List<Join> {
+  claim if succeeds {
+    result.size == points.size and every at, join in result { is_right_join(points, at, join) }
+  }
+
   var joins = List<Join>(), problems = List<Problem>(), walked = Walked {}
   for at, point in points {
+    invariant walked.covers(points, at)
+    invariant if problems.is_empty() {
+      joins.size == at and every done, join in joins { is_right_join(points, done, join) }
+    }
+
     joins.push(join_for(points, at, walked)) catch conflict {
       problems.push(problem.at_row(point.row, conflict.message(point.code.cable.name)))
     }
 
-    walked.add(point, at)
+    walked.add(points, at)
   }
 
   if not problems.is_empty() { fail Rejected { problems } }
@@ -76,6 +155,9 @@ pub fn find(points: [Point]) -> List<Join> {
 // A cable never starts by itself, so that a mistyped number, such as EL11 for EL1, is reported and
 // doesn't become a new cable.
 fn join_for(points: [Point], at: Size, walked: Walked) -> Join {
+  proved require at < points.size and walked.covers(points, at)
+  claim if succeeds { is_right_join(points, at, result) }
+
   code = points[at].code
   if walked.latest_of_cable.get(code.cable.name) is some(last) and not points[last].code.is_end {
     if code.branch_target is not none { fail Conflict.not_ended(points[last].row) }
