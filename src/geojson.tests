@@ -2,7 +2,7 @@ import ./samples { sample_points }
 
 fn line_features(codes: [Str]) -> List<LineFeature> {
   points = sample_points(codes)
-  lines.gather(joins.find(points)).filter_map(line => line_feature(points, line, "m"))
+  lines.trace_cables(points).filter_map(line => line_feature(points, line, "m"))
 }
 
 test "a signal loss leaves a gap between two lines" {

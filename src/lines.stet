@@ -1,5 +1,6 @@
 // Gathers joined points into the lines that are drawn.
 import ./joins { Join, Opening }
+import ./survey { Point }
 
 // An unbroken stretch of one cable. Its points are indexes into the survey, in walking order.
 pub data Line { opening: Opening, points: List<Size> }
@@ -9,10 +10,91 @@ pub fn Line.path(self) -> List<Size> {
   if @opening is :branch(junction) { [junction] + @points } else { @points }
 }
 
-// Returns the lines in the order that they were begun.
-pub fn gather(all_joins: [Join]) -> List<Line> {
+// Whether the line is drawn straight from one of these points to the other.
+spec fn Line.has_segment(self, from: Int, to: Int) -> Bool {
+  (@opening is :branch(junction) and junction == from and @points.size > 0 and @points[0] == to)
+    or any step in 1..@points.size { @points[step - 1] == from and @points[step] == to }
+}
+
+// Returns the survey's lines in the order that they were begun, or fails with every conflict.
+pub fn trace_cables(points: [Point]) -> List<Line> {
+  // A segment either continues a cable, or attaches a branch where its code says.
+  claim if succeeds {
+    every line in result {
+      every from: Int, to: Int {
+        if line.has_segment(from, to) {
+          joins.is_continuation(points, from, to) or joins.is_branch(points, from, to)
+        }
+      }
+    }
+  }
+
+  // Every such segment is drawn.
+  claim if succeeds {
+    every from: Int, to: Int {
+      if joins.is_continuation(points, from, to) or joins.is_branch(points, from, to) {
+        any line in result { line.has_segment(from, to) }
+      }
+    }
+  }
+
+  // Whatever the codes say, no segment joins two cables of different utilities, leaves a point
+  // where the signal was lost, or spans a loss on its cable.
+  claim if succeeds {
+    every line in result {
+      every from: Int, to: Int {
+        if line.has_segment(from, to) { is_harmless(points, from, to) }
+      }
+    }
+  }
+
+  gather(joins.find(points))
+}
+
+spec fn is_harmless(points: [Point], from: Int, to: Int) -> Bool {
+  0 <= from < to < points.size
+    and (points[from].code.cable.name == points[to].code.cable.name
+      or points[from].code.cable.utility == points[to].code.cable.utility)
+    and not points[from].code.loses_signal
+    and every between in from..to {
+      not (points[between].code.loses_signal
+        and points[between].code.cable.name == points[from].code.cable.name
+        and points[between].code.cable.name == points[to].code.cable.name)
+    }
+}
+
+// Whether the line's points are linked by these joins, from one that opens a line.
+spec fn Line.is_chain(self, all_joins: [Join]) -> Bool {
+  @points.size > 0
+    and (every at in @points { at < all_joins.size })
+    and all_joins[@points[0]] == :opens(@opening)
+    and every step in 1..@points.size { all_joins[@points[step]] == :follows(@points[step - 1]) }
+}
+
+fn gather(all_joins: [Join]) -> List<Line> {
+  // A point is followed by one later point at most.
+  proved require every at, join in all_joins {
+    if join is :follows(from) {
+      from < at and every other in 0..at { all_joins[other] != :follows(from) }
+    }
+  }
+
+  claim every line in result { line.is_chain(all_joins) }
+  claim every at in 0..all_joins.size {
+    any line in result { line.points.has(at) }
+  }
+
   var lines = List<Line>(), line_of_point = List<Size>()
   for at, join in all_joins {
+    invariant line_of_point.size == at
+    invariant every line in lines {
+      line.is_chain(all_joins) and every own in line.points { own < at }
+    }
+
+    invariant every done, line in line_of_point {
+      line < lines.size and lines[line].points.has(done)
+    }
+
     match join {
       :opens(opening) => {
         line_of_point.push(lines.size)

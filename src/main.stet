@@ -6,7 +6,6 @@ import io
 import system
 import ./code_spec { SpecError }
 import ./geojson
-import ./joins
 import ./lines
 import ./problem { Problem, Rejected }
 import ./survey
@@ -31,7 +30,7 @@ fn convert(options: Options) {
   refuse_to_overwrite(io.stat(options.codes.path()), options.out)
   codes = code_spec.parse(io.read_text(options.codes.path()))
   points = survey.read(codes, decode_points(read_points(options)))
-  all_lines = lines.gather(joins.find(points))
+  all_lines = lines.trace_cables(points)
   io.save_or_print(
     options.out?.path(),
     add => geojson.write(points, all_lines, codes.depth_unit, add),
