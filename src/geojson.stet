@@ -66,7 +66,15 @@ pub fn write<E>(points: [Point], all_lines: [Line], depth_unit: Text?, add: fn([
   add("\n]}\n")
 }
 
+spec fn is_at(coordinates: [F64; 2], point: Point) -> Bool {
+  identical(coordinates[0], point.position.longitude)
+    and identical(coordinates[1], point.position.latitude)
+}
+
 fn point_feature(point: Point, depth_unit: Text?) -> PointFeature {
+  claim is_at(result.geometry.coordinates, point)
+  claim identical(result.properties.depth, point.code.depth)
+
   PointFeature {
     geometry: PointGeometry { coordinates: coordinates_of(point.position) },
     properties: PointProperties {
@@ -84,6 +92,24 @@ fn point_feature(point: Point, depth_unit: Text?) -> PointFeature {
 
 // Returns none for a lone point, since a LineString needs two positions.
 fn line_feature(points: [Point], line: Line, depth_unit: Text?) -> LineFeature? {
+  spec drawn = line.path()
+  claim (result is none) == (drawn.size < 2)
+  claim if result is some(feature) {
+    feature.geometry.coordinates.size == drawn.size
+      and every step, at in drawn { is_at(feature.geometry.coordinates[step], points[at]) }
+  }
+
+  // Each position has the depth of its own point, apart from a junction, which has none.
+  claim if result is some(feature) {
+    feature.properties.depths.size == drawn.size and every step, at in drawn {
+      if step == 0 and line.opening is :branch(_) {
+        feature.properties.depths[step] is none
+      } else {
+        identical(feature.properties.depths[step], points[at].code.depth)
+      }
+    }
+  }
+
   path = line.path()
   if path.size < 2 { return none }
 
@@ -98,15 +124,17 @@ fn line_feature(points: [Point], line: Line, depth_unit: Text?) -> LineFeature? 
       ends: ending(last.code),
       branches_from: if line.opening is :branch(at) { points[at].code.cable.name } else { none },
       rows: path.map(at => points[at].row),
-      depths: path.map(at => depth_on(cable.name, points[at].code)),
+      depths: depths_along(points, line),
       depth_unit,
     },
   }
 }
 
 // A depth at a junction was measured on the parent, so the branch doesn't inherit it.
-fn depth_on(cable: Str, code: FieldCode) -> F64? {
-  if code.cable.name == cable { code.depth } else { none }
+fn depths_along(points: [Point], line: Line) -> List<F64?> {
+  var depths = line.points.map(at => points[at].code.depth)
+  if line.opening is :branch(_) { depths.insert(0, none) }
+  depths
 }
 
 table beginning(opening: Opening) -> Beginning {

@@ -7,6 +7,11 @@ pub data Line { opening: Opening, points: List<Size> }
 
 // Returns the points that the line is drawn through: a branch's junction, and then its own.
 pub fn Line.path(self) -> List<Size> {
+  claim every from: Int, to: Int {
+    @has_segment(from, to)
+      == any step in 1..result.size { result[step - 1] == from and result[step] == to }
+  }
+
   if @opening is :branch(junction) { [junction] + @points } else { @points }
 }
 
