@@ -46,6 +46,28 @@ fn describe(meaning: Meaning) -> Text {
 
 // The words may come in any order.
 pub fn read(codes: CodeSpec, words: [Str]) -> FieldCode {
+  // Nothing is guessed: each word has exactly one meaning.
+  claim if succeeds {
+    every word in words { codes.meanings(word).size == 1 }
+  }
+
+  // A loss or a depth is recorded if a word says so, and not otherwise.
+  claim if succeeds {
+    result.loses_signal == any word in words { codes.meanings(word)[0] is :lost }
+  }
+
+  claim if succeeds and result.depth is not none {
+    any word in words { codes.meanings(word)[0] is :depth(_) }
+  }
+
+  claim if succeeds {
+    every word in words {
+      if codes.meanings(word)[0] is :depth(typed) {
+        result.depth is some(depth) and identical(depth, typed)
+      }
+    }
+  }
+
   meanings = sole_meanings(codes, words)
   cables = meanings.filter_map(meaning => meaning.as_cable())
   if cables.size > 1 { fail BadCode { problems: [:several(:cable)] } }
@@ -68,8 +90,20 @@ pub fn read(codes: CodeSpec, words: [Str]) -> FieldCode {
 
 // Returns the one meaning of each word, or fails with every word that has none or several.
 fn sole_meanings(codes: CodeSpec, words: [Str]) -> List<Meaning> {
+  claim succeeds == every word in words { codes.meanings(word).size == 1 }
+  claim if succeeds {
+    result.size == words.size
+      and every at, word in words { identical(result[at], codes.meanings(word)[0]) }
+  }
+
   var meanings = List<Meaning>(), problems = List<CodeProblem>()
-  for word in words {
+  for at, word in words {
+    invariant problems.is_empty() == every done in 0..at { codes.meanings(words[done]).size == 1 }
+    invariant if problems.is_empty() {
+      meanings.size == at
+        and every done in 0..at { identical(meanings[done], codes.meanings(words[done])[0]) }
+    }
+
     candidates = codes.meanings(word)
     match candidates {
       [] => problems.push(:unknown(word))
