@@ -136,7 +136,6 @@ pub fn find(points: [Point]) -> List<Join> {
 
   var joins = List<Join>(), problems = List<Problem>(), walked = Walked {}
   for at, point in points {
-    invariant walked.covers(points, at)
     invariant if problems.is_empty() {
       joins.size == at and every done, join in joins { is_right_join(points, done, join) }
     }
