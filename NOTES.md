@@ -14,3 +14,22 @@
 4. A depth appears only where one was measured, and a missing one stays missing.
 5. An unknown or ambiguous code is reported with its row, and never guessed at.
 6. Nothing that was traced is left off the map.
+
+## Other rules that a user would notice
+- Codes, cable names and ids are matched exactly, so `el1` is unknown, and `EL01` isn't `EL1`.
+- No code takes precedence: with `line D drain` and `depth D1 m`, the word `D12` is ambiguous.
+- A spec can't define a code twice, or mix units of depth. Depths are never converted.
+- A depth is digits with an optional point. `D0` is a measured depth of zero.
+- Every row names exactly one cable, and has at most one depth and one branch. So a point that's on
+  no cable is refused, and two cables in one trench need a row each.
+- A cable has to begin with a start or a branch code, so that a mistyped number is reported.
+- Starting a cable that's still open is refused, except for a start code straight after its loss.
+- A branch needs a name other than its parent's and the same utility, and can't leave a point where
+  the signal was lost.
+- Ids may repeat, but a branch whose target names two earlier points is ambiguous.
+- A branch's junction has no depth on the branch's line, since it was measured on the parent.
+- A point with both an end and a loss ends its cable, and its line's `ends` is `signal_lost`.
+- A segment across longitude 180 is refused. End the cable on one side, and start it on the other.
+- Rows that can't be read are reported first. Starts and branches are checked once all rows read.
+- Headings may be in any case and order, and rows whose cells are all blank are skipped.
+- `--out` replaces its file all at once, leaves it alone after a problem, and can't be an input.

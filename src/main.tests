@@ -131,3 +131,19 @@ test "a row that the model refuses is reported, and gives no map" (attempts: Lis
     }
   })
 }
+
+const street_codes: [u8] = embed "../examples/street.codes"
+const street_points: [u8] = embed "../examples/street.csv"
+
+test "the README's example has a branch, a gap and missing depths" with scenarios {
+  with_tool(() => {
+    write_file("street.codes", street_codes)
+    write_file("street.csv", street_points)
+    map = run_command("street.codes street.csv").stdout
+    expect map.count("LineString") == 4
+    expect map.contains(`"rows":[2,4,6,10],"depths":[0.6,null,0.65,null]`)
+    expect map.contains(`"ends":"signal_lost","branches_from":null,"rows":[3,5]`)
+    expect map.contains(`"branches_from":"EL1","rows":[4,7],"depths":[null,0.45]`)
+    expect map.contains(`"begins":"after_gap","ends":"end","branches_from":null,"rows":[8,9]`)
+  })
+}
