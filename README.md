@@ -58,7 +58,8 @@ These are proved, for every survey that is accepted:
   missing from the lines.
 - No segment leaves a point where the signal was lost, spans a loss on its own cable, or joins two
   cables of different utilities.
-- Each feature has its own points' positions and depths, and no depth where the point has none.
+- Each feature has its own points' positions and depths, and no depth where the point has none. A
+  branch's line has no depth at its junction.
 - Each word of a code has exactly one meaning. A point has a loss or a depth just when a word has
   that meaning.
 
