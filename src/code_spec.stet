@@ -92,13 +92,55 @@ table expected_form(keyword: Str) -> Str {
   else     => "line, start, end, branch, lost or depth"
 }
 
+// Whether the word is this code, followed by just what its role allows.
+spec fn Definition.fits(self, word: Str) -> Bool {
+  word.strip_prefix(@code) is some(suffix) and match @role {
+    :line(_) => every byte in suffix.bytes { '0' <= byte <= '9' }
+    :start | :end | :lost => word == @code
+    :branch => word != @code
+    :depth(_) => (every byte in suffix.bytes { '0' <= byte <= '9' or byte == '.' })
+      and suffix.to_float() is not none
+  }
+}
+
+// Whether this code gives the word this meaning.
+spec fn Definition.gives(self, word: Str, meaning: Meaning) -> Bool {
+  @fits(word) and match meaning {
+    :cable(cable) => @role is :line(utility) and cable.utility == utility and cable.name == word
+    :start => @role is :start
+    :end => @role is :end
+    :branch(target) => @role is :branch and word == @code + target
+    :lost => @role is :lost
+    :depth(depth) => @role is :depth(_)
+      and word.strip_prefix(@code) is some(suffix)
+      and suffix.to_float() is some(typed)
+      and identical(depth, typed)
+  }
+}
+
+// A word is unknown if this is 0, and ambiguous if it's more than 1.
+pub spec fn CodeSpec.fit_count(self, word: Str) -> Int {
+  @definitions.count(definition => definition.fits(word))
+}
+
+pub spec fn CodeSpec.gives(self, word: Str, meaning: Meaning) -> Bool {
+  any definition in @definitions { definition.gives(word, meaning) }
+}
+
 // Returns every way to read a word. No code takes precedence over another, so that a word which
 // fits two of them can be reported.
 pub fn CodeSpec.meanings(self, word: Str) -> List<Meaning> {
+  claim result.size == @fit_count(word)
+  claim every meaning: Meaning {
+    @gives(word, meaning) == any found in result { identical(found, meaning) }
+  }
+
   @definitions.filter_map(definition => definition.meaning_of(word))
 }
 
 fn Definition.meaning_of(self, word: Str) -> Meaning? {
+  claim if result is some(meaning) { @gives(word, meaning) } else { not @fits(word) }
+
   suffix = try word.strip_prefix(@code)
   match @role {
     :line(utility) if is_all_digits(suffix) => :cable(Cable { name: word, utility })

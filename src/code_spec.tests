@@ -18,6 +18,11 @@ test "a mistake in a spec is reported with its line" {
   expect refusal("line E electric\nend E") == `line 2: "E" is already defined`
 }
 
+test "a code with the wrong number of words is reported with its form" {
+  keyword = each("start", "end", "branch", "lost")
+  expect refusal(keyword + each("", " A B")) == "line 1: expected {keyword} CODE"
+}
+
 test "a spec needs a line code and a start code" {
   expect refusal("start ST") == `there is no "line" code`
   expect refusal("line EL electric") == `there is no "start" code`
