@@ -44,29 +44,30 @@ fn describe(meaning: Meaning) -> Text {
   }
 }
 
+// Whether one of the words has this meaning.
+spec fn says(codes: CodeSpec, words: [Str], meaning: Meaning) -> Bool {
+  any word in words { codes.gives(word, meaning) }
+}
+
+// Whether the code records all that the words say, and nothing else. Nothing is guessed, since each
+// word has exactly one meaning.
+pub spec fn is_reading(codes: CodeSpec, words: [Str], code: FieldCode) -> Bool {
+  (every word in words { codes.fit_count(word) == 1 })
+    and (every cable: Cable { says(codes, words, :cable(cable)) == (code.cable == cable) })
+    and says(codes, words, :start) == code.is_start
+    and says(codes, words, :end) == code.is_end
+    and says(codes, words, :lost) == code.loses_signal
+    and (every target: Text {
+      says(codes, words, :branch(target)) == (code.branch_target == target)
+    })
+    and every depth: F64 {
+      says(codes, words, :depth(depth)) == identical(code.depth, some(depth))
+    }
+}
+
 // The words may come in any order.
 pub fn read(codes: CodeSpec, words: [Str]) -> FieldCode {
-  // Nothing is guessed: each word has exactly one meaning.
-  claim if succeeds {
-    every word in words { codes.meanings(word).size == 1 }
-  }
-
-  // A loss or a depth is recorded if a word says so, and not otherwise.
-  claim if succeeds {
-    result.loses_signal == any word in words { codes.meanings(word)[0] is :lost }
-  }
-
-  claim if succeeds and result.depth is not none {
-    any word in words { codes.meanings(word)[0] is :depth(_) }
-  }
-
-  claim if succeeds {
-    every word in words {
-      if codes.meanings(word)[0] is :depth(typed) {
-        result.depth is some(depth) and identical(depth, typed)
-      }
-    }
-  }
+  claim if succeeds { is_reading(codes, words, result) }
 
   meanings = sole_meanings(codes, words)
   cables = meanings.filter_map(meaning => meaning.as_cable())
@@ -88,20 +89,24 @@ pub fn read(codes: CodeSpec, words: [Str]) -> FieldCode {
   }
 }
 
+spec fn is_sole_meaning(codes: CodeSpec, word: Str, meaning: Meaning) -> Bool {
+  every other: Meaning { codes.gives(word, other) == identical(other, meaning) }
+}
+
 // Returns the one meaning of each word, or fails with every word that has none or several.
 fn sole_meanings(codes: CodeSpec, words: [Str]) -> List<Meaning> {
-  claim succeeds == every word in words { codes.meanings(word).size == 1 }
+  claim succeeds == every word in words { codes.fit_count(word) == 1 }
   claim if succeeds {
     result.size == words.size
-      and every at, word in words { identical(result[at], codes.meanings(word)[0]) }
+      and every at, word in words { is_sole_meaning(codes, word, result[at]) }
   }
 
   var meanings = List<Meaning>(), problems = List<CodeProblem>()
   for at, word in words {
-    invariant problems.is_empty() == every done in 0..at { codes.meanings(words[done]).size == 1 }
+    invariant problems.is_empty() == every done in 0..at { codes.fit_count(words[done]) == 1 }
     invariant if problems.is_empty() {
       meanings.size == at
-        and every done in 0..at { identical(meanings[done], codes.meanings(words[done])[0]) }
+        and every done in 0..at { is_sole_meaning(codes, words[done], meanings[done]) }
     }
 
     candidates = codes.meanings(word)
