@@ -65,11 +65,46 @@ pub spec fn is_reading(codes: CodeSpec, words: [Str], code: FieldCode) -> Bool {
     }
 }
 
+spec fn is_of_kind(codes: CodeSpec, word: Str, kind: Kind) -> Bool {
+  match kind {
+    :cable => any cable: Cable { codes.gives(word, :cable(cable)) }
+    :branch => any target: Text { codes.gives(word, :branch(target)) }
+    :depth => any depth: F64 { codes.gives(word, :depth(depth)) }
+  }
+}
+
+// Whether each word has one meaning, with one cable among them, and at most one branch and depth.
+pub spec fn is_readable(codes: CodeSpec, words: [Str]) -> Bool {
+  (every word in words { codes.fit_count(word) == 1 })
+    and words.count(word => is_of_kind(codes, word, :cable)) == 1
+    and words.count(word => is_of_kind(codes, word, :branch)) <= 1
+    and words.count(word => is_of_kind(codes, word, :depth)) <= 1
+}
+
+// Whether the problems name each word that's unknown or ambiguous.
+spec fn names_unclear_words(codes: CodeSpec, words: [Str], problems: [CodeProblem]) -> Bool {
+  every word in words {
+    if codes.fit_count(word) == 0 {
+      any problem in problems { problem is :unknown(named) and named == word }
+    } else if codes.fit_count(word) > 1 {
+      any problem in problems { problem is :ambiguous(named, _) and named == word }
+    } else {
+      true
+    }
+  }
+}
+
 // The words may come in any order.
 pub fn read(codes: CodeSpec, words: [Str]) -> FieldCode {
+  claim succeeds == is_readable(codes, words)
   claim if succeeds { is_reading(codes, words, result) }
+  claim if fails BadCode(bad) {
+    bad.problems.size > 0 and names_unclear_words(codes, words, bad.problems)
+  }
 
   meanings = sole_meanings(codes, words)
+  proof kinds_are_counted(codes, words, meanings)
+
   cables = meanings.filter_map(meaning => meaning.as_cable())
   if cables.size > 1 { fail BadCode { problems: [:several(:cable)] } }
 
@@ -93,12 +128,36 @@ spec fn is_sole_meaning(codes: CodeSpec, word: Str, meaning: Meaning) -> Bool {
   every other: Meaning { codes.gives(word, other) == identical(other, meaning) }
 }
 
+proof fn kinds_are_counted(codes: CodeSpec, words: [Str], meanings: [Meaning]) {
+  require meanings.size == words.size
+  require every at, word in words { is_sole_meaning(codes, word, meanings[at]) }
+  claim meanings.filter_map(meaning => meaning.as_cable()).size
+    == words.count(word => is_of_kind(codes, word, :cable))
+  claim meanings.filter_map(meaning => meaning.as_branch()).size
+    == words.count(word => is_of_kind(codes, word, :branch))
+  claim meanings.filter_map(meaning => meaning.as_depth()).size
+    == words.count(word => is_of_kind(codes, word, :depth))
+
+  if words.size > 0 {
+    last = words.size - 1
+    kinds_are_counted(codes, words[..last], meanings[..last])
+    prove codes.gives(words[last], meanings[last])
+    prove is_of_kind(codes, words[last], :cable) == (meanings[last] is :cable(_))
+    prove is_of_kind(codes, words[last], :branch) == (meanings[last] is :branch(_))
+    prove is_of_kind(codes, words[last], :depth) == (meanings[last] is :depth(_))
+  }
+}
+
 // Returns the one meaning of each word, or fails with every word that has none or several.
 fn sole_meanings(codes: CodeSpec, words: [Str]) -> List<Meaning> {
   claim succeeds == every word in words { codes.fit_count(word) == 1 }
   claim if succeeds {
     result.size == words.size
       and every at, word in words { is_sole_meaning(codes, word, result[at]) }
+  }
+
+  claim if fails BadCode(bad) {
+    bad.problems.size > 0 and names_unclear_words(codes, words, bad.problems)
   }
 
   var meanings = List<Meaning>(), problems = List<CodeProblem>()
@@ -108,6 +167,8 @@ fn sole_meanings(codes: CodeSpec, words: [Str]) -> List<Meaning> {
       meanings.size == at
         and every done in 0..at { is_sole_meaning(codes, words[done], meanings[done]) }
     }
+
+    invariant names_unclear_words(codes, words[..at], problems)
 
     candidates = codes.meanings(word)
     match candidates {

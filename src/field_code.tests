@@ -24,6 +24,14 @@ test "every unknown or ambiguous word is reported" {
   ]
 }
 
+test "an ambiguous word is reported with all that it could be" {
+  codes = code_spec.parse("start D12\nlost D13\nbranch D1\ndepth D m\nline EL electric")
+  (word, choices) =
+    each(("D12", "a start or a branch from 2"), ("D13", "a signal loss or a branch from 3"))
+  expect CodeProblem.ambiguous(word, codes.meanings(word)).message()
+    == "ambiguous code \"{word}\": it could be {choices} or a depth"
+}
+
 test "a code names exactly one cable" {
   expect messages(each("", "END")) == ["the code names no cable"]
   expect messages("EL1 W2") == ["ambiguous code: it has more than one cable"]
