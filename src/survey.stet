@@ -1,8 +1,8 @@
 // Reads the surveyed points from CSV.
-import csv
 import ./code_spec { CodeSpec }
 import ./field_code { BadCode, FieldCode }
 import ./problem { Problem, Rejected }
+import ./sheet
 
 pub data Position { longitude: F64, latitude: F64 }
 
@@ -20,15 +20,17 @@ data Columns { count: Size, id: Size?, longitude: Size, latitude: Size, code: Si
 
 // Returns the points in the order that they were walked, or fails with the problems of every row.
 pub fn read(codes: CodeSpec, text: Str) -> List<Point> {
-  var reader = csv.reader(text, ','), points = List<Point>(), problems = List<Problem>()
-  if not next_row(edit reader, edit problems) {
+  var reader = sheet.Reader(text), points = List<Point>(), problems = List<Problem>()
+  if not next_row(edit reader, edit problems, proof_only(text)) {
     if problems.is_empty() { problems.push(problem.at_row(1, "there is no header row")) }
     fail Rejected { problems }
   }
 
-  columns = find_columns(reader.row, reader.row_number)
-  while next_row(edit reader, edit problems) {
-    point = read_point(codes, columns, reader.row, reader.row_number) catch rejected {
+  columns = find_columns(reader.records.row, reader.row_number)
+  while next_row(edit reader, edit problems, proof_only(text)) {
+    invariant reader.is_reading(text)
+
+    point = read_point(codes, columns, reader.records.row, reader.row_number) catch rejected {
       problems.extend(rejected.problems)
       continue
     }
@@ -40,17 +42,13 @@ pub fn read(codes: CodeSpec, text: Str) -> List<Point> {
   points
 }
 
-// Moves to the next row that has anything in it. Returns false at the end, and after adding a
-// problem where the text stops being CSV.
-fn next_row(edit reader: csv.Reader, edit problems: List<Problem>) -> Bool {
-  loop {
-    has_row = reader.next() catch e {
-      problems.push(Problem { place: :line(e.line), message: "{e.kind.message()}" })
-      return false
-    }
+// Returns false at the end, and after adding a problem where the text stops being CSV.
+fn next_row(edit reader: sheet.Reader, edit problems: List<Problem>, text: ProofOnly<Str>) -> Bool {
+  proved require reader.is_reading(text)
 
-    if not has_row { return false }
-    if reader.row.any(cell => not cell.is_blank()) { return true }
+  reader.next(text) catch e {
+    problems.push(Problem { place: :line(e.line), message: "{e.kind.message()}" })
+    false
   }
 }
 
