@@ -2,8 +2,11 @@
 import csv
 import system
 
-// The cells of each row, including the blank rows. Row n is at index n - 1.
-pub spec data Sheet { rows: List<List<Text>> }
+// This isn't a spec type, so that claims can pass its cells to ordinary code.
+pub data Row { cells: List<Text> }
+
+// The rows of a text, including the blank ones. Row n is at index n - 1.
+pub spec data Sheet { rows: List<Row> }
 
 // What's left of the text after this many rows, going by the csv library's model of RFC 4180.
 spec fn after_rows(text: Str, count: Int) -> List<u8> {
@@ -12,7 +15,7 @@ spec fn after_rows(text: Str, count: Int) -> List<u8> {
 
 // Whether these are the first rows of the text.
 pub spec fn Sheet.begins(self, text: Str) -> Bool {
-  every at, cells in @rows { csv.is_next_row(cells, after_rows(text, at), ',', true) }
+  every at, row in @rows { csv.is_next_row(row.cells, after_rows(text, at), ',', true) }
 }
 
 // Whether these are all the rows of the text.
@@ -27,8 +30,8 @@ pub spec fn Sheet.breaks_off_in(self, text: Str) -> Bool {
     and not csv.is_record(after_rows(text, @rows.size), ',', system.no_limit)
 }
 
-pub spec fn is_filled(cells: [Text]) -> Bool {
-  any cell in cells { not cell.is_blank() }
+pub spec fn Row.is_filled(self) -> Bool {
+  any cell in @cells { not cell.is_blank() }
 }
 
 // The library can skip blank lines and number the rows, but it has no claim about that number. So
@@ -66,23 +69,23 @@ pub fn Reader.next(edit self, text: ProofOnly<Str>) -> Bool {
   } else if result {
     @is_reading(text)
       and @row_number > old @row_number
-      and @seen.rows[@row_number - 1] == @records.row
-      and is_filled(@records.row)
+      and @seen.rows[@row_number - 1].cells == @records.row
+      and @seen.rows[@row_number - 1].is_filled()
   } else {
     @seen.is_all_of(text)
   }
 
   // Only blank rows are skipped.
   claim every at in old @row_number..@seen.rows.size {
-    if is_filled(@seen.rows[at]) { succeeds and result and at == @row_number - 1 }
+    if @seen.rows[at].is_filled() { succeeds and result and at == @row_number - 1 }
   }
 
   while @records.next() {
     invariant @is_reading(text) and (old @seen).rows.is_prefix_of(@seen.rows)
-    invariant every at in old @row_number..@row_number { not is_filled(@seen.rows[at]) }
+    invariant every at in old @row_number..@row_number { not @seen.rows[at].is_filled() }
 
     @row_number += 1
-    @seen = proof_only(Sheet { rows: @seen.rows + [@records.row] })
+    @seen = proof_only(Sheet { rows: @seen.rows + [Row { cells: @records.row }] })
     if @records.row.any(cell => not cell.is_blank()) { return true }
   }
 
