@@ -9,6 +9,14 @@ pub data Problem { place: Place, message: Text }
 // The failure for a survey that can't be mapped.
 pub data Rejected { problems: List<Problem> }
 
+pub spec fn names_row(problems: [Problem], row: Int) -> Bool {
+  any each in problems { each.place is :row(named) and named == row }
+}
+
+pub spec fn names_line(problems: [Problem]) -> Bool {
+  any each in problems { each.place is :line(_) }
+}
+
 pub fn at_row(row: Int, message: Str) -> Problem { Problem { place: :row(row), message } }
 
 pub fn Problem.text(self) -> Text {

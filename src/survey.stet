@@ -1,4 +1,7 @@
 // Reads the surveyed points from CSV.
+part survey_terms, proofs/survey
+
+import csv
 import ./code_spec { CodeSpec }
 import ./field_code { BadCode, FieldCode }
 import ./problem { Problem, Rejected }
@@ -18,72 +21,9 @@ table Heading | names: List<Text> {
 
 data Columns { count: Size, id: Size?, longitude: Size, latitude: Size, code: Size }
 
-// Whether this column, and no other, has one of these names.
-spec fn is_column(header: [Text], names: [Text], column: Size?) -> Bool {
-  (if column is some(at) { at < header.size })
-    and every at, cell in header { names.has(cell.trim().lower_ascii()) == (column == at) }
-}
-
-spec fn Columns.describes(self, header: [Text]) -> Bool {
-  @count == header.size
-    and is_column(header, ["id"], @id)
-    and is_column(header, ["longitude", "lon"], @longitude)
-    and is_column(header, ["latitude", "lat"], @latitude)
-    and is_column(header, ["code"], @code)
-}
-
-spec fn Columns.are_within(self, cells: [Text]) -> Bool {
-  cells.size == @count
-    and @longitude < @count
-    and @latitude < @count
-    and @code < @count
-    and if @id is some(at) { at < @count }
-}
-
-spec fn is_point_of(codes: CodeSpec, columns: Columns, cells: [Text], point: Point) -> Bool {
-  columns.are_within(cells)
-    and identical(cells[columns.longitude].trim().to_float(), some(point.position.longitude))
-    and identical(cells[columns.latitude].trim().to_float(), some(point.position.latitude))
-    and point.id
-      == (if columns.id is some(at) and cells[at].trim() != "" {
-        some(cells[at].trim())
-      } else {
-        none
-      })
-    and point.typed_code == cells[columns.code].trim()
-    and field_code.is_reading(codes, point.typed_code.words().list(), point.code)
-}
-
-// Where a survey's cells are in its sheet.
-spec data Layout { header_row: Int, columns: Columns }
-
-// Whether the header is the first row that isn't blank, and has these columns.
-spec fn Layout.fits(self, rows: [Row]) -> Bool {
-  1 <= @header_row <= rows.size
-    and (every above in 0..@header_row - 1 { not rows[above].is_filled() })
-    and @columns.describes(rows[@header_row - 1].cells)
-}
-
-spec fn Layout.is_entry(self, rows: [Row], row: Int) -> Bool {
-  0 <= @header_row < row <= rows.size and rows[row - 1].is_filled()
-}
-
-// Whether each row below the header that isn't blank has one point, in order, and no other has any.
-spec fn are_points_of(codes: CodeSpec, layout: Layout, rows: [Row], points: [Point]) -> Bool {
-  (every at in 1..points.size { points[at - 1].row < points[at].row })
-    and (every point in points {
-      layout.is_entry(rows, point.row)
-        and is_point_of(codes, layout.columns, rows[point.row - 1].cells, point)
-    })
-    and every row in 1..=rows.size {
-      if layout.is_entry(rows, row) {
-        any point in points { point.row == row }
-      }
-    }
-}
-
 // Returns the points in the order that they were walked, or fails with the problems of every row.
 pub fn read(codes: CodeSpec, text: Str) -> List<Point> {
+  // No row is dropped, repeated, moved or mixed with another.
   claim if succeeds {
     any whole: Sheet, layout: Layout {
       whole.is_all_of(text)
@@ -92,45 +32,105 @@ pub fn read(codes: CodeSpec, text: Str) -> List<Point> {
     }
   }
 
-  var reader = sheet.Reader(text), points = List<Point>(), problems = List<Problem>()
-  if not next_row(edit reader, edit problems, proof_only(text)) {
-    if problems.is_empty() { problems.push(problem.at_row(1, "there is no header row")) }
-    fail Rejected { problems }
+  // A good table is never refused, and each bad row is reported by its number.
+  claim if fails Rejected(rejected) {
+    rejected.problems.size > 0 and any seen: Sheet {
+      lacks_header(text, seen) or any layout: Layout {
+        blames_bad_rows(codes, text, seen, layout, rejected.problems)
+      }
+    }
   }
 
-  columns = find_columns(reader.records.row, reader.row_number)
-  spec layout = Layout { header_row: reader.row_number, columns }
-  while next_row(edit reader, edit problems, proof_only(text)) {
+  var reader = sheet.Reader(text)
+  columns = read_header(edit reader, proof_only(text))
+  read_entries(codes, columns, edit reader, proof_only(text))
+}
+
+fn read_header(edit reader: sheet.Reader, text: ProofOnly<Str>) -> Columns {
+  proved require reader.is_reading(text) and reader.row_number == 0
+  claim if succeeds {
+    reader.is_reading(text)
+      and Layout { header_row: reader.row_number, columns: result }.fits(reader.seen.rows)
+  }
+
+  claim if fails Rejected(rejected) {
+    rejected.problems.size > 0 and lacks_header(text, reader.seen)
+  }
+
+  has_row = reader.next(text) catch e { fail Rejected { problems: [not_csv(e)] } }
+  if not has_row { fail rejection(1, "there is no header row") }
+
+  prove every layout: Layout {
+    if layout.fits(reader.seen.rows) {
+      layout.header_row == reader.row_number and layout.columns.describes(reader.records.row)
+    }
+  }
+
+  find_columns(reader.records.row, reader.row_number)
+}
+
+fn read_entries(
+  codes: CodeSpec,
+  columns: Columns,
+  edit reader: sheet.Reader,
+  text: ProofOnly<Str>,
+) -> List<Point> {
+  spec layout = Layout { header_row: old reader.row_number, columns }
+  proved require reader.is_reading(text) and layout.fits(reader.seen.rows)
+  claim layout.fits(reader.seen.rows)
+  claim if succeeds {
+    reader.seen.is_all_of(text) and are_points_of(codes, layout, reader.seen.rows, result)
+  }
+
+  claim if fails Rejected(rejected) {
+    rejected.problems.size > 0
+      and blames_bad_rows(codes, text, reader.seen, layout, rejected.problems)
+  }
+
+  var points = List<Point>(), problems = List<Problem>()
+  loop {
     invariant reader.is_reading(text) and layout.fits(reader.seen.rows)
     invariant if problems.is_empty() { are_points_of(codes, layout, reader.seen.rows, points) }
+    invariant lists_bad_rows(codes, layout, reader.seen.rows, problems)
+    invariant not problem.names_line(problems)
 
+    spec before = reader.seen.rows
+    has_row = reader.next(text) catch e {
+      proof blank_rows_change_nothing(codes, layout, before, reader.seen.rows, points, problems)
+      problems.push(not_csv(e))
+      fail Rejected { problems }
+    }
+
+    if not has_row {
+      proof blank_rows_change_nothing(codes, layout, before, reader.seen.rows, points, problems)
+      break
+    }
+
+    spec above = reader.seen.rows[..reader.row_number - 1]
+    proof blank_rows_change_nothing(codes, layout, before, above, points, problems)
     point = read_point(codes, columns, reader.records.row, reader.row_number) catch rejected {
+      proof bad_row_is_listed(codes, layout, reader.seen.rows, problems, rejected.problems)
       problems.extend(rejected.problems)
       continue
     }
 
+    proof good_row_is_added(codes, layout, reader.seen.rows, points, problems, point)
     points.push(point)
   }
 
   if not problems.is_empty() { fail Rejected { problems } }
-  prove reader.seen.is_all_of(text)
-    and layout.fits(reader.seen.rows)
-    and are_points_of(codes, layout, reader.seen.rows, points)
   points
 }
 
-// Returns false at the end, and after adding a problem where the text stops being CSV.
-fn next_row(edit reader: sheet.Reader, edit problems: List<Problem>, text: ProofOnly<Str>) -> Bool {
-  proved require reader.is_reading(text)
-
-  reader.next(text) catch e {
-    problems.push(Problem { place: :line(e.line), message: "{e.kind.message()}" })
-    false
-  }
+fn not_csv(error: csv.ParseError) -> Problem {
+  Problem { place: :line(error.line), message: "{error.kind.message()}" }
 }
 
 fn find_columns(header: [Text], row: Int) -> Columns {
   claim if succeeds { result.describes(header) }
+  claim if fails Rejected(rejected) {
+    rejected.problems.size > 0 and every columns: Columns { not columns.describes(header) }
+  }
 
   Columns {
     count: header.size,
@@ -142,11 +142,21 @@ fn find_columns(header: [Text], row: Int) -> Columns {
 }
 
 fn require_column(header: [Text], row: Int, heading: Heading) -> Size {
+  claim if succeeds { is_column(header, heading.names, result) }
+  claim if fails Rejected(rejected) {
+    rejected.problems.size > 0
+      and every column: Size { not is_column(header, heading.names, column) }
+  }
+
   find_column(header, row, heading) else fail rejection(row, "there is no {heading.name} column")
 }
 
 fn find_column(header: [Text], row: Int, heading: Heading) -> Size? {
   claim if succeeds { is_column(header, heading.names, result) }
+  claim if fails Rejected(rejected) {
+    rejected.problems.size > 0
+      and every column: Size? { not is_column(header, heading.names, column) }
+  }
 
   is_match = header.map(name => heading.names.has(name.trim().lower_ascii()))
   if is_match.count(each => each) > 1 {
@@ -161,11 +171,15 @@ fn rejection(row: Int, message: Str) -> Rejected {
 }
 
 fn read_point(codes: CodeSpec, columns: Columns, cells: [Text], row: Int) -> Point {
+  proved require columns.are_in_range()
+  claim succeeds == is_good_row(codes, columns, cells)
   claim if succeeds {
     result.row == row and is_point_of(codes, columns, cells, result)
   }
 
-  claim if fails Rejected(rejected) { rejected.problems.size > 0 }
+  claim if fails Rejected(rejected) {
+    rejected.problems.size > 0 and every each in rejected.problems { each.place == :row(row) }
+  }
 
   if cells.size != columns.count {
     fail rejection(row, "expected {columns.count} cells, but found {cells.size}")

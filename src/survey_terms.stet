@@ -1,0 +1,108 @@
+// The terms that the claims in survey.stet are written in.
+part of survey
+
+// Whether this column, and no other, has one of these names.
+spec fn is_column(header: [Text], names: [Text], column: Size?) -> Bool {
+  (if column is some(at) { at < header.size })
+    and every at, cell in header { names.has(cell.trim().lower_ascii()) == (column == at) }
+}
+
+spec fn Columns.describes(self, header: [Text]) -> Bool {
+  @count == header.size
+    and is_column(header, ["id"], @id)
+    and is_column(header, ["longitude", "lon"], @longitude)
+    and is_column(header, ["latitude", "lat"], @latitude)
+    and is_column(header, ["code"], @code)
+}
+
+spec fn Columns.are_in_range(self) -> Bool {
+  @longitude < @count
+    and @latitude < @count
+    and @code < @count
+    and if @id is some(at) { at < @count }
+}
+
+spec fn is_good_row(codes: CodeSpec, columns: Columns, cells: [Text]) -> Bool {
+  opaque
+  columns.are_in_range()
+    and cells.size == columns.count
+    and (cells[columns.longitude].trim().to_float() is some(east) and -180.0 <= east <= 180.0)
+    and (cells[columns.latitude].trim().to_float() is some(north) and -90.0 <= north <= 90.0)
+    and field_code.is_readable(codes, cells[columns.code].trim().words().list())
+}
+
+// Whether the point has this row's position, id and code.
+spec fn is_point_of(codes: CodeSpec, columns: Columns, cells: [Text], point: Point) -> Bool {
+  opaque
+  is_good_row(codes, columns, cells)
+    and identical(cells[columns.longitude].trim().to_float(), some(point.position.longitude))
+    and identical(cells[columns.latitude].trim().to_float(), some(point.position.latitude))
+    and (if columns.id is some(at) and cells[at].trim() != "" {
+      point.id == cells[at].trim()
+    } else {
+      point.id is none
+    })
+    and point.typed_code == cells[columns.code].trim()
+    and field_code.is_reading(codes, point.typed_code.words().list(), point.code)
+}
+
+// Where a survey's cells are in its sheet.
+spec data Layout { header_row: Int, columns: Columns }
+
+// Whether the header is the first row that isn't blank, and has these columns.
+spec fn Layout.fits(self, rows: [Row]) -> Bool {
+  1 <= @header_row <= rows.size
+    and (every above in 0..@header_row - 1 { not rows[above].is_filled() })
+    and rows[@header_row - 1].is_filled()
+    and @columns.describes(rows[@header_row - 1].cells)
+}
+
+spec fn Layout.is_entry(self, rows: [Row], row: Int) -> Bool {
+  0 <= @header_row < row <= rows.size and rows[row - 1].is_filled()
+}
+
+// Whether each row below the header that isn't blank has one point, in order, and no other has any.
+spec fn are_points_of(codes: CodeSpec, layout: Layout, rows: [Row], points: [Point]) -> Bool {
+  (every at in 1..points.size { points[at - 1].row < points[at].row })
+    and (every point in points {
+      layout.is_entry(rows, point.row)
+        and is_point_of(codes, layout.columns, rows[point.row - 1].cells, point)
+    })
+    and every row in 1..=rows.size {
+      if layout.is_entry(rows, row) {
+        any point in points { point.row == row }
+      }
+    }
+}
+
+// Whether these first rows show that the text has no header with the columns that a survey needs.
+spec fn lacks_header(text: Str, seen: Sheet) -> Bool {
+  seen.begins(text)
+    and (seen.is_all_of(text)
+      or seen.breaks_off_in(text)
+      or any row in seen.rows { row.is_filled() })
+    and every layout: Layout { not layout.fits(seen.rows) }
+}
+
+// Whether there's a problem at each row that isn't good, and at no other.
+spec fn lists_bad_rows(codes: CodeSpec, layout: Layout, rows: [Row], problems: [Problem]) -> Bool {
+  every row: Int {
+    problem.names_row(problems, row)
+      == (layout.is_entry(rows, row)
+        and not is_good_row(codes, layout.columns, rows[row - 1].cells))
+  }
+}
+
+// Whether the problems are at just the text's bad rows, as far as it's CSV, and at a line only if
+// it stops being CSV.
+spec fn blames_bad_rows(
+  codes: CodeSpec,
+  text: Str,
+  seen: Sheet,
+  layout: Layout,
+  problems: [Problem],
+) -> Bool {
+  layout.fits(seen.rows)
+    and lists_bad_rows(codes, layout, seen.rows, problems)
+    and if problem.names_line(problems) { seen.breaks_off_in(text) } else { seen.is_all_of(text) }
+}
