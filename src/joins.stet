@@ -61,6 +61,44 @@ pub spec fn has_no_predecessor(points: [Point], at: Int) -> Bool {
   every from in 0..at { not is_continuation(points, from, at) }
 }
 
+// Whether `last` is the latest point of `at`'s cable before it, and didn't end that cable.
+pub spec fn is_open_tip(points: [Point], last: Int, at: Int) -> Bool {
+  0 <= at < points.size
+    and is_latest_of(points, points[at].code.cable.name, last, at)
+    and not points[last].code.is_end
+}
+
+spec fn crosses_antimeridian(from: Point, to: Point) -> Bool {
+  (from.position.longitude - to.position.longitude).abs() > 180.0
+}
+
+// Whether a point's code fits the points before it.
+pub spec fn is_allowed(points: [Point], at: Int) -> Bool {
+  0 <= at < points.size
+    and if points[at].code.branch_target is not none {
+      (every last in 0..at { not is_open_tip(points, last, at) }) and any from in 0..at {
+        is_branch(points, from, at)
+          and is_safe_junction(points, from, at)
+          and not crosses_antimeridian(points[from], points[at])
+      }
+    } else if points[at].code.is_start {
+      has_no_predecessor(points, at)
+    } else {
+      any last in 0..at {
+        is_open_tip(points, last, at)
+          and (points[last].code.loses_signal or not crosses_antimeridian(points[last], points[at]))
+      }
+    }
+}
+
+// Whether the problems are at the rows of just the points before `end` that aren't allowed.
+pub spec fn lists_conflicts(points: [Point], end: Int, problems: [Problem]) -> Bool {
+  0 <= end <= points.size and every row: Int {
+    problem.names_row(problems, row)
+      == any at in 0..end { points[at].row == row and not is_allowed(points, at) }
+  }
+}
+
 // Why a point's code doesn't fit the points before it.
 type Conflict =
   | not_started
@@ -98,6 +136,9 @@ spec fn Walked.covers(self, points: [Point], at: Int) -> Bool {
   0 <= at <= points.size
     and (every cable, last in @latest_of_cable { is_latest_of(points, cable, last, at) })
     and (every id, last in @latest_with_id { last < at and points[last].id == id })
+    and (every id in @repeated_ids {
+      @latest_with_id.get(id) is some(last) and any first in 0..last { points[first].id == id }
+    })
     and every earlier in 0..at {
       @latest_of_cable.has(points[earlier].code.cable.name)
         and if points[earlier].id is some(id) {
@@ -134,11 +175,17 @@ pub fn find(points: [Point]) -> List<Join> {
     result.size == points.size and every at, join in result { is_right_join(points, at, join) }
   }
 
+  claim succeeds == every at in 0..points.size { is_allowed(points, at) }
+  claim if fails Rejected(rejected) { lists_conflicts(points, points.size, rejected.problems) }
+
   var joins = List<Join>(), problems = List<Problem>(), walked = Walked {}
   for at, point in points {
     invariant if problems.is_empty() {
       joins.size == at and every done, join in joins { is_right_join(points, done, join) }
     }
+
+    invariant problems.is_empty() == every done in 0..at { is_allowed(points, done) }
+    invariant lists_conflicts(points, at, problems)
 
     joins.push(join_for(points, at, walked)) catch conflict {
       problems.push(problem.at_row(point.row, conflict.message(point.code.cable.name)))
@@ -155,6 +202,7 @@ pub fn find(points: [Point]) -> List<Join> {
 // doesn't become a new cable.
 fn join_for(points: [Point], at: Size, walked: Walked) -> Join {
   proved require at < points.size and walked.covers(points, at)
+  claim succeeds == is_allowed(points, at)
   claim if succeeds { is_right_join(points, at, result) }
 
   code = points[at].code

@@ -1,5 +1,6 @@
 // Gathers joined points into the lines that are drawn.
 import ./joins { Join, Opening }
+import ./problem { Rejected }
 import ./survey { Point }
 
 // An unbroken stretch of one cable. Its points are indexes into the survey, in walking order.
@@ -23,6 +24,13 @@ spec fn Line.has_segment(self, from: Int, to: Int) -> Bool {
 
 // Returns the survey's lines in the order that they were begun, or fails with every conflict.
 pub fn trace_cables(points: [Point]) -> List<Line> {
+  // A survey is refused for just the points whose codes don't fit, which are reported by their
+  // rows.
+  claim succeeds == every at in 0..points.size { joins.is_allowed(points, at) }
+  claim if fails Rejected(rejected) {
+    joins.lists_conflicts(points, points.size, rejected.problems)
+  }
+
   // A segment either continues a cable, or attaches a branch where its code says.
   claim if succeeds {
     every line in result {
