@@ -22,6 +22,14 @@ spec fn Line.has_segment(self, from: Int, to: Int) -> Bool {
     or any step in 1..@points.size { @points[step - 1] == from and @points[step] == to }
 }
 
+// Whether each point of the path was walked after all those before it.
+spec fn Line.goes_forward(self) -> Bool {
+  every step, at in @points {
+    (if @opening is :branch(junction) { junction < at })
+      and every earlier in 0..step { @points[earlier] < at }
+  }
+}
+
 // Returns the survey's lines in the order that they were begun, or fails with every conflict.
 pub fn trace_cables(points: [Point]) -> List<Line> {
   // A survey is refused for just the points whose codes don't fit, which are reported by their
@@ -47,6 +55,17 @@ pub fn trace_cables(points: [Point]) -> List<Line> {
     every from: Int, to: Int {
       if joins.is_continuation(points, from, to) or joins.is_branch(points, from, to) {
         any line in result { line.has_segment(from, to) }
+      }
+    }
+  }
+
+  // No segment is drawn twice: lines share none, and a line never comes back to a point.
+  claim if succeeds {
+    every later, line in result {
+      line.goes_forward() and every earlier in 0..later {
+        every from: Int, to: Int {
+          not (line.has_segment(from, to) and result[earlier].has_segment(from, to))
+        }
       }
     }
   }
@@ -97,6 +116,15 @@ fn gather(all_joins: [Join]) -> List<Line> {
     any line in result { line.points.has(at) }
   }
 
+  claim every later, line in result {
+    (every step, at in line.points {
+      every earlier in 0..step { line.points[earlier] < at }
+    })
+      and every earlier in 0..later {
+        every at in line.points { not result[earlier].points.has(at) }
+      }
+  }
+
   var lines = List<Line>(), line_of_point = List<Size>()
   for at, join in all_joins {
     invariant line_of_point.size == at
@@ -106,6 +134,12 @@ fn gather(all_joins: [Join]) -> List<Line> {
 
     invariant every done, line in line_of_point {
       line < lines.size and lines[line].points.has(done)
+    }
+
+    invariant every index, line in lines {
+      every step, own in line.points {
+        line_of_point[own] == index and every earlier in 0..step { line.points[earlier] < own }
+      }
     }
 
     match join {
