@@ -47,13 +47,23 @@ pub spec fn is_safe_junction(points: [Point], from: Int, to: Int) -> Bool {
     and not points[from].code.loses_signal
 }
 
+// Whether this is the reason for a line to begin at `at`. A branch code outranks a start code.
+pub spec fn is_right_opening(points: [Point], at: Int, opening: Opening) -> Bool {
+  0 <= at < points.size and match opening {
+    :branch(from) => is_branch(points, from, at) and is_safe_junction(points, from, at)
+    :start => points[at].code.branch_target is none and points[at].code.is_start
+    :after_gap => points[at].code.branch_target is none
+      and not points[at].code.is_start
+      and any last in 0..at {
+        is_open_tip(points, last, at) and points[last].code.loses_signal
+      }
+  }
+}
+
 pub spec fn is_right_join(points: [Point], at: Int, join: Join) -> Bool {
   0 <= at < points.size and match join {
     :follows(from) => is_continuation(points, from, at) and points[at].code.branch_target is none
-    :opens(:branch(from)) => is_branch(points, from, at)
-      and is_safe_junction(points, from, at)
-      and has_no_predecessor(points, at)
-    :opens(_) => points[at].code.branch_target is none and has_no_predecessor(points, at)
+    :opens(opening) => is_right_opening(points, at, opening) and has_no_predecessor(points, at)
   }
 }
 

@@ -1,4 +1,6 @@
 // Gathers joined points into the lines that are drawn.
+part proofs/lines
+
 import ./joins { Join, Opening }
 import ./problem { Rejected }
 import ./survey { Point }
@@ -30,6 +32,28 @@ spec fn Line.goes_forward(self) -> Bool {
   }
 }
 
+// Whether the line is one whole stretch of one cable. It passes no end or loss, and it stops at one
+// unless the survey has no more points on that cable.
+pub spec fn Line.is_stretch(self, points: [Point]) -> Bool {
+  @points.size > 0
+    and (every at in @points { at < points.size })
+    and joins.is_right_opening(points, @points[0], @opening)
+    and (every at in @points {
+      points[at].code.cable.name == points[@points[0]].code.cable.name
+    })
+    and (every step in 0..@points.size - 1 { not stops(points[@points[step]]) })
+    and is_last_of_stretch(points, @points[@points.size - 1])
+}
+
+spec fn stops(point: Point) -> Bool { point.code.is_end or point.code.loses_signal }
+
+spec fn is_last_of_stretch(points: [Point], last: Int) -> Bool {
+  0 <= last < points.size
+    and (stops(points[last]) or every later in last + 1..points.size {
+      points[later].code.cable.name != points[last].code.cable.name
+    })
+}
+
 // Returns the survey's lines in the order that they were begun, or fails with every conflict.
 pub fn trace_cables(points: [Point]) -> List<Line> {
   // A survey is refused for just the points whose codes don't fit, which are reported by their
@@ -59,6 +83,10 @@ pub fn trace_cables(points: [Point]) -> List<Line> {
     }
   }
 
+  claim if succeeds {
+    every line in result { line.is_stretch(points) }
+  }
+
   // No segment is drawn twice: lines share none, and a line never comes back to a point.
   claim if succeeds {
     every later, line in result {
@@ -80,7 +108,13 @@ pub fn trace_cables(points: [Point]) -> List<Line> {
     }
   }
 
-  gather(joins.find(points))
+  all_joins = joins.find(points)
+  lines = gather(all_joins)
+  prove every line in lines { line.is_stretch(points) } by {
+    chain_is_stretch(points, all_joins, line)
+  }
+
+  lines
 }
 
 spec fn is_harmless(points: [Point], from: Int, to: Int) -> Bool {
@@ -101,6 +135,11 @@ spec fn Line.is_chain(self, all_joins: [Join]) -> Bool {
     and (every at in @points { at < all_joins.size })
     and all_joins[@points[0]] == :opens(@opening)
     and every step in 1..@points.size { all_joins[@points[step]] == :follows(@points[step - 1]) }
+}
+
+// Whether no point follows the line's last one.
+spec fn Line.is_finished(self, all_joins: [Join]) -> Bool {
+  @points.size > 0 and every join in all_joins { join != :follows(@points[@points.size - 1]) }
 }
 
 fn gather(all_joins: [Join]) -> List<Line> {
@@ -125,6 +164,8 @@ fn gather(all_joins: [Join]) -> List<Line> {
       }
   }
 
+  claim every line in result { line.is_finished(all_joins) }
+
   var lines = List<Line>(), line_of_point = List<Size>()
   for at, join in all_joins {
     invariant line_of_point.size == at
@@ -141,6 +182,8 @@ fn gather(all_joins: [Join]) -> List<Line> {
         line_of_point[own] == index and every earlier in 0..step { line.points[earlier] < own }
       }
     }
+
+    invariant every line in lines { line.is_finished(all_joins[..at]) }
 
     match join {
       :opens(opening) => {

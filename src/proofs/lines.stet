@@ -1,0 +1,25 @@
+part of lines
+
+proof fn chain_is_stretch(points: [Point], all_joins: [Join], line: Line) {
+  require all_joins.size == points.size
+  require every at, join in all_joins { joins.is_right_join(points, at, join) }
+  require line.is_chain(all_joins), line.is_finished(all_joins)
+  claim line.is_stretch(points)
+
+  prove every step in 1..line.points.size {
+    joins.is_continuation(points, line.points[step - 1], line.points[step])
+  }
+
+  prove every step in 0..line.points.size {
+    points[line.points[step]].code.cable.name == points[line.points[0]].code.cable.name
+  }
+
+  // If the cable had later points, the first of them would follow this one.
+  last = line.points[line.points.size - 1]
+  name = points[last].code.cable.name
+  if not stops(points[last])
+      and points[last + 1..].find_where(point => point.code.cable.name == name) is some(offset) {
+    prove joins.is_continuation(points, last, last + 1 + offset)
+    prove all_joins[last + 1 + offset] == :follows(last)
+  }
+}
