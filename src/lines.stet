@@ -56,6 +56,8 @@ spec fn is_last_of_stretch(points: [Point], last: Int) -> Bool {
 
 // Returns the survey's lines in the order that they were begun, or fails with every conflict.
 pub fn trace_cables(points: [Point]) -> List<Line> {
+  proved require survey.has_one_utility_per_cable(points)
+
   // A survey is refused for just the points whose codes don't fit, which are reported by their
   // rows.
   claim succeeds == every at in 0..points.size { joins.is_allowed(points, at) }
@@ -98,8 +100,8 @@ pub fn trace_cables(points: [Point]) -> List<Line> {
     }
   }
 
-  // Whatever the codes say, no segment joins two cables of different utilities, leaves a point
-  // where the signal was lost, or spans a loss on its cable.
+  // Whatever the codes say, no segment joins two utilities, leaves a point where the signal was
+  // lost, or spans a loss on its cable.
   claim if succeeds {
     every line in result {
       every from: Int, to: Int {
@@ -119,8 +121,7 @@ pub fn trace_cables(points: [Point]) -> List<Line> {
 
 spec fn is_harmless(points: [Point], from: Int, to: Int) -> Bool {
   0 <= from < to < points.size
-    and (points[from].code.cable.name == points[to].code.cable.name
-      or points[from].code.cable.utility == points[to].code.cable.utility)
+    and points[from].code.cable.utility == points[to].code.cable.utility
     and not points[from].code.loses_signal
     and every between in from..to {
       not (points[between].code.loses_signal

@@ -32,6 +32,8 @@ pub fn read(codes: CodeSpec, text: Str) -> List<Point> {
     }
   }
 
+  claim if succeeds { has_one_utility_per_cable(result) }
+
   // A good table is never refused, and each bad row is reported by its number.
   claim if fails Rejected(rejected) {
     rejected.problems.size > 0 and any seen: Sheet {
@@ -43,7 +45,10 @@ pub fn read(codes: CodeSpec, text: Str) -> List<Point> {
 
   var reader = sheet.Reader(text)
   columns = read_header(edit reader, proof_only(text))
-  read_entries(codes, columns, edit reader, proof_only(text))
+  spec layout = Layout { header_row: reader.row_number, columns }
+  points = read_entries(codes, columns, edit reader, proof_only(text))
+  proof names_decide_utilities(codes, layout, reader.seen.rows, points)
+  points
 }
 
 fn read_header(edit reader: sheet.Reader, text: ProofOnly<Str>) -> Columns {

@@ -75,6 +75,16 @@ spec fn are_points_of(codes: CodeSpec, layout: Layout, rows: [Row], points: [Poi
     }
 }
 
+pub spec fn has_one_utility_per_cable(points: [Point]) -> Bool {
+  every one in points {
+    every other in points {
+      if one.code.cable.name == other.code.cable.name {
+        one.code.cable.utility == other.code.cable.utility
+      }
+    }
+  }
+}
+
 // Whether these first rows show that the text has no header with the columns that a survey needs.
 spec fn lacks_header(text: Str, seen: Sheet) -> Bool {
   seen.begins(text)

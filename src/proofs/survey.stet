@@ -1,6 +1,6 @@
-// How each kind of row keeps the invariants of `read_entries`.
 part of survey
 
+// The first three lemmas show how each kind of row keeps the invariants of `read_entries`.
 proof fn blank_rows_change_nothing(
   codes: CodeSpec,
   layout: Layout,
@@ -64,5 +64,18 @@ proof fn good_row_is_added(
   claim layout.fits(rows) and lists_bad_rows(codes, layout, rows, problems)
   claim if are_points_of(codes, layout, rows[..last], points) {
     are_points_of(codes, layout, rows, points + [point])
+  }
+}
+
+proof fn names_decide_utilities(codes: CodeSpec, layout: Layout, rows: [Row], points: [Point]) {
+  require are_points_of(codes, layout, rows, points)
+  claim has_one_utility_per_cable(points)
+
+  // A cable's name is one of its point's words, and a word fits only one code.
+  prove every point in points {
+    codes.fit_count(point.code.cable.name) == 1
+      and codes.gives(point.code.cable.name, :cable(point.code.cable))
+  } by {
+    unfold is_point_of(codes, layout.columns, rows[point.row - 1].cells, point)
   }
 }
