@@ -50,6 +50,9 @@ LineProperties is Json { writes_null = true }
 // Passes a FeatureCollection to `add` in pieces, with each feature on a line of its own. The points
 // come last, so that a viewer draws them on top.
 pub fn write<E>(points: [Point], all_lines: [Line], depth_unit: Text?, add: fn([u8]) fails E) {
+  proved require survey.has_one_utility_per_cable(points)
+  proved require every line in all_lines { line.is_stretch(points) }
+
   add(`{"type":"FeatureCollection","features":[`)
   var separator: Str = "\n"
   for line in all_lines {
@@ -74,6 +77,13 @@ spec fn is_at(coordinates: [F64; 2], point: Point) -> Bool {
 fn point_feature(point: Point, depth_unit: Text?) -> PointFeature {
   claim is_at(result.geometry.coordinates, point)
   claim identical(result.properties.depth, point.code.depth)
+  claim result.properties.depth_unit == depth_unit
+  claim result.properties.signal_lost == point.code.loses_signal
+  claim result.properties.cable == point.code.cable.name
+    and result.properties.utility == point.code.cable.utility
+  claim result.properties.row == point.row
+    and result.properties.id == point.id
+    and result.properties.code == point.typed_code
 
   PointFeature {
     geometry: PointGeometry { coordinates: coordinates_of(point.position) },
@@ -90,9 +100,51 @@ fn point_feature(point: Point, depth_unit: Text?) -> PointFeature {
   }
 }
 
+// Whether the line is labeled with the cable and utility of each of its own points.
+spec fn LineProperties.identifies(self, points: [Point], line: Line) -> Bool {
+  require line.is_stretch(points)
+
+  every at in line.points {
+    points[at].code.cable.name == @cable and points[at].code.cable.utility == @utility
+  }
+}
+
+// Whether `ends` says how the line stops. It's the map's warning that the cable may go on.
+spec fn LineProperties.tells_ending(self, points: [Point], line: Line) -> Bool {
+  require line.is_stretch(points)
+
+  is_lost = any at in line.points { points[at].code.loses_signal }
+  is_ended = any at in line.points { points[at].code.is_end }
+  match @ends {
+    :signal_lost => is_lost
+    :end => is_ended and not is_lost
+    :open => not is_ended
+      and not is_lost
+      and every later in line.points[line.points.size - 1] + 1..points.size {
+        points[later].code.cable.name != @cable
+      }
+  }
+}
+
+// Whether `begins` and `branches_from` agree with the code of the line's first point.
+spec fn LineProperties.tells_beginning(self, points: [Point], line: Line) -> Bool {
+  require line.is_stretch(points)
+
+  first = line.points[0]
+  match @begins {
+    :start => joins.is_right_opening(points, first, :start) and @branches_from is none
+    :after_gap => joins.is_right_opening(points, first, :after_gap) and @branches_from is none
+    :branch => any junction in 0..first {
+      joins.is_branch(points, junction, first)
+        and @branches_from == points[junction].code.cable.name
+    }
+  }
+}
+
 // Returns none for a lone point, since a LineString needs two positions.
 fn line_feature(points: [Point], line: Line, depth_unit: Text?) -> LineFeature? {
   spec drawn = line.path()
+  proved require survey.has_one_utility_per_cable(points) and line.is_stretch(points)
   claim (result is none) == (drawn.size < 2)
   claim if result is some(feature) {
     feature.geometry.coordinates.size == drawn.size
@@ -108,6 +160,18 @@ fn line_feature(points: [Point], line: Line, depth_unit: Text?) -> LineFeature? 
         identical(feature.properties.depths[step], points[at].code.depth)
       }
     }
+  }
+
+  claim if result is some(feature) {
+    feature.properties.rows.size == drawn.size
+      and every step, at in drawn { feature.properties.rows[step] == points[at].row }
+  }
+
+  claim if result is some(feature) {
+    feature.properties.identifies(points, line)
+      and feature.properties.tells_beginning(points, line)
+      and feature.properties.tells_ending(points, line)
+      and feature.properties.depth_unit == depth_unit
   }
 
   path = line.path()
