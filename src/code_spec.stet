@@ -38,6 +38,13 @@ pub fn SpecError.message(self) -> Text {
 }
 
 pub fn parse(text: Str) -> CodeSpec {
+  // The unit on the map is that of every depth code.
+  claim if succeeds {
+    every definition in result.definitions {
+      if definition.role is :depth(unit) { result.depth_unit == unit }
+    }
+  }
+
   var definitions = List<Definition>(), depth_unit: Text? = none
   for index, line in text.trim_prefix("\u{feff}").lines() {
     words = words_before_comment(line)

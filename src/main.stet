@@ -6,9 +6,9 @@ import io
 import system
 import ./code_spec { SpecError }
 import ./geojson
-import ./lines
+import ./lines { Line }
 import ./problem { Problem, Rejected }
-import ./survey
+import ./survey { Point }
 
 // Turns a utility locator's coded survey points into GeoJSON lines.
 data Options {
@@ -26,14 +26,37 @@ const exit_output_lost: u8 = 3
 data OutputIsInput {}
 data OutputLost { cause: io.Error }
 
+// There's one way to write a map, so a survey with a problem gets none.
+claim never uses files except [files.read, write_map]
+claim never uses Stdout except [write_map, cli.read, cli.report]  // The last two print --help.
+
+// It's given all the points that were read, and all the lines that were traced through them.
+claim before write_map(points, all_lines, depth_unit, _) {
+  (any survey.read(codes, _) returned surveyed {
+    identical(surveyed, points) and codes.depth_unit == depth_unit
+  })
+    and any lines.trace_cables(walked) returned traced {
+      identical(walked, points) and identical(traced, all_lines)
+    }
+}
+
 fn convert(options: Options) {
+  claim if succeeds { write_map returned _ }
+
   refuse_to_overwrite(io.stat(options.codes.path()), options.out)
   codes = code_spec.parse(io.read_text(options.codes.path()))
   points = survey.read(codes, decode_points(read_points(options)))
   all_lines = lines.trace_cables(points)
+  write_map(points, all_lines, codes.depth_unit, options.out)
+}
+
+fn write_map(points: [Point], all_lines: [Line], depth_unit: Text?, out: cli.File?) {
+  proved require survey.has_one_utility_per_cable(points)
+  proved require every line in all_lines { line.is_stretch(points) }
+
   io.save_or_print(
-    options.out?.path(),
-    add => geojson.write(points, all_lines, codes.depth_unit, add),
+    out?.path(),
+    add => geojson.write(points, all_lines, depth_unit, add),
   ) catch cause {
     fail OutputLost { cause }
   }
