@@ -118,16 +118,25 @@ test "the map of a generated walk matches the model" (attempts: List<Shot>) with
   })
 }
 
-test "a row that the model refuses is reported, and gives no map" (attempts: List<Shot>, last: Shot)
-    with scenarios {
-  walk = model.valid_walk(attempts)
+// Returns the row that each problem is reported at.
+fn reported_rows(stderr: Str) -> List<Int> {
+  stderr.lines().filter_map(line => (try line.strip_prefix("locator: row ")).cut(':').0.to_int())
+}
+
+test "just the rows that the model refuses are reported, and give no map" (
+  attempts: List<Shot>,
+  unchecked: List<Shot>,
+) with scenarios {
+  walk = model.valid_walk(attempts) + unchecked
+  refused = model.refused_rows(walk)
   with_tool(() => {
-    run = run_command("codes", input: model.survey_csv(walk + [last]))
-    if model.accepts(walk, last) {
-      expect run.exit_code == 0
+    run = run_command("codes", input: model.survey_csv(walk))
+    if refused.is_empty() {
+      expect run == CommandResult { stdout: model.expected_map(walk) }
     } else {
       expect run.exit_code == 1 and run.stdout == ""
-      expect run.stderr.starts_with("locator: row {walk.size + 2}: ")
+      expect reported_rows(run.stderr) == refused
+      expect run.stderr.lines().size == refused.size + 1
     }
   })
 }

@@ -9,16 +9,45 @@ table Name | text: Str | utility: Str {
   water    | "W1"      | "water"
 }
 
-type Mark = plain | start | from_cable(Name) | from_point(Position)
+// What a branch code can name. Any of these may also be a point's id.
+type Label = cable(Name) | point(Position) | shared
 type Position = Int where 0 <= it <= 5
+
+fn Label.text(self) -> Text {
+  match self {
+    :cable(name) => name.text
+    :point(at) => "P{at}"
+    :shared => "7"
+  }
+}
+
+type Mark = plain | start | branch(Label) | start_and_branch(Label)
+
+// A point's own id is that of its position in the walk.
+type Id = own | missing | other(Label)
 
 // Two cases mean the same, so that more of the generated lines are long.
 type Stop = carry_on | keep_going | end | lost | lost_and_end
 
-pub data Shot { name: Name, mark: Mark, stop: Stop, quarter_metres: u8? }
+pub data Shot { name: Name, mark: Mark, stop: Stop, quarter_metres: u8?, id: Id }
 
 fn Shot.ends(self) -> Bool { @stop is :end | :lost_and_end }
 fn Shot.is_lost(self) -> Bool { @stop is :lost | :lost_and_end }
+
+fn Shot.target(self) -> Text? {
+  match @mark {
+    :plain | :start => none
+    :branch(label) | :start_and_branch(label) => label.text()
+  }
+}
+
+fn Shot.id_at(self, at: Int) -> Text? {
+  match @id {
+    :own => "P{at}"
+    :missing => none
+    :other(label) => label.text()
+  }
+}
 
 fn Shot.depth(self) -> Text {
   if @quarter_metres is some(n) { "{F64(n) / 4.0}" } else { "null" }
@@ -26,13 +55,8 @@ fn Shot.depth(self) -> Text {
 
 fn Shot.code(self) -> Text {
   var code = "{@name.text}"
-  match @mark {
-    :plain => {}
-    :start => code += " ST"
-    :from_cable(parent) => code += " BR:{parent.text}"
-    :from_point(at) => code += " BR:P{at}"
-  }
-
+  if @mark is :start | :start_and_branch(_) { code += " ST" }
+  if @target() is some(target) { code += " BR:{target}" }
   if @ends() { code += " END" }
   if @is_lost() { code += " LS" }
   if @quarter_metres is not none { code += " D{@depth()}" }
@@ -43,7 +67,10 @@ fn position(at: Int) -> Text { "{F64(at) / 8.0},{50.0 - F64(at) / 16.0}" }
 
 pub fn survey_csv(walk: [Shot]) -> Text {
   var text = "id,lon,lat,code\n"
-  for at, shot in walk { text.add("P{at},{position(at)},{shot.code()}\n") }
+  for at, shot in walk {
+    text.add("{shot.id_at(at) else ""},{position(at)},{shot.code()}\n")
+  }
+
   text
 }
 
@@ -53,15 +80,19 @@ fn open_tip(earlier: [Shot], name: Name) -> Shot? {
   if tip.ends() { none } else { tip }
 }
 
+// Returns the point that the shot's branch code names, if it names just one.
 fn junction(earlier: [Shot], shot: Shot) -> Int? {
-  match shot.mark {
-    :plain | :start => none
-    :from_cable(parent) => try earlier.find_last_where(each => each.name == parent)
-    :from_point(at) => if at < earlier.size { at } else { none }
+  target = try shot.target()
+  latest = earlier.find_last_where(each => each.name.text == target)
+  var named = List<Int>()
+  for at, each in earlier {
+    if each.id_at(at) == target or latest == at { named.push(at) }
   }
+
+  if named.size == 1 { named[0] } else { none }
 }
 
-pub fn accepts(earlier: [Shot], shot: Shot) -> Bool {
+fn accepts(earlier: [Shot], shot: Shot) -> Bool {
   tip = open_tip(earlier, shot.name)
   if shot.mark is :plain { return tip is not none }
   if shot.mark is :start { return tip?.is_lost() else true }
@@ -71,6 +102,15 @@ pub fn accepts(earlier: [Shot], shot: Shot) -> Bool {
     and parent.name != shot.name
     and parent.name.utility == shot.name.utility
     and not parent.is_lost()
+}
+
+pub fn refused_rows(walk: [Shot]) -> List<Int> {
+  var rows = List<Int>()
+  for at, shot in walk {
+    if not accepts(walk[..at], shot) { rows.push(at + 2) }
+  }
+
+  rows
 }
 
 // Makes a valid walk, by changing the mark of each attempt that would be refused.
@@ -137,7 +177,8 @@ pub fn expected_map(walk: [Shot]) -> Text {
   }
 
   for at, shot in walk {
-    properties = "\"row\":{at + 2},\"id\":\"P{at}\",\"code\":\"{shot.code()}\","
+    id = if shot.id_at(at) is some(text) { "\"{text}\"" } else { "null" }
+    properties = "\"row\":{at + 2},\"id\":{id},\"code\":\"{shot.code()}\","
       + "\"signal_lost\":{shot.is_lost()},\"depth\":{shot.depth()}"
     features.push("\n{feature("Point", position(at), shot, properties)}")
   }
