@@ -2,7 +2,7 @@
 import server/scenarios {
   CommandResult, check_all_or_nothing, read_file, run_command, start_command, write_file,
 }
-import ./model { Shot }
+import ./model { Shot, Survey }
 import ./samples { sample_csv, sample_spec }
 
 fn with_tool(scene: fn()) {
@@ -110,11 +110,15 @@ test "whatever fails, the saved map is the old one or the whole new one" with sc
   })
 }
 
-test "the map of a generated walk matches the model" (attempts: List<Shot>) with scenarios {
-  walk = model.valid_walk(attempts)
+fn run_on(generated: Survey) -> CommandResult {
+  write_file("generated", generated.paperwork.spec_text())
+  run_command("generated", input: generated.csv())
+}
+
+test "the map of a generated walk matches the model" (attempt: Survey) with scenarios {
+  valid = attempt.mended()
   with_tool(() => {
-    expect run_command("codes", input: model.survey_csv(walk))
-      == CommandResult { stdout: model.expected_map(walk) }
+    expect run_on(valid) == CommandResult { stdout: valid.expected_map() }
   })
 }
 
@@ -124,15 +128,16 @@ fn reported_rows(stderr: Str) -> List<Int> {
 }
 
 test "just the rows that the model refuses are reported, and give no map" (
-  attempts: List<Shot>,
+  attempt: Survey,
   unchecked: List<Shot>,
 ) with scenarios {
-  walk = model.valid_walk(attempts) + unchecked
-  refused = model.refused_rows(walk)
+  var generated = attempt.mended()
+  generated.walk.extend(unchecked)
+  refused = generated.refused_rows()
   with_tool(() => {
-    run = run_command("codes", input: model.survey_csv(walk))
+    run = run_on(generated)
     if refused.is_empty() {
-      expect run == CommandResult { stdout: model.expected_map(walk) }
+      expect run == CommandResult { stdout: generated.expected_map() }
     } else {
       expect run.exit_code == 1 and run.stdout == ""
       expect reported_rows(run.stderr) == refused

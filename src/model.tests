@@ -1,21 +1,30 @@
-// A slow, plain model of the whole command, for the codes in `samples.sample_spec`. It calls none
-// of the program's code, and finds everything by searching the walk again.
+// A slow, plain model of the whole command. It calls none of the program's code, and finds
+// everything by searching the walk again.
+import ./paperwork { BlankRows, Dialect, Paperwork }
 
 // There are few names, so that a generated walk often returns to one.
-table Name | text: Str | utility: Str {
-  main     | "EL1"     | "electric"
-  feeder   | "EL11"    | "electric"
-  service  | "SV"      | "electric"
-  water    | "W1"      | "water"
+type Name = main | feeder | service | water
+
+fn Name.text(self, codes: Dialect) -> Text {
+  match self {
+    :main => "{codes.main}1"
+    :feeder => "{codes.main}11"
+    :service => "{codes.service}"
+    :water => "{codes.water}1"
+  }
+}
+
+fn Name.utility(self, codes: Dialect) -> Str {
+  if self is :water { codes.water_utility } else { "electric" }
 }
 
 // What a branch code can name. Any of these may also be a point's id.
 type Label = cable(Name) | point(Position) | shared
 type Position = Int where 0 <= it <= 5
 
-fn Label.text(self) -> Text {
+fn Label.text(self, codes: Dialect) -> Text {
   match self {
-    :cable(name) => name.text
+    :cable(name) => name.text(codes)
     :point(at) => "P{at}"
     :shared => "7"
   }
@@ -29,23 +38,24 @@ type Id = own | missing | other(Label)
 // Two cases mean the same, so that more of the generated lines are long.
 type Stop = carry_on | keep_going | end | lost | lost_and_end
 
-pub data Shot { name: Name, mark: Mark, stop: Stop, quarter_metres: u8?, id: Id }
+pub data Shot {
+  name: Name,
+  mark: Mark,
+  stop: Stop,
+  quarter_metres: u8?,
+  id: Id,
+  uses_second_codes: Bool,
+  first_word: u8,  // The code's words are rotated by this many places.
+  blank_rows_above: BlankRows,
+}
 
 fn Shot.ends(self) -> Bool { @stop is :end | :lost_and_end }
 fn Shot.is_lost(self) -> Bool { @stop is :lost | :lost_and_end }
 
-fn Shot.target(self) -> Text? {
+fn Shot.target(self, codes: Dialect) -> Text? {
   match @mark {
     :plain | :start => none
-    :branch(label) | :start_and_branch(label) => label.text()
-  }
-}
-
-fn Shot.id_at(self, at: Int) -> Text? {
-  match @id {
-    :own => "P{at}"
-    :missing => none
-    :other(label) => label.text()
+    :branch(label) | :start_and_branch(label) => label.text(codes)
   }
 }
 
@@ -53,134 +63,162 @@ fn Shot.depth(self) -> Text {
   if @quarter_metres is some(n) { "{F64(n) / 4.0}" } else { "null" }
 }
 
-fn Shot.code(self) -> Text {
-  var code = "{@name.text}"
-  if @mark is :start | :start_and_branch(_) { code += " ST" }
-  if @target() is some(target) { code += " BR:{target}" }
-  if @ends() { code += " END" }
-  if @is_lost() { code += " LS" }
-  if @quarter_metres is not none { code += " D{@depth()}" }
-  code
+fn Shot.code(self, codes: Dialect) -> Text {
+  suffix: Str = if @uses_second_codes { "!" } else { "" }
+  var words: List<Text> = [@name.text(codes)]
+  if @mark is :start | :start_and_branch(_) { words.push("{codes.start}{suffix}") }
+  if @target(codes) is some(target) { words.push("{codes.branch}{target}") }
+  if @ends() { words.push("{codes.end}{suffix}") }
+  if @is_lost() { words.push("{codes.lost}{suffix}") }
+  if @quarter_metres is not none { words.push("{codes.depth}{suffix}{@depth()}") }
+  first = Int(@first_word) % words.size
+  (words[first..] + words[..first]).join(" ")
 }
 
-fn position(at: Int) -> Text { "{F64(at) / 8.0},{50.0 - F64(at) / 16.0}" }
+fn longitude(at: Int) -> Text { "{F64(at) / 8.0}" }
+fn latitude(at: Int) -> Text { "{50.0 - F64(at) / 16.0}" }
+fn position(at: Int) -> Text { "{longitude(at)},{latitude(at)}" }
 
-pub fn survey_csv(walk: [Shot]) -> Text {
-  var text = "id,lon,lat,code\n"
-  for at, shot in walk {
-    text.add("{shot.id_at(at) else ""},{position(at)},{shot.code()}\n")
+fn json_text(text: Text?) -> Text {
+  if text is some(plain) { `"` + plain.replace(`"`, `\"`) + `"` } else { "null" }
+}
+
+pub data Survey { paperwork: Paperwork, blank_rows_on_top: BlankRows, walk: List<Shot> }
+
+fn Survey.id(self, at: Int) -> Text? {
+  if not @paperwork.has_ids { return none }
+  match @walk[at].id {
+    :own => "P{at}"
+    :missing => none
+    :other(label) => label.text(@paperwork.dialect)
+  }
+}
+
+fn Survey.row(self, at: Int) -> Int {
+  @blank_rows_on_top.size + 1 + @walk[..=at].sum(shot => shot.blank_rows_above.size + 1)
+}
+
+pub fn Survey.csv(self) -> Text {
+  var rows = @blank_rows_on_top.map(blank => "{blank.text}")
+  rows.push(@paperwork.header())
+  for at, shot in @walk {
+    for blank in shot.blank_rows_above { rows.push(blank.text) }
+    code = shot.code(@paperwork.dialect)
+    rows.push(@paperwork.row(@id(at) else "", longitude(at), latitude(at), code))
   }
 
-  text
+  @paperwork.file_of(rows)
 }
 
-// Returns the latest shot of a cable that hasn't ended.
-fn open_tip(earlier: [Shot], name: Name) -> Shot? {
-  tip = try earlier.last_where(shot => shot.name == name)
+// Returns the shot before this one on its cable, unless that ended the cable.
+fn Survey.open_tip(self, at: Int) -> Shot? {
+  tip = try @walk[..at].last_where(shot => shot.name == @walk[at].name)
   if tip.ends() { none } else { tip }
 }
 
 // Returns the point that the shot's branch code names, if it names just one.
-fn junction(earlier: [Shot], shot: Shot) -> Int? {
-  target = try shot.target()
-  latest = earlier.find_last_where(each => each.name.text == target)
+fn Survey.junction(self, at: Int) -> Int? {
+  target = try @walk[at].target(@paperwork.dialect)
+  latest = @walk[..at].find_last_where(shot => shot.name.text(@paperwork.dialect) == target)
   var named = List<Int>()
-  for at, each in earlier {
-    if each.id_at(at) == target or latest == at { named.push(at) }
+  for earlier in 0..at {
+    if @id(earlier) == target or latest == earlier { named.push(earlier) }
   }
 
   if named.size == 1 { named[0] } else { none }
 }
 
-fn accepts(earlier: [Shot], shot: Shot) -> Bool {
-  tip = open_tip(earlier, shot.name)
+fn Survey.accepts(self, at: Int) -> Bool {
+  shot = @walk[at]
+  tip = @open_tip(at)
   if shot.mark is :plain { return tip is not none }
   if shot.mark is :start { return tip?.is_lost() else true }
 
-  parent = earlier[junction(earlier, shot) else return false]
+  parent = @walk[@junction(at) else return false]
   tip is none
     and parent.name != shot.name
-    and parent.name.utility == shot.name.utility
+    and parent.name.utility(@paperwork.dialect) == shot.name.utility(@paperwork.dialect)
     and not parent.is_lost()
 }
 
-pub fn refused_rows(walk: [Shot]) -> List<Int> {
+pub fn Survey.refused_rows(self) -> List<Int> {
   var rows = List<Int>()
-  for at, shot in walk {
-    if not accepts(walk[..at], shot) { rows.push(at + 2) }
+  for at in 0..@walk.size {
+    if not @accepts(at) { rows.push(@row(at)) }
   }
 
   rows
 }
 
-// Makes a valid walk, by changing the mark of each attempt that would be refused.
-pub fn valid_walk(attempts: [Shot]) -> List<Shot> {
-  var walk = List<Shot>()
-  for attempt in attempts {
-    choices = [attempt, Shot { ..attempt, mark: :plain }, Shot { ..attempt, mark: :start }]
-    shot = choices.first_where(choice => accepts(walk, choice)) else panic("one of them fits")
-    walk.push(shot)
+// Makes the walk valid, by changing the mark of each shot that would be refused.
+pub fn Survey.mended(take self) -> Survey {
+  for at in 0..@walk.size {
+    if not @accepts(at) { @walk[at].mark = :plain }
+    if not @accepts(at) { @walk[at].mark = :start }
   }
 
-  walk
+  self
 }
 
-fn feature(kind: Str, coordinates: Str, shot: Shot, properties: Str) -> Text {
+fn Survey.feature(self, kind: Str, coordinates: Str, shot: Shot, properties: Str) -> Text {
+  codes = @paperwork.dialect
   `{"type":"Feature","geometry":{"type":"`
     + kind
     + `","coordinates":[`
     + coordinates
-    + `]},"properties":{"cable":"`
-    + shot.name.text
-    + `","utility":"`
-    + shot.name.utility
-    + `",`
+    + `]},"properties":{"cable":`
+    + json_text(shot.name.text(codes))
+    + `,"utility":`
+    + json_text(shot.name.utility(codes))
+    + `,`
     + properties
-    + `,"depth_unit":"m"}}`
+    + `,"depth_unit":`
+    + json_text(codes.unit)
+    + `}}`
 }
 
 // Returns the line whose first shot is `first`, by walking on until its cable stops.
-fn line_from(walk: [Shot], first: Int) -> Text? {
-  shot = walk[first]
-  is_after_gap = open_tip(walk[..first], shot.name)?.is_lost() else false
+fn Survey.line_from(self, first: Int) -> Text? {
+  shot = @walk[first]
+  is_after_gap = @open_tip(first)?.is_lost() else false
   if shot.mark is :plain and not is_after_gap { return none }
 
   var path = List<Int>(), depths = List<Text>(), ends: Str = "open", parent = "null"
   var begins: Str = if shot.mark is :start { "start" } else { "after_gap" }
-  if junction(walk[..first], shot) is some(at) {
+  if @junction(first) is some(at) {
     path.push(at)
     depths.push("null")
     begins = "branch"
-    parent = "\"{walk[at].name.text}\""
+    parent = json_text(@walk[at].name.text(@paperwork.dialect))
   }
 
-  for at in first..walk.size {
-    if walk[at].name != shot.name { continue }
+  for at in first..@walk.size {
+    if @walk[at].name != shot.name { continue }
     path.push(at)
-    depths.push(walk[at].depth())
-    if walk[at].ends() { ends = "end" }
-    if walk[at].is_lost() { ends = "signal_lost" }
+    depths.push(@walk[at].depth())
+    if @walk[at].ends() { ends = "end" }
+    if @walk[at].is_lost() { ends = "signal_lost" }
     if ends != "open" { break }
   }
 
   if path.size < 2 { return none }
-  rows = path.map(at => "{at + 2}").join(",")
+  rows = path.map(at => "{@row(at)}").join(",")
   properties = "\"begins\":\"{begins}\",\"ends\":\"{ends}\",\"branches_from\":{parent},"
     + "\"rows\":[{rows}],\"depths\":[{depths.join(",")}]"
-  feature("LineString", path.map(at => "[{position(at)}]").join(","), shot, properties)
+  @feature("LineString", path.map(at => "[{position(at)}]").join(","), shot, properties)
 }
 
-pub fn expected_map(walk: [Shot]) -> Text {
+pub fn Survey.expected_map(self) -> Text {
   var features = List<Text>()
-  for first in 0..walk.size {
-    if line_from(walk, first) is some(line) { features.push("\n{line}") }
+  for first in 0..@walk.size {
+    if @line_from(first) is some(line) { features.push("\n{line}") }
   }
 
-  for at, shot in walk {
-    id = if shot.id_at(at) is some(text) { "\"{text}\"" } else { "null" }
-    properties = "\"row\":{at + 2},\"id\":{id},\"code\":\"{shot.code()}\","
+  for at, shot in @walk {
+    properties = "\"row\":{@row(at)},\"id\":{json_text(@id(at))},"
+      + "\"code\":{json_text(shot.code(@paperwork.dialect))},"
       + "\"signal_lost\":{shot.is_lost()},\"depth\":{shot.depth()}"
-    features.push("\n{feature("Point", position(at), shot, properties)}")
+    features.push("\n{@feature("Point", position(at), shot, properties)}")
   }
 
   `{"type":"FeatureCollection","features":[` + features.join(",") + "\n]}\n"

@@ -1,0 +1,83 @@
+// The ways that a crew may write the same walk down: its codes, and the layout of its CSV.
+
+// In `terse`, some codes begin with others. In `foreign`, a utility has to be escaped in JSON.
+pub table Dialect | main: Str | service: Str | water: Str | start: Str | end: Str | branch: Str
+    | lost: Str | depth: Str | unit: Str | water_utility: Str {
+  usual   | "EL"    | "SV" | "W"   | "ST" | "END" | "BR:" | "LS"   | "D" | "m"  | "water"
+  terse   | "E"     | "ES" | "EW"  | "+"  | "-"   | "<"   | "E?"   | "@" | "ft" | "storm water"
+  foreign | "Ström" | "H"  | "VA-" | "A"  | "Z"   | "von" | "weg#" | "T" | "cm" | "6\" main"
+}
+
+type Column = id | longitude | latitude | code | depth
+
+type Headings = short | long | shouted
+
+pub data Paperwork {
+  dialect: Dialect,
+  is_spec_reversed: Bool,
+  column_ranks: [u8; 5],  // The columns are sorted by these.
+  has_ids: Bool,
+  headings: Headings,
+  is_from_excel: Bool,  // It has a byte-order mark, and CR LF.
+}
+
+// The start, end, loss and depth each have a second code, which ends in "!".
+pub fn Paperwork.spec_text(self) -> Text {
+  codes = @dialect
+  var lines: List<Text> = [
+    "line {codes.main} electric",
+    "line {codes.service} electric  # may branch from {codes.main}",
+    "line {codes.water} {codes.water_utility}",
+    "branch {codes.branch}",
+  ]
+  for suffix in ["", "!"] {
+    lines.push("start {codes.start}{suffix}")
+    lines.push("end {codes.end}{suffix}")
+    lines.push("lost {codes.lost}{suffix}")
+    lines.push("depth {codes.depth}{suffix} {codes.unit}")
+  }
+
+  if @is_spec_reversed { lines.reverse() }
+  @file_of(lines)
+}
+
+pub fn Paperwork.file_of(self, lines: [Text]) -> Text {
+  if @is_from_excel { "\u{feff}" + lines.join("\r\n") + "\r\n" } else { lines.join("\n") }
+}
+
+// Takes a cell for each of the cases of Column.
+fn Paperwork.arrange(self, cells: [Str]) -> Text {
+  columns = Column.all.filter(column => @has_ids or column is not :id)
+  columns
+    .sorted_by(column => @column_ranks[Int(column)])
+    .map(column => "{cells[Int(column)]}")
+    .join(",")
+}
+
+pub fn Paperwork.header(self) -> Text {
+  match @headings {
+    :short => @arrange(["id", "lon", "lat", "code", "depth"])
+    :long => @arrange(["Id", "Longitude", "Latitude", "\"Code\"", "\"Depth, guessed\""])
+    :shouted => @arrange([" ID", "LON ", " LATITUDE ", "CODE", "Z"])
+  }
+}
+
+// The column of depths isn't a code, so it must never reach the map. Its line break isn't a new
+// row.
+pub fn Paperwork.row(self, id: Str, longitude: Str, latitude: Str, code: Str) -> Text {
+  @arrange([
+    " {id}",
+    longitude,
+    latitude,
+    " {code} ",
+    if @is_from_excel { "\"1,5\nm\"" } else { "1.5" },
+  ])
+}
+
+pub table BlankRow | text: Str {
+  empty            | ""
+  spaces           | " \t"
+  commas           | ",\"\", ,"
+}
+
+pub type BlankRows = List<BlankRow> where it.size <= 2
