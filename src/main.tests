@@ -2,7 +2,7 @@
 import server/scenarios {
   CommandResult, check_all_or_nothing, read_file, run_command, start_command, write_file,
 }
-import ./model { Shot, Survey }
+import ./model { Shot, Slip, Survey }
 import ./samples { sample_csv, sample_spec }
 
 fn with_tool(scene: fn()) {
@@ -110,9 +110,9 @@ test "whatever fails, the saved map is the old one or the whole new one" with sc
   })
 }
 
-fn run_on(generated: Survey) -> CommandResult {
+fn run_on(generated: Survey, slips: [Slip] = []) -> CommandResult {
   write_file("generated", generated.paperwork.spec_text())
-  run_command("generated", input: generated.csv())
+  run_command("generated", input: generated.csv(slips))
 }
 
 test "the map of a generated walk matches the model" (attempt: Survey) with scenarios {
@@ -143,6 +143,22 @@ test "just the rows that the model refuses are reported, and give no map" (
       expect reported_rows(run.stderr) == refused
       expect run.stderr.lines().size == refused.size + 1
     }
+  })
+}
+
+test "each unknown or ambiguous word is reported with its row, and gives no map" (
+  attempt: Survey,
+  last: Shot,
+  slip: Slip,
+  more: List<Slip>,
+) with scenarios {
+  generated = Survey { ..attempt, walk: attempt.walk + [last] }.mended()
+  slips = [slip] + more
+  count: Text = if more.is_empty() { "1 problem" } else { "{slips.size} problems" }
+  stderr =
+    generated.expected_complaints(slips).join("\n") + "\nlocator: {count}, so no map was written\n"
+  with_tool(() => {
+    expect run_on(generated, slips) == CommandResult { exit_code: 1, stderr }
   })
 }
 

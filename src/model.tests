@@ -1,6 +1,6 @@
 // A slow, plain model of the whole command. It calls none of the program's code, and finds
 // everything by searching the walk again.
-import ./paperwork { BlankRows, Dialect, Paperwork }
+import ./paperwork { BadWord, BlankRows, Dialect, Paperwork }
 
 // There are few names, so that a generated walk often returns to one.
 type Name = main | feeder | service | water
@@ -98,12 +98,37 @@ fn Survey.row(self, at: Int) -> Int {
   @blank_rows_on_top.size + 1 + @walk[..=at].sum(shot => shot.blank_rows_above.size + 1)
 }
 
-pub fn Survey.csv(self) -> Text {
+// A bad word that's typed among a shot's good ones. `shot` wraps round the walk.
+pub data Slip { shot: u8, word: BadWord, comes_first: Bool }
+
+fn Survey.bad_words(self, slips: [Slip], at: Int, comes_first: Bool) -> List<BadWord> {
+  slips
+    .filter(slip => Int(slip.shot) % @walk.size == at and slip.comes_first == comes_first)
+    .map(slip => slip.word)
+}
+
+pub fn Survey.expected_complaints(self, slips: [Slip]) -> List<Text> {
+  var complaints = List<Text>()
+  for at in 0..@walk.size {
+    for word in @bad_words(slips, at, true) + @bad_words(slips, at, false) {
+      complaints.push("locator: row {@row(at)}: {@paperwork.complaint(word)}")
+    }
+  }
+
+  complaints
+}
+
+pub fn Survey.csv(self, slips: [Slip]) -> Text {
+  codes = @paperwork.dialect
   var rows = @blank_rows_on_top.map(blank => "{blank.text}")
   rows.push(@paperwork.header())
   for at, shot in @walk {
     for blank in shot.blank_rows_above { rows.push(blank.text) }
-    code = shot.code(@paperwork.dialect)
+    code = (
+      @bad_words(slips, at, true).map(word => word.text(codes))
+        + [shot.code(codes)]
+        + @bad_words(slips, at, false).map(word => word.text(codes))
+    ).join(" ")
     rows.push(@paperwork.row(@id(at) else "", longitude(at), latitude(at), code))
   }
 

@@ -37,6 +37,10 @@ pub fn Paperwork.spec_text(self) -> Text {
     lines.push("depth {codes.depth}{suffix} {codes.unit}")
   }
 
+  // These overlap the codes above, but only in the words of a BadWord.
+  lines.push("end {codes.water}9")
+  lines.push("line {codes.depth}99 drain")
+  lines.push("lost {codes.branch}X")
   if @is_spec_reversed { lines.reverse() }
   @file_of(lines)
 }
@@ -81,3 +85,44 @@ pub table BlankRow | text: Str {
 }
 
 pub type BlankRows = List<BlankRow> where it.size <= 2
+
+pub type BadWord =
+  | nonsense
+  | wrong_case
+  | lettered_cable
+  | numbered_loss
+  | bare_branch
+  | bare_depth
+  | negative_depth
+  | cable_or_end
+  | depth_or_cable
+  | branch_or_loss
+
+pub fn BadWord.text(self, codes: Dialect) -> Text {
+  match self {
+    :nonsense => "XYZ"
+    :wrong_case => codes.main.lower_ascii()
+    :lettered_cable => "{codes.main}1a"
+    :numbered_loss => "{codes.lost}1"
+    :bare_branch => codes.branch
+    :bare_depth => codes.depth
+    :negative_depth => "{codes.depth}-1"
+    :cable_or_end => "{codes.water}9"
+    :depth_or_cable => "{codes.depth}99"
+    :branch_or_loss => "{codes.branch}X"
+  }
+}
+
+// An ambiguous word's meanings are listed in the order of the spec.
+pub fn Paperwork.complaint(self, word: BadWord) -> Text {
+  typed = word.text(@dialect)
+  var meanings: List<Text> = match word {
+    :cable_or_end => ["a cable ({@dialect.water_utility})", "an end"]
+    :depth_or_cable => ["a depth", "a cable (drain)"]
+    :branch_or_loss => ["a branch from X", "a signal loss"]
+    else => return "unknown code \"{typed}\""
+  }
+
+  if @is_spec_reversed { meanings.reverse() }
+  "ambiguous code \"{typed}\": it could be {meanings.join(" or ")}"
+}
