@@ -100,3 +100,10 @@ test "a line isn't drawn the long way round the globe" {
   points[1].position.longitude = -179.9999
   expect find(points) fails Rejected { problems: [Problem { place: :row(3), .. }] }
 }
+
+test "a cable may go on across longitude 180 if no segment is drawn there" {
+  var points = sample_points(each(["EL ST LS", "EL"], ["EL ST END", "EL ST"]))
+  points[0].position.longitude = 179.9999
+  points[1].position.longitude = -179.9999
+  expect find(points)[1] is :opens(_)
+}

@@ -53,6 +53,22 @@ test "a survey with problems gives no map" with scenarios {
   })
 }
 
+test "an unreadable start isn't also reported at the rows that follow it" with scenarios {
+  stderr = "locator: row 2: unknown code \"TS\"\nlocator: 1 problem, so no map was written\n"
+  with_tool(() => {
+    expect run_command("codes", input: sample_csv(["EL TS", "EL", "SV BR:EL"]))
+      == CommandResult { exit_code: 1, stderr }
+  })
+}
+
+test "a file that's cut off inside a quote gives no map of the rows before it" with scenarios {
+  stderr = "locator: line 4: a quote isn't closed\nlocator: 1 problem, so no map was written\n"
+  with_tool(() => {
+    expect run_command("codes", input: sample_csv(["EL ST", "EL", "\"EL L"]))
+      == CommandResult { exit_code: 1, stderr }
+  })
+}
+
 test "text that isn't UTF-8 is reported with its line" with scenarios {
   stderr = "locator: line 2: the text isn't UTF-8\nlocator: 1 problem, so no map was written\n"
   with_tool(() => {
