@@ -142,9 +142,11 @@ proof fn kinds_are_counted(codes: CodeSpec, words: [Str], meanings: [Meaning]) {
     last = words.size - 1
     kinds_are_counted(codes, words[..last], meanings[..last])
     prove codes.gives(words[last], meanings[last])
-    prove is_of_kind(codes, words[last], :cable) == (meanings[last] is :cable(_))
-    prove is_of_kind(codes, words[last], :branch) == (meanings[last] is :branch(_))
-    prove is_of_kind(codes, words[last], :depth) == (meanings[last] is :depth(_))
+
+    // The last word adds to the same count on each side.
+    prove (is_of_kind(codes, words[last], :cable) == (meanings[last] is :cable(_)))
+      and (is_of_kind(codes, words[last], :branch) == (meanings[last] is :branch(_)))
+      and (is_of_kind(codes, words[last], :depth) == (meanings[last] is :depth(_)))
   }
 }
 
@@ -162,7 +164,6 @@ fn sole_meanings(codes: CodeSpec, words: [Str]) -> List<Meaning> {
 
   var meanings = List<Meaning>(), problems = List<CodeProblem>()
   for at, word in words {
-    invariant problems.is_empty() == every done in 0..at { codes.fit_count(words[done]) == 1 }
     invariant if problems.is_empty() {
       meanings.size == at
         and every done in 0..at { is_sole_meaning(codes, words[done], meanings[done]) }

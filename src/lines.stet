@@ -184,8 +184,6 @@ fn gather(all_joins: [Join]) -> List<Line> {
       }
     }
 
-    invariant every line in lines { line.is_finished(all_joins[..at]) }
-
     match join {
       :opens(opening) => {
         line_of_point.push(lines.size)

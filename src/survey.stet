@@ -65,12 +65,6 @@ fn read_header(edit reader: sheet.Reader, text: ProofOnly<Str>) -> Columns {
   has_row = reader.next(text) catch e { fail Rejected { problems: [not_csv(e)] } }
   if not has_row { fail rejection(1, "there is no header row") }
 
-  prove every layout: Layout {
-    if layout.fits(reader.seen.rows) {
-      layout.header_row == reader.row_number and layout.columns.describes(reader.records.row)
-    }
-  }
-
   find_columns(reader.records.row, reader.row_number)
 }
 
@@ -94,22 +88,18 @@ fn read_entries(
 
   var points = List<Point>(), problems = List<Problem>()
   loop {
+    // `reader.seen` has the rows so far, and the points and problems account for all of them.
     invariant reader.is_reading(text) and layout.fits(reader.seen.rows)
     invariant if problems.is_empty() { are_points_of(codes, layout, reader.seen.rows, points) }
     invariant lists_bad_rows(codes, layout, reader.seen.rows, problems)
-    invariant not problem.names_line(problems)
 
     spec before = reader.seen.rows
     has_row = reader.next(text) catch e {
-      proof blank_rows_change_nothing(codes, layout, before, reader.seen.rows, points, problems)
       problems.push(not_csv(e))
       fail Rejected { problems }
     }
 
-    if not has_row {
-      proof blank_rows_change_nothing(codes, layout, before, reader.seen.rows, points, problems)
-      break
-    }
+    if not has_row { break }
 
     spec above = reader.seen.rows[..reader.row_number - 1]
     proof blank_rows_change_nothing(codes, layout, before, above, points, problems)

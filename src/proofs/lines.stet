@@ -10,15 +10,12 @@ proof fn chain_is_stretch(points: [Point], all_joins: [Join], line: Line) {
     joins.is_continuation(points, line.points[step - 1], line.points[step])
   }
 
-  prove every step in 0..line.points.size {
-    points[line.points[step]].code.cable.name == points[line.points[0]].code.cable.name
-  }
-
   // If the cable had later points, the first of them would follow this one.
   last = line.points[line.points.size - 1]
   name = points[last].code.cable.name
   if not stops(points[last])
       and points[last + 1..].find_where(point => point.code.cable.name == name) is some(offset) {
+    // That contradicts `is_finished`.
     prove joins.is_continuation(points, last, last + 1 + offset)
     prove all_joins[last + 1 + offset] == :follows(last)
   }

@@ -19,9 +19,6 @@ proof fn blank_rows_change_nothing(
   claim if lists_bad_rows(codes, layout, before, problems) {
     lists_bad_rows(codes, layout, rows, problems)
   }
-
-  prove every at in 0..before.size { identical(before[at], rows[at]) }
-  prove every row: Int { layout.is_entry(before, row) == layout.is_entry(rows, row) }
 }
 
 proof fn bad_row_is_listed(
