@@ -53,6 +53,9 @@ fn convert(options: Options) {
 fn write_map(points: [Point], all_lines: [Line], depth_unit: Text?, out: cli.File?) {
   proved require survey.has_one_utility_per_cable(points)
   proved require every line in all_lines { line.is_stretch(points) }
+  claim before geojson.write(shown, drawn, unit, _) {
+    identical(shown, points) and identical(drawn, all_lines) and unit == depth_unit
+  }
 
   io.save_or_print(
     out?.path(),
