@@ -13,7 +13,9 @@
 3. A line is never drawn across a signal loss.
 4. A depth appears only where one was measured, and a missing one stays missing.
 5. An unknown or ambiguous code is reported with its row, and never guessed at.
-6. Nothing that was traced is left off the map.
+6. Nothing that was traced is left off the map, and nothing is drawn twice.
+7. The map says where the signal was lost, and says it nowhere else.
+8. A survey that breaks no rule is never refused.
 
 ## Other rules that a user would notice
 - Codes, cable names and ids are matched exactly, so `el1` is unknown, and `EL01` isn't `EL1`.

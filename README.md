@@ -52,18 +52,47 @@ and a Point for each row. Every feature has `cable`, `utility` and `depth_unit`.
 Coordinates have no third value, so a viewer has no depth to interpolate.
 
 ## What's proved, and what's tested
-These are proved, for every survey that is accepted:
+These are proved for every survey and every set of codes.
+
+**From rows to points**
+- In an accepted survey, each row below the header that isn't blank becomes one point, in order,
+  with its own row number, id, position and code.
+- Each word of an accepted code fits exactly one code of the spec. The point's cable, utility,
+  start, end, branch target, loss and depth are just what its words say.
+- A table is refused only if it isn't CSV, lacks a good header, or has a row with the wrong number
+  of cells, a position that isn't on the globe, an unknown or ambiguous word, no cable, or several
+  cables, branches or depths. Below a good header, there's a problem at each such row's number and
+  at no other, as far as the text is CSV.
+
+**From points to lines**
 - Each segment either joins a point to the next one with the same cable name, with no end or loss
   at the first, or attaches a branch at the one point that its code names. No such segment is
-  missing from the lines.
+  missing from the lines, and none is in them twice.
 - No segment leaves a point where the signal was lost, spans a loss on its own cable, or joins two
-  cables of different utilities.
-- Each feature has its own points' positions and depths, and no depth where the point has none. A
-  branch's line has no depth at its junction.
-- Each word of a code has exactly one meaning. A point has a loss or a depth just when a word has
-  that meaning.
+  utilities.
+- The points are refused just when one breaks a rule about starts, branches or longitude 180, as
+  given above and in NOTES.md. There's a problem at the row of each such point, and at no other.
 
-These are only tested: reading the spec and the CSV, finding a word's meanings, taking the cable,
-start, end and branch from them, which surveys are accepted, the messages and their rows, the other
-properties, and writing the features out. The tests compare the whole output with a plain model's on
-generated walks, and convert 200,000 points. The survey is held in memory, at about 300 bytes a point.
+**From lines to features**
+- Each feature has its own points' positions, rows, cable, utility and depths, and no depth where
+  the point has none. A branch's line has no depth at its junction. A Point has its own id and code.
+- A Point's `signal_lost` is true just when its code has a loss. A line's `ends` is `signal_lost`
+  just when one of its own points has one, which can only be its last. It's `open` only if the
+  cable wasn't ended and has no later point. `begins` and `branches_from` match its first code.
+- `depth_unit` is the unit of every depth code in the spec.
+- A map is written only for an accepted survey, and the writer is given all its points and lines.
+
+The proofs take the claims of Stet's libraries as given, such as how CSV is split into cells and how
+a number is read. They cover runs that finish, and don't rule out a panic or running out of memory.
+
+These are only tested:
+- Reading the input files, and turning the spec's text into its codes.
+- The problems' wording, including that a row's messages name each of its bad words. Also the place
+  given for a bad header or broken CSV, printing the problems, and the exit codes.
+- That the writer puts each feature in the collection once, as JSON, and that `--out` saves all of
+  it or nothing, and never over an input.
+
+The tests compare the whole output with a plain model's on generated surveys. Those have three sets
+of codes, columns and words in any order, blank rows, ids that repeat or equal a cable's name, and
+unknown and ambiguous words. A script converts 200,000 points. The survey is held in memory, at
+about 300 bytes a point.
