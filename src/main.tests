@@ -69,6 +69,18 @@ test "a file that's cut off inside a quote gives no map of the rows before it" w
   })
 }
 
+test "ditto marks in a note don't hide the row that marks a loss" with scenarios {
+  input = "lon,lat,code,note\n0,50,EL ST,duct\n1,50,EL,\"\n2,50,EL LS,\"\n3,50,EL,\n"
+  stderr = """
+    locator: row 3: a quote in column 4 runs on into another point's row
+    locator: 1 problem, so no map was written
+
+    """
+  with_tool(() => {
+    expect run_command("codes", input) == CommandResult { exit_code: 1, stderr }
+  })
+}
+
 test "text that isn't UTF-8 is reported with its line" with scenarios {
   stderr = "locator: line 2: the text isn't UTF-8\nlocator: 1 problem, so no map was written\n"
   with_tool(() => {
