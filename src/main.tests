@@ -2,7 +2,7 @@
 import server/scenarios {
   CommandResult, check_all_or_nothing, read_file, run_command, start_command, write_file,
 }
-import ./model { Shot, Slip, Survey }
+import ./model { Shot, Slip, Stray, Survey }
 import ./samples { sample_csv, sample_spec }
 
 fn with_tool(scene: fn()) {
@@ -138,9 +138,9 @@ test "whatever fails, the saved map is the old one or the whole new one" with sc
   })
 }
 
-fn run_on(generated: Survey, slips: [Slip] = []) -> CommandResult {
+fn run_on(generated: Survey, slips: [Slip] = [], strays: [Stray] = []) -> CommandResult {
   write_file("generated", generated.paperwork.spec_text())
-  run_command("generated", input: generated.csv(slips))
+  run_command("generated", input: generated.csv(slips, strays))
 }
 
 test "the map of a generated walk matches the model" (attempt: Survey) with scenarios {
@@ -187,6 +187,19 @@ test "each unknown or ambiguous word is reported with its row, and gives no map"
     generated.expected_complaints(slips).join("\n") + "\nlocator: {count}, so no map was written\n"
   with_tool(() => {
     expect run_on(generated, slips) == CommandResult { exit_code: 1, stderr }
+  })
+}
+
+test "stray quotes give no map, even where they pair up around other rows" (
+  attempt: Survey,
+  last: Shot,
+  pair: [Stray; 2],
+  more: List<Stray>,
+) with scenarios {
+  generated = Survey { ..attempt, walk: attempt.walk + [last] }.mended()
+  with_tool(() => {
+    run = run_on(generated, strays: more + [pair[0], pair[1]])
+    expect run.exit_code == 1 and run.stdout == ""
   })
 }
 

@@ -1,6 +1,6 @@
 // A slow, plain model of the whole command. It calls none of the program's code, and finds
 // everything by searching the walk again.
-import ./paperwork { BadWord, BlankRows, Dialect, Paperwork }
+import ./paperwork { BadWord, BlankRows, Dialect, Paperwork, StrayQuote }
 
 // There are few names, so that a generated walk often returns to one.
 type Name = main | feeder | service | water
@@ -118,7 +118,10 @@ pub fn Survey.expected_complaints(self, slips: [Slip]) -> List<Text> {
   complaints
 }
 
-pub fn Survey.csv(self, slips: [Slip]) -> Text {
+// A quote that's typed in a shot's ignored column. `shot` wraps round the walk.
+pub data Stray { shot: u8, quote: StrayQuote }
+
+pub fn Survey.csv(self, slips: [Slip], strays: [Stray] = []) -> Text {
   codes = @paperwork.dialect
   var rows = @blank_rows_on_top.map(blank => "{blank.text}")
   rows.push(@paperwork.header())
@@ -129,7 +132,8 @@ pub fn Survey.csv(self, slips: [Slip]) -> Text {
         + [shot.code(codes)]
         + @bad_words(slips, at, false).map(word => word.text(codes))
     ).join(" ")
-    rows.push(@paperwork.row(@id(at) else "", longitude(at), latitude(at), code))
+    stray = strays.first_where(each => Int(each.shot) % @walk.size == at)?.quote
+    rows.push(@paperwork.row(@id(at) else "", longitude(at), latitude(at), code, stray))
   }
 
   @paperwork.file_of(rows)

@@ -68,14 +68,23 @@ pub fn Paperwork.header(self) -> Text {
 
 // The column of depths isn't a code, so it must never reach the map. Its line break isn't a new
 // row.
-pub fn Paperwork.row(self, id: Str, longitude: Str, latitude: Str, code: Str) -> Text {
-  @arrange([
-    " {id}",
-    longitude,
-    latitude,
-    " {code} ",
-    if @is_from_excel { "\"1,5\nm\"" } else { "1.5" },
-  ])
+pub fn Paperwork.row(
+  self,
+  id: Str,
+  longitude: Str,
+  latitude: Str,
+  code: Str,
+  stray: StrayQuote?,
+) -> Text {
+  usual: Str = if @is_from_excel { "\"1,5\nm\"" } else { "1.5" }
+  @arrange([" {id}", longitude, latitude, " {code} ", stray?.text else usual])
+}
+
+// A cell with a lone quote, as a logger that doesn't escape them writes it.
+pub table StrayQuote | text: Str {
+  ditto              | `"`
+  opening            | `"about 1.5`
+  inches             | `18"`
 }
 
 pub table BlankRow | text: Str {
