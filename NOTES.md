@@ -33,5 +33,7 @@
 - A point with both an end and a loss ends its cable, and its line's `ends` is `signal_lost`.
 - A segment across longitude 180 is refused. End the cable on one side, and start it on the other.
 - Rows that can't be read are reported first. Starts and branches are checked once all rows read.
+- Below the header, a cell of several lines holds another row if its last line and its first, put
+  together, have a row's number of cells, with a position or a known code in its place.
 - Headings may be in any case and order, and rows whose cells are all blank are skipped.
 - `--out` replaces its file all at once, leaves it alone after a problem, and can't be an input.

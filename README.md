@@ -28,6 +28,8 @@ and may have several codes of any kind. [examples/street.codes](examples/street.
 The points are UTF-8 CSV in the order that they were walked, with the columns `longitude` (or `lon`),
 `latitude` (or `lat`), `code` and optionally `id`. Other columns are ignored, even one of depths. A
 code is one cable's name and any other words, separated by spaces, as in `SV1 BR:103 D0.45 END`.
+A quoted cell may have several lines, but it's refused if it seems to hold another point's row, as
+happens between two ditto marks (`"`).
 
 If a row has a problem, no map is written, since that row might have marked a gap. Rows are numbered
 as in a spreadsheet:
@@ -60,9 +62,9 @@ These are proved for every survey and every set of codes.
 - Each word of an accepted code fits exactly one code of the spec. The point's cable, utility,
   start, end, branch target, loss and depth are just what its words say.
 - A table is refused only if it isn't CSV, lacks a good header, or has a row with the wrong number
-  of cells, a position that isn't on the globe, an unknown or ambiguous word, no cable, or several
-  cables, branches or depths. Below a good header, there's a problem at each such row's number and
-  at no other, as far as the text is CSV.
+  of cells, a cell that seems to hold another row, a position that isn't on the globe, an unknown or
+  ambiguous word, no cable, or several cables, branches or depths. Below a good header, there's a
+  problem at each such row's number and at no other, as far as the text is CSV.
 
 **From points to lines**
 - Each segment either joins a point to the next one with the same cable name, with no end or loss
@@ -87,12 +89,13 @@ a number is read. They cover runs that finish, and don't rule out a panic or run
 
 These are only tested:
 - Reading the input files, and turning the spec's text into its codes.
+- Telling a cell that holds another row from an ordinary note.
 - The problems' wording, including that a row's messages name each of its bad words. Also the place
   given for a bad header or broken CSV, printing the problems, and the exit codes.
 - That the writer puts each feature in the collection once, as JSON, and that `--out` saves all of
   it or nothing, and never over an input.
 
 The tests compare the whole output with a plain model's on generated surveys. Those have three sets
-of codes, columns and words in any order, blank rows, ids that repeat or equal a cable's name, and
-unknown and ambiguous words. A script converts 200,000 points. The survey is held in memory, at
-about 300 bytes a point.
+of codes, columns and words in any order, blank rows, ids that repeat or equal a cable's name, stray
+quotes, and unknown and ambiguous words. A script converts 200,000 points. The survey is held in
+memory, at about 300 bytes a point.

@@ -180,6 +180,10 @@ fn read_point(codes: CodeSpec, columns: Columns, cells: [Text], row: Int) -> Poi
     fail rejection(row, "expected {columns.count} cells, but found {cells.size}")
   }
 
+  if cells.find_where(cell => hides_row(codes, columns, cell)) is some(at) {
+    fail rejection(row, "a quote in column {at + 1} runs on into another point's row")
+  }
+
   var problems = List<Problem>()
   longitude = read_degrees(cells[columns.longitude], 180.0)
   if longitude is none {
@@ -200,6 +204,22 @@ fn read_point(codes: CodeSpec, columns: Columns, cells: [Text], row: Int) -> Poi
   (some(x), some(y)) = (longitude, latitude) else fail Rejected { problems }
   position = Position { longitude: x, latitude: y }
   Point { row, id: read_id(columns, cells), position, typed_code, code }
+}
+
+// Stray quotes in two rows of a column, such as ditto marks, make one cell of all that lies between
+// them. That's valid CSV, but a row in there may mark a loss. Such a cell begins with the end of
+// one row and ends with the start of another, so those two pieces make up a row.
+fn hides_row(codes: CodeSpec, columns: Columns, cell: Str) -> Bool {
+  proved require columns.are_in_range()
+
+  (_, some(row_start)) = cell.cut_last('\n') else return false
+  rejoined = row_start + cell.cut('\n').0
+  cells = rejoined.split(',').list()
+  if cells.size != columns.count { return false }
+
+  has_position = read_degrees(cells[columns.longitude], 180.0) is not none
+    and read_degrees(cells[columns.latitude], 90.0) is not none
+  has_position or cells[columns.code].words().any(word => not codes.meanings(word).is_empty())
 }
 
 fn read_degrees(cell: Str, limit: F64) -> F64? {

@@ -27,6 +27,17 @@ test "rows are numbered as in a spreadsheet" {
   expect points.map(point => point.row) == [3, 5]
 }
 
+test "a row between stray quotes is noticed by its position or by its code" {
+  hidden = each("1,2,XX", ",,EL")
+  expect problems_in("lon,lat,code,note\n0,0,EL ST,\"\n{hidden},\"\n")
+    == ["row 2: a quote in column 4 runs on into another point's row"]
+}
+
+test "a note may have commas, numbers and several lines" {
+  note = each("1,2,EL,", "by the gate\nold, wet, deep, sandy", "depths:\n0.5, 0.6, 0.7", "\n")
+  expect read_sample("lon,lat,code,note\n0,0,EL ST,\"{note}\"\n").size == 1
+}
+
 test "a header needs each column once" {
   expect problems_in("") == ["row 1: there is no header row"]
   expect problems_in("lon,code") == ["row 1: there is no latitude column"]

@@ -26,6 +26,7 @@ spec fn is_good_row(codes: CodeSpec, columns: Columns, cells: [Text]) -> Bool {
   opaque
   columns.are_in_range()
     and cells.size == columns.count
+    and not cells.any(cell => hides_row(codes, columns, cell))
     and (cells[columns.longitude].trim().to_float() is some(east) and -180.0 <= east <= 180.0)
     and (cells[columns.latitude].trim().to_float() is some(north) and -90.0 <= north <= 90.0)
     and field_code.is_readable(codes, cells[columns.code].trim().words().list())
