@@ -11,6 +11,11 @@ test "a spec may have comments, blank lines, CR LF and a byte-order mark" {
   ]
 }
 
+test "a comment straight after a utility isn't part of its name" {
+  codes = parse("line EL electric# the mains\nstart ST")
+  expect codes.definitions[0] == Definition { code: "EL", role: :line("electric") }
+}
+
 test "a mistake in a spec is reported with its line" {
   expect refusal("line EL") == "line 1: expected line CODE UTILITY"
   expect refusal("\nstart ST B") == "line 2: expected start CODE"
