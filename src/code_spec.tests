@@ -16,6 +16,56 @@ test "a comment straight after a utility isn't part of its name" {
   expect codes.definitions[0] == Definition { code: "EL", role: :line("electric") }
 }
 
+type Form = line | long_line | start | end | branch | lost | depth
+
+table Gap | text: Str {
+  nothing | ""
+  space   | " "
+  tab     | "\t"
+}
+
+table Remark | text: Str {
+  bare       | "#"
+  prose      | "# the mains"
+  doubled    | "## see #2"
+  old_code   | "#end X"
+}
+
+data SpecLine { form: Form, code_has_hash: Bool, gap: Gap, remark: Remark? }
+
+// Returns the line as it's typed, and what it defines.
+fn SpecLine.written(self, number: Int) -> (Text, Definition) {
+  code: Text = if @code_has_hash { "C#{number}" } else { "C{number}" }
+  (text, role): (Text, Role) = match @form {
+    :line => ("line {code} gas", :line("gas"))
+    :long_line => ("line {code} storm  water", :line("storm water"))
+    :start => ("start {code}", :start)
+    :end => ("end {code}", :end)
+    :branch => ("branch {code}", :branch)
+    :lost => ("lost {code}", :lost)
+    :depth => ("depth {code} ft", :depth("ft"))
+  }
+
+  // A # that touches a code is part of it.
+  gap = if @gap is :nothing and text.ends_with(code) { Gap.space } else { @gap }
+  (text + gap.text + (@remark?.text else ""), Definition { code, role })
+}
+
+test "a spec defines just what its lines say, whatever their comments" (drawn: List<SpecLine>) {
+  var text = "line EL electric\nstart ST\n"
+  var expected: List<Definition> = [
+    Definition { code: "EL", role: :line("electric") },
+    Definition { code: "ST", role: :start },
+  ]
+  for number, line in drawn {
+    (typed, definition) = line.written(number)
+    text.add("{typed}\n")
+    expected.push(definition)
+  }
+
+  expect parse(text).definitions == expected
+}
+
 test "a mistake in a spec is reported with its line" {
   expect refusal("line EL") == "line 1: expected line CODE UTILITY"
   expect refusal("\nstart ST B") == "line 2: expected start CODE"
