@@ -11,8 +11,9 @@ input and prints the map. It exits with 1 for a survey with problems, 2 for a ba
 or input file, and 3 if the map couldn't be written.
 
 ## The code spec
-Each line defines one code, and `#` begins a comment. A spec needs a `line` code and a `start` code,
-and may have several codes of any kind. [examples/street.codes](examples/street.codes) has them all.
+Each line defines one code. A `#` begins a comment, unless it's inside or at the end of the code, as
+in `branch BR#`. A spec needs a `line` code and a `start` code, and may have several codes of any
+kind. [examples/street.codes](examples/street.codes) has them all.
 
 | In the spec | The crew types | Meaning |
 |-|-|-|

@@ -71,9 +71,21 @@ pub fn parse(text: Str) -> CodeSpec {
   CodeSpec { definitions, depth_unit }
 }
 
+// A # begins a comment, unless it's part of the code, which is the second word, as in `branch BR#`.
 fn words_before_comment(line: Str) -> List<Str> {
-  var words = line.words().list()
-  if words.find_where(word => word.starts_with("#")) is some(comment) { words.truncate(comment) }
+  var words = List<Str>()
+  for word in line.words() {
+    if word.starts_with("#") { break }
+
+    is_code = words.size == 1
+    if not is_code and word.cut('#') is (before, some(_)) {
+      words.push(before)
+      break
+    }
+
+    words.push(word)
+  }
+
   words
 }
 
