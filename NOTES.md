@@ -6,6 +6,18 @@
   spot with no signal would get one segment too many.
 - **Should a survey with a bad row still give a map?** Here it gives none. A row that can't be read
   may be the one that marks a signal loss, so drawing around it would be a guess.
+- **Should a note that looks like a row be refused?** Here it is, though it's valid CSV, since two
+  ditto marks (`"`) would otherwise hide the rows between them, and any loss that they mark.
+- **Should text under a blank heading be refused?** Here it's ignored, like any other column. So if
+  a crew types `EL,LS` or `EL D0,65`, and a spreadsheet pads the header to fit, the line crosses the
+  loss, or the depth is 0. Refusing it would also refuse notes and row numbers that have no heading.
+- **Should a branch be allowed to pass a gap?** Here it's drawn straight from the point that it
+  names. After `SV BR:1` and `SV LS END`, another `SV BR:1` counts as a new cable, and is drawn from
+  point 1 even if the crew meant the same one, found again beyond the gap.
+- **Should the last row need a line ending?** Here it doesn't, as in any CSV. So in a file that was
+  cut short, `EL12` may be read as `EL1`, `D1.5` as `D1`, or `EL LS` as `EL`, with no warning.
+- **Should unlikely positions be refused?** Here any place on the globe is drawn, including the 0,0
+  of a receiver with no fix. Rows that were exported twice are drawn twice, if their codes fit.
 
 ## Rules that must always hold
 1. A point is joined only to its own cable, however the crew hopped between cables.
@@ -37,3 +49,4 @@
   together, have a row's number of cells, with a position or a known code in its place.
 - Headings may be in any case and order, and rows whose cells are all blank are skipped.
 - `--out` replaces its file all at once, leaves it alone after a problem, and can't be an input.
+  That isn't checked for points that come through a pipe.

@@ -71,8 +71,9 @@ These are proved for every survey and every set of codes.
 - Each segment either joins a point to the next one with the same cable name, with no end or loss
   at the first, or attaches a branch at the one point that its code names. No such segment is
   missing from the lines, and none is in them twice.
-- No segment leaves a point where the signal was lost, spans a loss on its own cable, or joins two
-  utilities.
+- No segment leaves a point where the signal was lost or joins two utilities, and none joins two
+  points of a cable across a loss between them. This goes by the codes, not by the ground: a branch
+  is drawn straight from the point that it names, even if that passes a gap in another line.
 - The points are refused just when one breaks a rule about starts, branches or longitude 180, as
   given above and in NOTES.md. There's a problem at the row of each such point, and at no other.
 
@@ -94,7 +95,7 @@ These are only tested:
 - The problems' wording, including that a row's messages name each of its bad words. Also the place
   given for a bad header or broken CSV, printing the problems, and the exit codes.
 - That the writer puts each feature in the collection once, as JSON, and that `--out` saves all of
-  it or nothing, and never over an input.
+  it or nothing, and never over an input. It can't tell which file a pipe's points came from.
 
 The tests compare the whole output with a plain model's on generated surveys. Those have three sets
 of codes, columns and words in any order, blank rows, ids that repeat or equal a cable's name, stray
