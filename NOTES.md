@@ -1,21 +1,9 @@
 # Notes
 
 ## Open questions
-- **Is a point with the lost-signal code still on the cable?** SPEC.md doesn't say. Here it is the
-  last point that had a signal: the line reaches it and stops. A crew that records the code at a
-  spot with no signal would get one segment too many.
-- **Should a survey with a bad row still give a map?** Here it gives none. A row that can't be read
-  may be the one that marks a signal loss, so drawing around it would be a guess.
-- **Should a note that looks like a row be refused?** Here it is, though it's valid CSV, since two
-  ditto marks (`"`) would otherwise hide the rows between them, and any loss that they mark.
 - **Should text under a blank heading be refused?** Here it's ignored, like any other column. So if
   a crew types `EL,LS` or `EL D0,65`, and a spreadsheet pads the header to fit, the line crosses the
   loss, or the depth is 0. Refusing it would also refuse notes and row numbers that have no heading.
-- **Should a branch be allowed to pass a gap?** Here it's drawn straight from the point that it
-  names. After `SV BR:1` and `SV LS END`, another `SV BR:1` counts as a new cable, and is drawn from
-  point 1 even if the crew meant the same one, found again beyond the gap.
-- **Should the last row need a line ending?** Here it doesn't, as in any CSV. So in a file that was
-  cut short, `EL12` may be read as `EL1`, `D1.5` as `D1`, or `EL LS` as `EL`, with no warning.
 - **Should unlikely positions be refused?** Here any place on the globe is drawn, including the 0,0
   of a receiver with no fix. Rows that were exported twice are drawn twice, if their codes fit.
 
@@ -40,6 +28,8 @@
 - Starting a cable that's still open is refused, except for a start code straight after its loss.
 - A branch needs a name other than its parent's and the same utility, and can't leave a point where
   the signal was lost.
+- A branch is drawn straight from the point that it names, even past a gap. After `SV BR:1` and
+  `SV LS END`, another `SV BR:1` is a new cable, and is drawn from point 1.
 - Ids may repeat, but a branch whose target names two earlier points is ambiguous.
 - A branch's junction has no depth on the branch's line, since it was measured on the parent.
 - A point with both an end and a loss ends its cable, and its line's `ends` is `signal_lost`.
@@ -47,6 +37,7 @@
 - Rows that can't be read are reported first. Starts and branches are checked once all rows read.
 - Below the header, a cell of several lines holds another row if its last line and its first, put
   together, have a row's number of cells, with a position or a known code in its place.
+- The last row needs no line ending.
 - Headings may be in any case and order, and rows whose cells are all blank are skipped.
 - `--out` replaces its file all at once, leaves it alone after a problem, and can't be an input.
   That isn't checked for points that come through a pipe.
