@@ -218,3 +218,35 @@ test "the README's example has a branch, a gap and missing depths" with scenario
     expect map.contains(`"begins":"after_gap","ends":"end","branches_from":null,"rows":[8,9]`)
   })
 }
+
+fn run_street(rows: [Str]) -> CommandResult {
+  write_file("street.codes", street_codes)
+  run_command("street.codes", input: rows.join("\n") + "\n")
+}
+
+fn refusal(problems: [Text]) -> CommandResult {
+  count: Text = if problems.size == 1 { "1 problem" } else { "{problems.size} problems" }
+  listed = problems.map(problem => "locator: {problem}\n").join("")
+  CommandResult { exit_code: 1, stderr: "{listed}locator: {count}, so no map was written\n" }
+}
+
+test "a loss that falls under a blank heading isn't drawn across" with scenarios {
+  rows = [
+    "id,lon,lat,code,",
+    "1,-1.258,51.752,EL ST,",
+    "2,-1.257,51.752,EL,LS",
+    "3,-1.256,51.752,EL END,",
+  ]
+  with_tool(() => {
+    expect run_street(rows)
+      == refusal(["row 3: column 5 has no heading, so its text may be part of the code"])
+  })
+}
+
+test "a depth that's split by a comma isn't read as 0" with scenarios {
+  rows = ["code,lon,lat, ", "EL ST D0,65,-1.258,51.752", "EL END,-1.257,51.752,"]
+  with_tool(() => {
+    expect run_street(rows)
+      == refusal(["row 2: column 4 has no heading, so its text may be part of the code"])
+  })
+}
