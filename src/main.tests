@@ -161,6 +161,7 @@ test "just the rows that the model refuses are reported, and give no map" (
 ) with scenarios {
   var generated = attempt.mended()
   generated.walk.extend(unchecked)
+  generated = generated.undamaged()
   refused = generated.refused_rows()
   with_tool(() => {
     run = run_on(generated)
@@ -182,12 +183,20 @@ test "each unknown or ambiguous word is reported with its row, and gives no map"
 ) with scenarios {
   generated = Survey { ..attempt, walk: attempt.walk + [last] }.mended()
   slips = [slip] + more
-  count: Text = if more.is_empty() { "1 problem" } else { "{slips.size} problems" }
-  stderr =
-    generated.expected_complaints(slips).join("\n") + "\nlocator: {count}, so no map was written\n"
   with_tool(() => {
-    expect run_on(generated, slips) == CommandResult { exit_code: 1, stderr }
+    expect run_on(generated, slips) == refusal(generated.expected_complaints(slips))
   })
+}
+
+test "each damaged row is reported, along with bad words and before starts and branches" (
+  attempt: Survey,
+  last: Shot,
+  slips: List<Slip>,
+) with scenarios {
+  generated = Survey { ..attempt, walk: attempt.walk + [last] }
+  complaints = generated.expected_complaints(slips)
+  if complaints.is_empty() { return }
+  with_tool(() => { expect run_on(generated, slips) == refusal(complaints) })
 }
 
 test "stray quotes give no map, even where they pair up around other rows" (

@@ -1,6 +1,6 @@
 // A slow, plain model of the whole command. It calls none of the program's code, and finds
 // everything by searching the walk again.
-import ./paperwork { BadWord, BlankRows, Dialect, Paperwork, StrayQuote }
+import ./paperwork { BadWord, BlankRows, Dialect, Jottings, Paperwork, StrayQuote }
 
 // There are few names, so that a generated walk often returns to one.
 type Name = main | feeder | service | water
@@ -47,6 +47,7 @@ pub data Shot {
   uses_second_codes: Bool,
   first_word: u8,  // The code's words are rotated by this many places.
   blank_rows_above: BlankRows,
+  jottings: Jottings,
 }
 
 fn Shot.ends(self) -> Bool { @stop is :end | :lost_and_end }
@@ -107,11 +108,18 @@ fn Survey.bad_words(self, slips: [Slip], at: Int, comes_first: Bool) -> List<Bad
     .map(slip => slip.word)
 }
 
+// Returns what's wrong with the rows that can't be read.
 pub fn Survey.expected_complaints(self, slips: [Slip]) -> List<Text> {
   var complaints = List<Text>()
-  for at in 0..@walk.size {
+  for at, shot in @walk {
+    if @paperwork.spilled_column(shot.jottings) is some(column) {
+      complaints.push(
+        "row {@row(at)}: column {column} has no heading, so its text may be part of the code"
+      )
+    }
+
     for word in @bad_words(slips, at, true) + @bad_words(slips, at, false) {
-      complaints.push("locator: row {@row(at)}: {@paperwork.complaint(word)}")
+      complaints.push("row {@row(at)}: {@paperwork.complaint(word)}")
     }
   }
 
@@ -133,7 +141,9 @@ pub fn Survey.csv(self, slips: [Slip], strays: [Stray] = []) -> Text {
         + @bad_words(slips, at, false).map(word => word.text(codes))
     ).join(" ")
     stray = strays.first_where(each => Int(each.shot) % @walk.size == at)?.quote
-    rows.push(@paperwork.row(@id(at) else "", longitude(at), latitude(at), code, stray))
+    rows.push(
+      @paperwork.row(@id(at) else "", longitude(at), latitude(at), code, shot.jottings, stray)
+    )
   }
 
   @paperwork.file_of(rows)
@@ -179,11 +189,22 @@ pub fn Survey.refused_rows(self) -> List<Int> {
   rows
 }
 
-// Makes the walk valid, by changing the mark of each shot that would be refused.
+fn Survey.undo_damage(edit self, at: Int) {
+  if @paperwork.spilled_column(@walk[at].jottings) is not none { @walk[at].jottings = Jottings {} }
+}
+
+// Makes every row readable, and leaves the starts and branches as they are.
+pub fn Survey.undamaged(take self) -> Survey {
+  for at in 0..@walk.size { @undo_damage(at) }
+  self
+}
+
+// Makes the walk valid, by also changing the mark of each shot that would be refused.
 pub fn Survey.mended(take self) -> Survey {
   for at in 0..@walk.size {
     if not @accepts(at) { @walk[at].mark = :plain }
     if not @accepts(at) { @walk[at].mark = :start }
+    @undo_damage(at)
   }
 
   self

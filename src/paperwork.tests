@@ -8,15 +8,18 @@ pub table Dialect | main: Str | service: Str | water: Str | start: Str | end: St
   foreign | "Ström" | "H"  | "VA-" | "A"  | "Z"   | "von" | "weg#" | "T" | "cm" | "6\" main"
 }
 
-type Column = id | longitude | latitude | code | depth
+// The last two have a blank heading.
+type Column = id | longitude | latitude | code | depth | margin | padding
 
 type Headings = short | long | shouted
 
 pub data Paperwork {
   dialect: Dialect,
   is_spec_reversed: Bool,
-  column_ranks: [u8; 5],  // The columns are sorted by these.
+  column_ranks: [u8; 7],  // The columns are sorted by these.
   has_ids: Bool,
+  margin_heading: Blank?,  // Where one of these two is none, its column is left out.
+  padding_heading: Blank?,
   headings: Headings,
   is_from_excel: Bool,  // It has a byte-order mark, and CR LF.
 }
@@ -49,21 +52,30 @@ pub fn Paperwork.file_of(self, lines: [Text]) -> Text {
   if @is_from_excel { "\u{feff}" + lines.join("\r\n") + "\r\n" } else { lines.join("\n") }
 }
 
+fn Paperwork.columns(self) -> List<Column> {
+  Column.all
+    .filter(column => match column {
+      :id => @has_ids
+      :margin => @margin_heading is not none
+      :padding => @padding_heading is not none
+      :longitude | :latitude | :code | :depth => true
+    })
+    .sorted_by(column => @column_ranks[Int(column)])
+}
+
 // Takes a cell for each of the cases of Column.
 fn Paperwork.arrange(self, cells: [Str]) -> Text {
-  columns = Column.all.filter(column => @has_ids or column is not :id)
-  columns
-    .sorted_by(column => @column_ranks[Int(column)])
-    .map(column => "{cells[Int(column)]}")
-    .join(",")
+  @columns().map(column => "{cells[Int(column)]}").join(",")
 }
 
 pub fn Paperwork.header(self) -> Text {
-  match @headings {
-    :short => @arrange(["id", "lon", "lat", "code", "depth"])
-    :long => @arrange(["Id", "Longitude", "Latitude", "\"Code\"", "\"Depth, guessed\""])
-    :shouted => @arrange([" ID", "LON ", " LATITUDE ", "CODE", "Z"])
+  named: List<Str> = match @headings {
+    :short => ["id", "lon", "lat", "code", "depth"]
+    :long => ["Id", "Longitude", "Latitude", "\"Code\"", "\"Depth, guessed\""]
+    :shouted => [" ID", "LON ", " LATITUDE ", "CODE", "Z"]
   }
+
+  @arrange(named + [@margin_heading?.text else "", @padding_heading?.text else ""])
 }
 
 // The column of depths isn't a code, so it must never reach the map. Its line break isn't a new
@@ -74,10 +86,49 @@ pub fn Paperwork.row(
   longitude: Str,
   latitude: Str,
   code: Str,
+  jottings: Jottings,
   stray: StrayQuote?,
 ) -> Text {
   usual: Str = if @is_from_excel { "\"1,5\nm\"" } else { "1.5" }
-  @arrange([" {id}", longitude, latitude, " {code} ", stray?.text else usual])
+  @arrange([
+    " {id}",
+    longitude,
+    latitude,
+    " {code} ",
+    stray?.text else usual,
+    jottings.margin.text(),
+    jottings.padding.text(),
+  ])
+}
+
+table Blank | text: Str {
+  empty     | ""
+  spaces    | "  "
+  no_break  | "\u{a0}"
+}
+
+type Jotting = blank(Blank) | loss | decimals
+
+table Jotting.text(self) -> Str {
+  :blank(blank) => blank.text
+  :loss         => "LS"
+  :decimals     => " 65"
+}
+
+// What a row has under the two blank headings.
+pub data Jottings { margin: Jotting = :blank(:empty), padding: Jotting = :blank(:empty) }
+
+// Returns the number of the first column after the codes that has text and no heading.
+pub fn Paperwork.spilled_column(self, jottings: Jottings) -> Int? {
+  var is_past_codes = false
+  for at, column in @columns() {
+    has_text = (column is :margin and jottings.margin is not :blank(_))
+      or (column is :padding and jottings.padding is not :blank(_))
+    if is_past_codes and has_text { return at + 1 }
+    if column is :code { is_past_codes = true }
+  }
+
+  none
 }
 
 // A cell with a lone quote, as a logger that doesn't escape them writes it.
