@@ -1,9 +1,6 @@
 # Notes
 
 ## Open questions
-- **Should text under a blank heading be refused?** Here it's ignored, like any other column. So if
-  a crew types `EL,LS` or `EL D0,65`, and a spreadsheet pads the header to fit, the line crosses the
-  loss, or the depth is 0. Refusing it would also refuse notes and row numbers that have no heading.
 - **Should unlikely positions be refused?** Here any place on the globe is drawn, including the 0,0
   of a receiver with no fix. Rows that were exported twice are drawn twice, if their codes fit.
 
@@ -16,6 +13,8 @@
 6. Nothing that was traced is left off the map, and nothing is drawn twice.
 7. The map says where the signal was lost, and says it nowhere else.
 8. A survey that breaks no rule is never refused.
+9. No map is written from a survey with text under a blank heading to the right of its codes, and
+   each such row is named.
 
 ## Other rules that a user would notice
 - Codes, cable names and ids are matched exactly, so `el1` is unknown, and `EL01` isn't `EL1`.
@@ -38,6 +37,8 @@
 - Below the header, a cell of several lines holds another row if its last line and its first, put
   together, have a row's number of cells, with a position or a known code in its place.
 - The last row needs no line ending.
+- A heading or a cell is blank if it has only spaces of any kind, such as tabs and no-break spaces.
+- A row with text under several blank headings right of its code is reported once, at the first.
 - Headings may be in any case and order, and rows whose cells are all blank are skipped.
 - `--out` replaces its file all at once, leaves it alone after a problem, and can't be an input.
   That isn't checked for points that come through a pipe.

@@ -32,6 +32,10 @@ code is one cable's name and any other words, separated by spaces, as in `SV1 BR
 A quoted cell may have several lines, but it's refused if it seems to hold another point's row, as
 happens between two ditto marks (`"`).
 
+These signs of a damaged export are refused too:
+- Text under a blank heading anywhere to the right of the code column, as a comma in `EL,LS` or
+  `D0,65` leaves it. Columns with no heading to the left of the codes are ignored.
+
 If a row has a problem, no map is written, since that row might have marked a gap. Rows are numbered
 as in a spreadsheet:
 

@@ -259,3 +259,42 @@ test "a depth that's split by a comma isn't read as 0" with scenarios {
       == refusal(["row 2: column 4 has no heading, so its text may be part of the code"])
   })
 }
+
+fn street_map(features: [Text]) -> CommandResult {
+  stdout = `{"type":"FeatureCollection","features":[` + "\n{features.join(",\n")}\n]}\n"
+  CommandResult { stdout }
+}
+
+fn street_feature(kind: Str, cable: Str, coordinates: Str, properties: Str) -> Text {
+  utility: Str = if cable == "GAS" { "gas" } else { "electric" }
+  "\{\"type\":\"Feature\",\"geometry\":\{\"type\":\"{kind}\",\"coordinates\":[{coordinates}]},"
+    + "\"properties\":\{\"cable\":\"{cable}\",\"utility\":\"{utility}\",{properties},"
+    + `"depth_unit":"m"}}`
+}
+
+fn street_line(cable: Str, coordinates: Str, ends: Str, rows: Str, depths: Str) -> Text {
+  properties = "\"begins\":\"start\",\"ends\":\"{ends}\",\"branches_from\":null,"
+    + "\"rows\":[{rows}],\"depths\":[{depths}]"
+  street_feature("LineString", cable, coordinates, properties)
+}
+
+fn street_point(row: Int, id: Str, coordinates: Str, code: Str, depth: Str = "null") -> Text {
+  properties =
+    "\"row\":{row},\"id\":{id},\"code\":\"{code}\",\"signal_lost\":false,\"depth\":{depth}"
+  street_feature("Point", code.cut(' ').0, coordinates, properties)
+}
+
+test "row numbers with no heading, notes with one and blank padding are ignored" with scenarios {
+  rows = [
+    ",id,lon,lat,code,note,",
+    "0,1,-1.258,51.752,EL ST D0.65,by the gate,",
+    "1,2,-1.257,51.752,EL END,, ",
+  ]
+  with_tool(() => {
+    expect run_street(rows) == street_map([
+      street_line("EL", "[-1.258,51.752],[-1.257,51.752]", "end", "2,3", "0.65,null"),
+      street_point(2, `"1"`, "-1.258,51.752", "EL ST D0.65", depth: "0.65"),
+      street_point(3, `"2"`, "-1.257,51.752", "EL END"),
+    ])
+  })
+}

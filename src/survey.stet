@@ -19,7 +19,16 @@ table Heading | names: List<Text> {
   code        | ["code"]
 }
 
-data Columns { count: Size, id: Size?, longitude: Size, latitude: Size, code: Size }
+data Columns {
+  count: Size,
+  id: Size?,
+  longitude: Size,
+  latitude: Size,
+  code: Size,
+  // Those right of the code with a blank heading. A comma in a code moves the rest of its row to
+  // the right, and a spreadsheet pads the header to fit, so the cells still add up.
+  padding: List<Size>,
+}
 
 // Returns the points in the order that they were walked, or fails with the problems of every row.
 pub fn read(codes: CodeSpec, text: Str) -> List<Point> {
@@ -127,13 +136,16 @@ fn find_columns(header: [Text], row: Int) -> Columns {
     rejected.problems.size > 0 and every columns: Columns { not columns.describes(header) }
   }
 
-  Columns {
-    count: header.size,
-    id: find_column(header, row, :id),
-    longitude: require_column(header, row, :longitude),
-    latitude: require_column(header, row, :latitude),
-    code: require_column(header, row, :code),
+  id = find_column(header, row, :id)
+  longitude = require_column(header, row, :longitude)
+  latitude = require_column(header, row, :latitude)
+  code = require_column(header, row, :code)
+  var padding = List<Size>()
+  for at in code + 1..header.size {
+    if header[at].is_blank() { padding.push(at) }
   }
+
+  Columns { count: header.size, id, longitude, latitude, code, padding }
 }
 
 fn require_column(header: [Text], row: Int, heading: Heading) -> Size {
@@ -185,6 +197,11 @@ fn read_point(codes: CodeSpec, columns: Columns, cells: [Text], row: Int) -> Poi
   }
 
   var problems = List<Problem>()
+  if columns.padding.first_where(at => not cells[at].is_blank()) is some(at) {
+    message = "column {at + 1} has no heading, so its text may be part of the code"
+    problems.push(problem.at_row(row, message))
+  }
+
   longitude = read_degrees(cells[columns.longitude], 180.0)
   if longitude is none {
     problems.push(problem.at_row(row, "the longitude isn't a number from -180 to 180"))
@@ -202,6 +219,8 @@ fn read_point(codes: CodeSpec, columns: Columns, cells: [Text], row: Int) -> Poi
   }
 
   (some(x), some(y)) = (longitude, latitude) else fail Rejected { problems }
+  if not problems.is_empty() { fail Rejected { problems } }
+
   position = Position { longitude: x, latitude: y }
   Point { row, id: read_id(columns, cells), position, typed_code, code }
 }

@@ -13,12 +13,16 @@ spec fn Columns.describes(self, header: [Text]) -> Bool {
     and is_column(header, ["longitude", "lon"], @longitude)
     and is_column(header, ["latitude", "lat"], @latitude)
     and is_column(header, ["code"], @code)
+    and every at: Size {
+      @padding.has(at) == (@code < at < header.size and header[at].is_blank())
+    }
 }
 
 spec fn Columns.are_in_range(self) -> Bool {
   @longitude < @count
     and @latitude < @count
     and @code < @count
+    and (every at in @padding { at < @count })
     and if @id is some(at) { at < @count }
 }
 
@@ -27,6 +31,7 @@ spec fn is_good_row(codes: CodeSpec, columns: Columns, cells: [Text]) -> Bool {
   columns.are_in_range()
     and cells.size == columns.count
     and not cells.any(cell => hides_row(codes, columns, cell))
+    and (every at in columns.padding { cells[at].is_blank() })
     and (cells[columns.longitude].trim().to_float() is some(east) and -180.0 <= east <= 180.0)
     and (cells[columns.latitude].trim().to_float() is some(north) and -90.0 <= north <= 90.0)
     and field_code.is_readable(codes, cells[columns.code].trim().words().list())
