@@ -298,3 +298,22 @@ test "row numbers with no heading, notes with one and blank padding are ignored"
     ])
   })
 }
+
+test "a point with no fix doesn't draw its cable out to 0,0" with scenarios {
+  rows = ["id,lon,lat,code", "1,-1.258,51.752,EL ST", "2,-0.0,0.000,EL", "3,-1.256,51.752,EL END"]
+  with_tool(() => {
+    expect run_street(rows) == refusal(["row 3: the position is 0,0, so the receiver had no fix"])
+  })
+}
+
+test "a point may be on the prime meridian or the equator" with scenarios {
+  rows = ["lon,lat,code", "0,51.477,EL ST", "0.001,51.477,EL END", "32.58,0,GAS ST END"]
+  with_tool(() => {
+    expect run_street(rows) == street_map([
+      street_line("EL", "[0,51.477],[0.001,51.477]", "end", "2,3", "null,null"),
+      street_point(2, "null", "0,51.477", "EL ST"),
+      street_point(3, "null", "0.001,51.477", "EL END"),
+      street_point(4, "null", "32.58,0", "GAS ST END"),
+    ])
+  })
+}
