@@ -1,6 +1,6 @@
 // A slow, plain model of the whole command. It calls none of the program's code, and finds
 // everything by searching the walk again.
-import ./paperwork { BadWord, BlankRows, Dialect, Jottings, Paperwork, StrayQuote }
+import ./paperwork { BadWord, BlankRows, Dialect, Jottings, Notation, Paperwork, StrayQuote }
 
 // There are few names, so that a generated walk often returns to one.
 type Name = main | feeder | service | water
@@ -35,6 +35,9 @@ type Mark = plain | start | branch(Label) | start_and_branch(Label)
 // A point's own id is that of its position in the walk.
 type Id = own | missing | other(Label)
 
+// A shot's own longitude or latitude is that of its position in the walk.
+type Degrees = own | zero | minus_zero
+
 // Two cases mean the same, so that more of the generated lines are long.
 type Stop = carry_on | keep_going | end | lost | lost_and_end
 
@@ -44,6 +47,9 @@ pub data Shot {
   stop: Stop,
   quarter_metres: u8?,
   id: Id,
+  east: Degrees,
+  north: Degrees,
+  notation: Notation,
   uses_second_codes: Bool,
   first_word: u8,  // The code's words are rotated by this many places.
   blank_rows_above: BlankRows,
@@ -76,12 +82,13 @@ fn Shot.code(self, codes: Dialect) -> Text {
   (words[first..] + words[..first]).join(" ")
 }
 
-fn longitude(at: Int) -> Text { "{F64(at) / 8.0}" }
-fn latitude(at: Int) -> Text { "{50.0 - F64(at) / 16.0}" }
-fn position(at: Int) -> Text { "{longitude(at)},{latitude(at)}" }
-
 fn json_text(text: Text?) -> Text {
   if text is some(plain) { `"` + plain.replace(`"`, `\"`) + `"` } else { "null" }
+}
+
+// Interpolation alone would drop the sign of a zero.
+fn json_number(number: F64) -> Text {
+  if number.bits() == (-0.0).bits() { "-0.0" } else { "{number}" }
 }
 
 pub data Survey { paperwork: Paperwork, blank_rows_on_top: BlankRows, walk: List<Shot> }
@@ -93,6 +100,22 @@ fn Survey.id(self, at: Int) -> Text? {
     :missing => none
     :other(label) => label.text(@paperwork.dialect)
   }
+}
+
+fn Degrees.value(self, at: Int, first: F64, step: F64) -> F64 {
+  match self {
+    :own => first + F64(at) * step
+    :zero => 0.0
+    :minus_zero => -0.0
+  }
+}
+
+fn Survey.longitude(self, at: Int) -> F64 { @walk[at].east.value(at, 0.0, 0.125) }
+fn Survey.latitude(self, at: Int) -> F64 { @walk[at].north.value(at, 50.0, -0.0625) }
+fn Survey.lacks_fix(self, at: Int) -> Bool { @longitude(at) == 0.0 and @latitude(at) == 0.0 }
+
+fn Survey.position(self, at: Int) -> Text {
+  "{json_number(@longitude(at))},{json_number(@latitude(at))}"
 }
 
 fn Survey.row(self, at: Int) -> Int {
@@ -118,6 +141,10 @@ pub fn Survey.expected_complaints(self, slips: [Slip]) -> List<Text> {
       )
     }
 
+    if @lacks_fix(at) {
+      complaints.push("row {@row(at)}: the position is 0,0, so the receiver had no fix")
+    }
+
     for word in @bad_words(slips, at, true) + @bad_words(slips, at, false) {
       complaints.push("row {@row(at)}: {@paperwork.complaint(word)}")
     }
@@ -141,9 +168,9 @@ pub fn Survey.csv(self, slips: [Slip], strays: [Stray] = []) -> Text {
         + @bad_words(slips, at, false).map(word => word.text(codes))
     ).join(" ")
     stray = strays.first_where(each => Int(each.shot) % @walk.size == at)?.quote
-    rows.push(
-      @paperwork.row(@id(at) else "", longitude(at), latitude(at), code, shot.jottings, stray)
-    )
+    longitude = shot.notation.write(json_number(@longitude(at)))
+    latitude = shot.notation.write(json_number(@latitude(at)))
+    rows.push(@paperwork.row(@id(at) else "", longitude, latitude, code, shot.jottings, stray))
   }
 
   @paperwork.file_of(rows)
@@ -191,6 +218,7 @@ pub fn Survey.refused_rows(self) -> List<Int> {
 
 fn Survey.undo_damage(edit self, at: Int) {
   if @paperwork.spilled_column(@walk[at].jottings) is not none { @walk[at].jottings = Jottings {} }
+  if @lacks_fix(at) { @walk[at].north = :own }
 }
 
 // Makes every row readable, and leaves the starts and branches as they are.
@@ -255,7 +283,7 @@ fn Survey.line_from(self, first: Int) -> Text? {
   rows = path.map(at => "{@row(at)}").join(",")
   properties = "\"begins\":\"{begins}\",\"ends\":\"{ends}\",\"branches_from\":{parent},"
     + "\"rows\":[{rows}],\"depths\":[{depths.join(",")}]"
-  @feature("LineString", path.map(at => "[{position(at)}]").join(","), shot, properties)
+  @feature("LineString", path.map(at => "[{@position(at)}]").join(","), shot, properties)
 }
 
 pub fn Survey.expected_map(self) -> Text {
@@ -268,7 +296,7 @@ pub fn Survey.expected_map(self) -> Text {
     properties = "\"row\":{@row(at)},\"id\":{json_text(@id(at))},"
       + "\"code\":{json_text(shot.code(@paperwork.dialect))},"
       + "\"signal_lost\":{shot.is_lost()},\"depth\":{shot.depth()}"
-    features.push("\n{@feature("Point", position(at), shot, properties)}")
+    features.push("\n{@feature("Point", @position(at), shot, properties)}")
   }
 
   `{"type":"FeatureCollection","features":[` + features.join(",") + "\n]}\n"

@@ -101,6 +101,16 @@ pub fn Paperwork.row(
   ])
 }
 
+pub type Notation = shortest | padded | exponent
+
+pub fn Notation.write(self, shortest: Str) -> Text {
+  match self {
+    :shortest => shortest
+    :padded => if shortest.contains(".") { " {shortest}00" } else { " {shortest}.000" }
+    :exponent => if shortest.starts_with("-") { "{shortest}e0" } else { "+{shortest}E0" }
+  }
+}
+
 table Blank | text: Str {
   empty     | ""
   spaces    | "  "
