@@ -1,8 +1,7 @@
 # Notes
 
 ## Open questions
-- **Should unlikely positions be refused?** Here any place on the globe is drawn, including the 0,0
-  of a receiver with no fix. Rows that were exported twice are drawn twice, if their codes fit.
+- **Should rows that were exported twice be refused?** Here they're drawn twice, if their codes fit.
 
 ## Rules that must always hold
 1. A point is joined only to its own cable, however the crew hopped between cables.
@@ -13,8 +12,8 @@
 6. Nothing that was traced is left off the map, and nothing is drawn twice.
 7. The map says where the signal was lost, and says it nowhere else.
 8. A survey that breaks no rule is never refused.
-9. No map is written from a survey with text under a blank heading to the right of its codes, and
-   each such row is named.
+9. No map is written from a survey with text under a blank heading to the right of its codes, or
+   a point at 0,0, and each such row is named.
 
 ## Other rules that a user would notice
 - Codes, cable names and ids are matched exactly, so `el1` is unknown, and `EL01` isn't `EL1`.

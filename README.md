@@ -35,6 +35,7 @@ happens between two ditto marks (`"`).
 These signs of a damaged export are refused too:
 - Text under a blank heading anywhere to the right of the code column, as a comma in `EL,LS` or
   `D0,65` leaves it. Columns with no heading to the left of the codes are ignored.
+- A longitude and a latitude that are both zero, which is what a receiver with no fix records.
 
 If a row has a problem, no map is written, since that row might have marked a gap. Rows are numbered
 as in a spreadsheet:

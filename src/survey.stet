@@ -212,6 +212,10 @@ fn read_point(codes: CodeSpec, columns: Columns, cells: [Text], row: Int) -> Poi
     problems.push(problem.at_row(row, "the latitude isn't a number from -90 to 90"))
   }
 
+  if longitude == 0.0 and latitude == 0.0 {
+    problems.push(problem.at_row(row, "the position is 0,0, so the receiver had no fix"))
+  }
+
   typed_code = cells[columns.code].trim()
   code = field_code.read(codes, typed_code.words().list()) catch BadCode(bad) {
     for each in bad.problems { problems.push(problem.at_row(row, each.message())) }

@@ -35,7 +35,7 @@ test "a row between stray quotes is noticed by its position or by its code" {
 
 test "a note may have commas, numbers and several lines" {
   note = each("1,2,EL,", "by the gate\nold, wet, deep, sandy", "depths:\n0.5, 0.6, 0.7", "\n")
-  expect read_sample("lon,lat,code,note\n0,0,EL ST,\"{note}\"\n").size == 1
+  expect read_sample("lon,lat,code,note\n0,1,EL ST,\"{note}\"\n").size == 1
 }
 
 test "a header needs each column once" {
@@ -50,8 +50,14 @@ test "a position has to be on the globe" {
     == ["row 2: the longitude isn't a number from -180 to 180"]
 }
 
+test "a position too small to tell from 0,0 has no fix, and the next larger one is fine" {
+  expect problems_in("lon,lat,code\n{each("1e-999", "-1e-999", ".0", "00.")},0,EL")
+    == ["row 2: the position is 0,0, so the receiver had no fix"]
+  expect problems_in("lon,lat,code\n5e-324,0,EL\n0,-5e-324,EL").is_empty()
+}
+
 test "every row's problems are reported, up to where the CSV is broken" {
-  expect problems_in("lon,lat,code\n0,91,XX\n0,0\n0,0,EL\n0,0,\n0,0,\"EL") == [
+  expect problems_in("lon,lat,code\n0,91,XX\n0,0\n0,1,EL\n0,1,\n0,0,\"EL") == [
     "row 2: the latitude isn't a number from -90 to 90",
     `row 2: unknown code "XX"`,
     "row 3: expected 3 cells, but found 2",

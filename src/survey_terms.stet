@@ -34,6 +34,8 @@ spec fn is_good_row(codes: CodeSpec, columns: Columns, cells: [Text]) -> Bool {
     and (every at in columns.padding { cells[at].is_blank() })
     and (cells[columns.longitude].trim().to_float() is some(east) and -180.0 <= east <= 180.0)
     and (cells[columns.latitude].trim().to_float() is some(north) and -90.0 <= north <= 90.0)
+    and not (cells[columns.longitude].trim().to_float() == 0.0
+      and cells[columns.latitude].trim().to_float() == 0.0)
     and field_code.is_readable(codes, cells[columns.code].trim().words().list())
 }
 
