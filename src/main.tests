@@ -317,3 +317,65 @@ test "a point may be on the prime meridian or the equator" with scenarios {
     ])
   })
 }
+
+test "exports that overlap don't draw a line back across a gap" with scenarios {
+  overlap: List<Str> = ["2,-1.257,51.752,EL LS", "3,-1.256,51.752,EL", "4,-1.255,51.752,EL"]
+  first: List<Str> = ["id,lon,lat,code", "1,-1.258,51.752,EL ST"]
+  with_tool(() => {
+    expect run_street(first + overlap + overlap + ["5,-1.254,51.752,EL END"]) == refusal([
+      "row 6: this repeats row 3",
+      "row 7: this repeats row 4",
+      "row 8: this repeats row 5",
+    ])
+  })
+}
+
+test "a repeat may be written differently, and have another note" with scenarios {
+  rows = [
+    "id,lon,lat,code,note",
+    "1,-1.258,51.752,EL ST,",
+    "2,-1.257,51.752,EL,kerb",
+    "3,-1.256,51.752,EL,",
+    "2,-1.2570,51.75200, EL ,verge",
+  ]
+  with_tool(() => {
+    expect run_street(rows) == refusal(["row 5: this repeats row 3"])
+  })
+}
+
+test "rows that differ in code or position, or have no id, aren't repeats" with scenarios {
+  rows = [
+    "id,lon,lat,code",
+    "1,-1.258,51.752,EL ST",
+    "1,-1.258,51.752,GAS ST",
+    "2,-1.257,51.752,EL",
+    "2,-1.256,51.752,EL",
+    ",-1.256,51.753,GAS",
+    ",-1.256,51.753,GAS",
+  ]
+  unmeasured = "null,null,null"
+  with_tool(() => {
+    expect run_street(rows) == street_map([
+      street_line(
+        "EL",
+        "[-1.258,51.752],[-1.257,51.752],[-1.256,51.752]",
+        "open",
+        "2,4,5",
+        unmeasured,
+      ),
+      street_line(
+        "GAS",
+        "[-1.258,51.752],[-1.256,51.753],[-1.256,51.753]",
+        "open",
+        "3,6,7",
+        unmeasured,
+      ),
+      street_point(2, `"1"`, "-1.258,51.752", "EL ST"),
+      street_point(3, `"1"`, "-1.258,51.752", "GAS ST"),
+      street_point(4, `"2"`, "-1.257,51.752", "EL"),
+      street_point(5, `"2"`, "-1.256,51.752", "EL"),
+      street_point(6, "null", "-1.256,51.753", "GAS"),
+      street_point(7, "null", "-1.256,51.753", "GAS"),
+    ])
+  })
+}
