@@ -2,7 +2,7 @@
 import server/scenarios {
   CommandResult, check_all_or_nothing, read_file, run_command, start_command, write_file,
 }
-import ./model { Shot, Slip, Stray, Survey }
+import ./model { Paste, Shot, Slip, Stray, Survey }
 import ./samples { sample_csv, sample_spec }
 
 fn with_tool(scene: fn()) {
@@ -155,24 +155,28 @@ fn reported_rows(stderr: Str) -> List<Int> {
   stderr.lines().filter_map(line => (try line.strip_prefix("locator: row ")).cut(':').0.to_int())
 }
 
+fn expect_modeled_answer(generated: Survey, slips: [Slip] = []) {
+  run = run_on(generated, slips)
+  complaints = generated.expected_complaints(slips)
+  refused = generated.refused_rows()
+  if not complaints.is_empty() {
+    expect run == refusal(complaints)
+  } else if refused.is_empty() {
+    expect run == CommandResult { stdout: generated.expected_map() }
+  } else {
+    expect run.exit_code == 1 and run.stdout == ""
+    expect reported_rows(run.stderr) == refused
+    expect run.stderr.lines().size == refused.size + 1
+  }
+}
+
 test "just the rows that the model refuses are reported, and give no map" (
   attempt: Survey,
   unchecked: List<Shot>,
 ) with scenarios {
   var generated = attempt.mended()
   generated.walk.extend(unchecked)
-  generated = generated.undamaged()
-  refused = generated.refused_rows()
-  with_tool(() => {
-    run = run_on(generated)
-    if refused.is_empty() {
-      expect run == CommandResult { stdout: generated.expected_map() }
-    } else {
-      expect run.exit_code == 1 and run.stdout == ""
-      expect reported_rows(run.stderr) == refused
-      expect run.stderr.lines().size == refused.size + 1
-    }
-  })
+  with_tool(() => expect_modeled_answer(generated.undamaged()))
 }
 
 test "each unknown or ambiguous word is reported with its row, and gives no map" (
@@ -194,9 +198,19 @@ test "each damaged row is reported, along with bad words and before starts and b
   slips: List<Slip>,
 ) with scenarios {
   generated = Survey { ..attempt, walk: attempt.walk + [last] }
-  complaints = generated.expected_complaints(slips)
-  if complaints.is_empty() { return }
-  with_tool(() => { expect run_on(generated, slips) == refusal(complaints) })
+  with_tool(() => expect_modeled_answer(generated, slips))
+}
+
+test "a row that's pasted again is refused just when it's the same point" (
+  attempt: Survey,
+  last: Shot,
+  pastes: List<Paste>,
+  slip: Slip?,
+) with scenarios {
+  var generated = Survey { ..attempt, walk: attempt.walk + [last] }.mended()
+  for paste in pastes { generated.paste(paste) }
+  slips: List<Slip> = if slip is some(typed) { [typed] } else { [] }
+  with_tool(() => expect_modeled_answer(generated, slips))
 }
 
 test "stray quotes give no map, even where they pair up around other rows" (

@@ -36,7 +36,7 @@ type Mark = plain | start | branch(Label) | start_and_branch(Label)
 type Id = own | missing | other(Label)
 
 // A shot's own longitude or latitude is that of its position in the walk.
-type Degrees = own | zero | minus_zero
+type Degrees = own | zero | minus_zero | of(Position)
 
 // Two cases mean the same, so that more of the generated lines are long.
 type Stop = carry_on | keep_going | end | lost | lost_and_end
@@ -105,6 +105,7 @@ fn Survey.id(self, at: Int) -> Text? {
 fn Degrees.value(self, at: Int, first: F64, step: F64) -> F64 {
   match self {
     :own => first + F64(at) * step
+    :of(other) => first + F64(other) * step
     :zero => 0.0
     :minus_zero => -0.0
   }
@@ -131,6 +132,45 @@ fn Survey.bad_words(self, slips: [Slip], at: Int, comes_first: Bool) -> List<Bad
     .map(slip => slip.word)
 }
 
+// One of the first shots, exported again. It may be written differently, or differ in one thing.
+pub data Paste { of: Position, change: Change?, notation: Notation, jottings: Jottings }
+
+type Change = id(Id) | east(Degrees) | north(Degrees) | stop(Stop) | first_word(u8)
+
+pub fn Survey.paste(edit self, paste: Paste) {
+  at = paste.of % @walk.size
+  var shot = Shot { ..@walk[at], notation: paste.notation, jottings: paste.jottings }
+  if shot.id is :own { shot.id = :other(:point(at)) }
+  if shot.east is :own { shot.east = :of(at) }
+  if shot.north is :own { shot.north = :of(at) }
+  match paste.change {
+    none => {}
+    some(:id(id)) => shot.id = id
+    some(:east(east)) => shot.east = east
+    some(:north(north)) => shot.north = north
+    some(:stop(stop)) => shot.stop = stop
+    some(:first_word(first_word)) => shot.first_word = first_word
+  }
+
+  @walk.push(shot)
+}
+
+// Returns the first shot that this one repeats. A shot with a bad word isn't a point.
+fn Survey.original(self, slips: [Slip], at: Int) -> Int? {
+  id = try @id(at)
+  for earlier in 0..at {
+    if @id(earlier) == id
+        and @longitude(earlier) == @longitude(at)
+        and @latitude(earlier) == @latitude(at)
+        and @walk[earlier].code(@paperwork.dialect) == @walk[at].code(@paperwork.dialect)
+        and not slips.any(slip => [earlier, at].has(Int(slip.shot) % @walk.size)) {
+      return earlier
+    }
+  }
+
+  none
+}
+
 // Returns what's wrong with the rows that can't be read.
 pub fn Survey.expected_complaints(self, slips: [Slip]) -> List<Text> {
   var complaints = List<Text>()
@@ -147,6 +187,10 @@ pub fn Survey.expected_complaints(self, slips: [Slip]) -> List<Text> {
 
     for word in @bad_words(slips, at, true) + @bad_words(slips, at, false) {
       complaints.push("row {@row(at)}: {@paperwork.complaint(word)}")
+    }
+
+    if @original(slips, at) is some(first) {
+      complaints.push("row {@row(at)}: this repeats row {@row(first)}")
     }
   }
 
@@ -219,6 +263,7 @@ pub fn Survey.refused_rows(self) -> List<Int> {
 fn Survey.undo_damage(edit self, at: Int) {
   if @paperwork.spilled_column(@walk[at].jottings) is not none { @walk[at].jottings = Jottings {} }
   if @lacks_fix(at) { @walk[at].north = :own }
+  if @original([], at) is not none { @walk[at].id = :missing }
 }
 
 // Makes every row readable, and leaves the starts and branches as they are.
