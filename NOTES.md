@@ -1,7 +1,7 @@
 # Notes
 
 ## Open questions
-- **Should rows that were exported twice be refused?** Here they're drawn twice, if their codes fit.
+None.
 
 ## Rules that must always hold
 1. A point is joined only to its own cable, however the crew hopped between cables.
@@ -12,8 +12,8 @@
 6. Nothing that was traced is left off the map, and nothing is drawn twice.
 7. The map says where the signal was lost, and says it nowhere else.
 8. A survey that breaks no rule is never refused.
-9. No map is written from a survey with text under a blank heading to the right of its codes, or
-   a point at 0,0, and each such row is named.
+9. No map is written from a survey with text under a blank heading to the right of its codes, a
+   repeated point, or a point at 0,0, and each such row is named.
 
 ## Other rules that a user would notice
 - Codes, cable names and ids are matched exactly, so `el1` is unknown, and `EL01` isn't `EL1`.
@@ -38,6 +38,11 @@
 - The last row needs no line ending.
 - A heading or a cell is blank if it has only spaces of any kind, such as tabs and no-break spaces.
 - A row with text under several blank headings right of its code is reported once, at the first.
+- A row is checked for being a repeat once its position and code can be read. It can repeat, or be
+  repeated by, a row that's refused for having no fix or text under a blank heading.
+- In finding repeats, `-0` is `0`. Spaces around an id or a code don't count, but the spaces and
+  the order of the words inside a code do, so `LS EL` doesn't repeat `EL LS`.
+- A row with the wrong number of cells, or one that holds another row, is reported for that alone.
 - Headings may be in any case and order, and rows whose cells are all blank are skipped.
 - `--out` replaces its file all at once, leaves it alone after a problem, and can't be an input.
   That isn't checked for points that come through a pipe.

@@ -35,6 +35,8 @@ happens between two ditto marks (`"`).
 These signs of a damaged export are refused too:
 - Text under a blank heading anywhere to the right of the code column, as a comma in `EL,LS` or
   `D0,65` leaves it. Columns with no heading to the left of the codes are ignored.
+- A row with an id that has the same id, position and code as an earlier point, as when overlapping
+  exports are pasted together. Positions are compared as numbers, and other columns don't count.
 - A longitude and a latitude that are both zero, which is what a receiver with no fix records.
 
 If a row has a problem, no map is written, since that row might have marked a gap. Rows are numbered
@@ -104,5 +106,5 @@ These are only tested:
 
 The tests compare the whole output with a plain model's on generated surveys. Those have three sets
 of codes, columns and words in any order, blank rows, ids that repeat or equal a cable's name, stray
-quotes, and unknown and ambiguous words. A script converts 200,000 points. The survey is held in
-memory, at about 300 bytes a point.
+quotes, and unknown and ambiguous words. A script converts 200,000 points, and finds the one repeat
+among a million with the same id. The survey is held in memory, at about 400 bytes a point.

@@ -30,6 +30,10 @@ data Columns {
   padding: List<Size>,
 }
 
+// What a repeated row has in common with its original. A key can't hold a float, so the position
+// is kept as bits.
+data Identity { id: Text, longitude: u64, latitude: u64, typed_code: Text }
+
 // Returns the points in the order that they were walked, or fails with the problems of every row.
 pub fn read(codes: CodeSpec, text: Str) -> List<Point> {
   // No row is dropped, repeated, moved or mixed with another.
@@ -95,7 +99,7 @@ fn read_entries(
       and blames_bad_rows(codes, text, reader.seen, layout, rejected.problems)
   }
 
-  var points = List<Point>(), problems = List<Problem>()
+  var points = List<Point>(), problems = List<Problem>(), first_rows = Map<Identity, Int>()
   loop {
     // `reader.seen` has the rows so far, and the points and problems account for all of them.
     invariant reader.is_reading(text) and layout.fits(reader.seen.rows)
@@ -112,7 +116,8 @@ fn read_entries(
 
     spec above = reader.seen.rows[..reader.row_number - 1]
     proof blank_rows_change_nothing(codes, layout, before, above, points, problems)
-    point = read_point(codes, columns, reader.records.row, reader.row_number) catch rejected {
+    cells = reader.records.row
+    point = read_point(codes, columns, cells, reader.row_number, edit first_rows) catch rejected {
       proof bad_row_is_listed(codes, layout, reader.seen.rows, problems, rejected.problems)
       problems.extend(rejected.problems)
       continue
@@ -177,7 +182,14 @@ fn rejection(row: Int, message: Str) -> Rejected {
   Rejected { problems: [problem.at_row(row, message)] }
 }
 
-fn read_point(codes: CodeSpec, columns: Columns, cells: [Text], row: Int) -> Point {
+// A point goes into `first_rows` even if its row is damaged, so that its repeats are reported too.
+fn read_point(
+  codes: CodeSpec,
+  columns: Columns,
+  cells: [Text],
+  row: Int,
+  edit first_rows: Map<Identity, Int>,
+) -> Point {
   proved require columns.are_in_range()
   claim succeeds == is_good_row(codes, columns, cells)
   claim if succeeds {
@@ -223,10 +235,23 @@ fn read_point(codes: CodeSpec, columns: Columns, cells: [Text], row: Int) -> Poi
   }
 
   (some(x), some(y)) = (longitude, latitude) else fail Rejected { problems }
-  if not problems.is_empty() { fail Rejected { problems } }
+  id = read_id(columns, cells)
+  if id is some(named) {
+    identity = Identity { id: named, longitude: bits_of(x), latitude: bits_of(y), typed_code }
+    if first_rows.get(identity) is some(first) {
+      problems.push(problem.at_row(row, "this repeats row {first}"))
+    } else {
+      first_rows.put(identity, row)
+    }
+  }
 
-  position = Position { longitude: x, latitude: y }
-  Point { row, id: read_id(columns, cells), position, typed_code, code }
+  if not problems.is_empty() { fail Rejected { problems } }
+  Point { row, id, position: Position { longitude: x, latitude: y }, typed_code, code }
+}
+
+// Zero and minus zero are the only two floats that are equal and have different bits.
+fn bits_of(degrees: F64) -> u64 {
+  if degrees == 0.0 { 0 } else { degrees.bits() }
 }
 
 // Stray quotes in two rows of a column, such as ditto marks, make one cell of all that lies between

@@ -26,3 +26,17 @@ expect_count 22000 '"type":"LineString"'
 expect_count 1000 '"begins":"start","ends":"signal_lost"'
 expect_count 1000 '"begins":"after_gap","ends":"open"'
 expect_count 20000 '"begins":"branch"'
+
+# A million points with one id are told apart by their positions, and the one repeat is found.
+awk 'BEGIN {
+  print "id,lon,lat,code"
+  for (n = 0; n < 1000000; n++) printf "7,%.3f,%.3f,EL\n", n % 1000 / 8, 1 + int(n / 1000) / 16
+  print "7,0.1250,1,EL"
+}' > points
+
+code=0
+"$PROGRAM" codes points > map 2> errors || code=$?
+printf 'locator: row 1000002: this repeats row 3\nlocator: 1 problem, so no map was written\n' \
+  | diff - errors
+test "$code" = 1
+test ! -s map
