@@ -69,10 +69,13 @@ These are proved for every survey and every set of codes.
   with its own row number, id, position and code.
 - Each word of an accepted code fits exactly one code of the spec. The point's cable, utility,
   start, end, branch target, loss and depth are just what its words say.
-- A table is refused only if it isn't CSV, lacks a good header, or has a row with the wrong number
-  of cells, a cell that seems to hold another row, a position that isn't on the globe, an unknown or
-  ambiguous word, no cable, or several cables, branches or depths. Below a good header, there's a
-  problem at each such row's number and at no other, as far as the text is CSV.
+- An accepted survey has no text under a blank heading to the right of its codes, no point at 0,0,
+  and no two points with the same id, position and code, unless they have no id.
+- A table is refused only if it isn't CSV, lacks a good header, or has a row with one of those three
+  faults, the wrong number of cells, a cell that seems to hold another row, a position that isn't on
+  the globe, an unknown or ambiguous word, no cable, or several cables, branches or depths. Below a
+  good header, there's a problem at each such row's number and at no other, as far as the text is
+  CSV. Of two rows that are the same point, the later one is the repeat.
 
 **From points to lines**
 - Each segment either joins a point to the next one with the same cable name, with no end or loss
@@ -99,12 +102,14 @@ a number is read. They cover runs that finish, and don't rule out a panic or run
 These are only tested:
 - Reading the input files, and turning the spec's text into its codes.
 - Telling a cell that holds another row from an ordinary note.
-- The problems' wording, including that a row's messages name each of its bad words. Also the place
-  given for a bad header or broken CSV, printing the problems, and the exit codes.
+- The problems' wording, including that a row's messages name each of its bad words, the column with
+  no heading and the first row that it repeats. Also the place given for a bad header or broken CSV,
+  printing the problems, and the exit codes.
 - That the writer puts each feature in the collection once, as JSON, and that `--out` saves all of
   it or nothing, and never over an input. It can't tell which file a pipe's points came from.
 
 The tests compare the whole output with a plain model's on generated surveys. Those have three sets
 of codes, columns and words in any order, blank rows, ids that repeat or equal a cable's name, stray
-quotes, and unknown and ambiguous words. A script converts 200,000 points, and finds the one repeat
-among a million with the same id. The survey is held in memory, at about 400 bytes a point.
+quotes, unknown and ambiguous words, columns with no heading, zeros in positions, and rows that are
+pasted in again. A script converts 200,000 points, and finds the one repeat among a million with the
+same id. The survey is held in memory, at about 400 bytes a point.

@@ -47,6 +47,11 @@ pub fn read(codes: CodeSpec, text: Str) -> List<Point> {
 
   claim if succeeds { has_one_utility_per_cable(result) }
 
+  // No point with an id is there twice, and none is at 0,0.
+  claim if succeeds {
+    has_no_repeats(result) and every point in result { point.has_fix() }
+  }
+
   // A good table is never refused, and each bad row is reported by its number.
   claim if fails Rejected(rejected) {
     rejected.problems.size > 0 and any seen: Sheet {
@@ -61,6 +66,7 @@ pub fn read(codes: CodeSpec, text: Str) -> List<Point> {
   spec layout = Layout { header_row: reader.row_number, columns }
   points = read_entries(codes, columns, edit reader, proof_only(text))
   proof names_decide_utilities(codes, layout, reader.seen.rows, points)
+  proof points_are_undamaged(codes, layout, reader.seen.rows, points)
   points
 }
 
@@ -105,6 +111,7 @@ fn read_entries(
     invariant reader.is_reading(text) and layout.fits(reader.seen.rows)
     invariant if problems.is_empty() { are_points_of(codes, layout, reader.seen.rows, points) }
     invariant lists_bad_rows(codes, layout, reader.seen.rows, problems)
+    invariant indexes_points(codes, layout, reader.seen.rows, first_rows)
 
     spec before = reader.seen.rows
     has_row = reader.next(text) catch e {
@@ -115,7 +122,8 @@ fn read_entries(
     if not has_row { break }
 
     spec above = reader.seen.rows[..reader.row_number - 1]
-    proof blank_rows_change_nothing(codes, layout, before, above, points, problems)
+    proof blank_rows_change_nothing(codes, layout, before, above, points, problems, first_rows)
+    proof repeat_is_found(codes, layout, reader.seen.rows, first_rows)
     cells = reader.records.row
     point = read_point(codes, columns, cells, reader.row_number, edit first_rows) catch rejected {
       proof bad_row_is_listed(codes, layout, reader.seen.rows, problems, rejected.problems)
@@ -190,8 +198,15 @@ fn read_point(
   row: Int,
   edit first_rows: Map<Identity, Int>,
 ) -> Point {
+  spec key = identity_in(codes, columns, cells)
+  spec is_repeat = key is some(found) and (old first_rows).has(found)
   proved require columns.are_in_range()
-  claim succeeds == is_good_row(codes, columns, cells)
+  claim succeeds == (is_sound(codes, columns, cells) and not is_repeat)
+  claim every other: Identity {
+    first_rows.get(other)
+      == if key == other and not is_repeat { some(row) } else { (old first_rows).get(other) }
+  }
+
   claim if succeeds {
     result.row == row and is_point_of(codes, columns, cells, result)
   }

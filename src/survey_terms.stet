@@ -26,23 +26,56 @@ spec fn Columns.are_in_range(self) -> Bool {
     and if @id is some(at) { at < @count }
 }
 
-spec fn is_good_row(codes: CodeSpec, columns: Columns, cells: [Text]) -> Bool {
+// Whether the row's position and code can be read.
+spec fn has_point(codes: CodeSpec, columns: Columns, cells: [Text]) -> Bool {
   opaque
   columns.are_in_range()
     and cells.size == columns.count
     and not cells.any(cell => hides_row(codes, columns, cell))
-    and (every at in columns.padding { cells[at].is_blank() })
-    and (cells[columns.longitude].trim().to_float() is some(east) and -180.0 <= east <= 180.0)
-    and (cells[columns.latitude].trim().to_float() is some(north) and -90.0 <= north <= 90.0)
-    and not (cells[columns.longitude].trim().to_float() == 0.0
-      and cells[columns.latitude].trim().to_float() == 0.0)
+    and (number_in(cells[columns.longitude]) is some(east) and -180.0 <= east <= 180.0)
+    and (number_in(cells[columns.latitude]) is some(north) and -90.0 <= north <= 90.0)
     and field_code.is_readable(codes, cells[columns.code].trim().words().list())
+}
+
+spec fn number_in(cell: Str) -> F64? { cell.trim().to_float() }
+
+// Whether the row has a point, with a fix and with no text under a blank heading after its code.
+spec fn is_sound(codes: CodeSpec, columns: Columns, cells: [Text]) -> Bool {
+  opaque
+  has_point(codes, columns, cells)
+    and (every at in columns.padding { cells[at].is_blank() })
+    and not (number_in(cells[columns.longitude]) == 0.0
+      and number_in(cells[columns.latitude]) == 0.0)
+}
+
+// Whether both rows have a point with an id, and agree in id, position and code.
+spec fn are_same_point(codes: CodeSpec, columns: Columns, one: [Text], other: [Text]) -> Bool {
+  opaque
+  has_point(codes, columns, one)
+    and has_point(codes, columns, other)
+    and (columns.id is some(at) and one[at].trim() != "" and one[at].trim() == other[at].trim())
+    and number_in(one[columns.longitude]) == number_in(other[columns.longitude])
+    and number_in(one[columns.latitude]) == number_in(other[columns.latitude])
+    and one[columns.code].trim() == other[columns.code].trim()
+}
+
+// The key that the row's point is kept under, if it has a point with an id.
+spec fn identity_in(codes: CodeSpec, columns: Columns, cells: [Text]) -> Identity? {
+  opaque
+  if not has_point(codes, columns, cells) { return none }
+
+  Identity {
+    id: try read_id(columns, cells),
+    longitude: bits_of(try number_in(cells[columns.longitude])),
+    latitude: bits_of(try number_in(cells[columns.latitude])),
+    typed_code: cells[columns.code].trim(),
+  }
 }
 
 // Whether the point has this row's position, id and code.
 spec fn is_point_of(codes: CodeSpec, columns: Columns, cells: [Text], point: Point) -> Bool {
   opaque
-  is_good_row(codes, columns, cells)
+  is_sound(codes, columns, cells)
     and identical(cells[columns.longitude].trim().to_float(), some(point.position.longitude))
     and identical(cells[columns.latitude].trim().to_float(), some(point.position.latitude))
     and (if columns.id is some(at) and cells[at].trim() != "" {
@@ -69,11 +102,41 @@ spec fn Layout.is_entry(self, rows: [Row], row: Int) -> Bool {
   0 <= @header_row < row <= rows.size and rows[row - 1].is_filled()
 }
 
+// Whether the row is sound, and doesn't repeat a point above it.
+spec fn Layout.is_good(self, codes: CodeSpec, rows: [Row], row: Int) -> Bool {
+  @is_entry(rows, row)
+    and is_sound(codes, @columns, rows[row - 1].cells)
+    and every earlier in 1..row {
+      if @is_entry(rows, earlier) {
+        not are_same_point(codes, @columns, rows[earlier - 1].cells, rows[row - 1].cells)
+      }
+    }
+}
+
+// Whether `first_rows` has the identity of each of these rows, and no other.
+spec fn indexes_points(
+  codes: CodeSpec,
+  layout: Layout,
+  rows: [Row],
+  first_rows: Map<Identity, Int>,
+) -> Bool {
+  (every identity, row in first_rows {
+    layout.is_entry(rows, row)
+      and identity_in(codes, layout.columns, rows[row - 1].cells) == identity
+  })
+    and every row in 1..=rows.size {
+      if layout.is_entry(rows, row)
+          and identity_in(codes, layout.columns, rows[row - 1].cells) is some(identity) {
+        first_rows.has(identity)
+      }
+    }
+}
+
 // Whether each row below the header that isn't blank has one point, in order, and no other has any.
 spec fn are_points_of(codes: CodeSpec, layout: Layout, rows: [Row], points: [Point]) -> Bool {
   (every at in 1..points.size { points[at - 1].row < points[at].row })
     and (every point in points {
-      layout.is_entry(rows, point.row)
+      layout.is_good(codes, rows, point.row)
         and is_point_of(codes, layout.columns, rows[point.row - 1].cells, point)
     })
     and every row in 1..=rows.size {
@@ -93,6 +156,21 @@ pub spec fn has_one_utility_per_cable(points: [Point]) -> Bool {
   }
 }
 
+spec fn Point.has_fix(self) -> Bool { @position.longitude != 0.0 or @position.latitude != 0.0 }
+
+spec fn Point.repeats(self, other: Point) -> Bool {
+  @id is not none
+    and @id == other.id
+    and @position == other.position
+    and @typed_code == other.typed_code
+}
+
+spec fn has_no_repeats(points: [Point]) -> Bool {
+  every at, point in points {
+    every earlier in 0..at { not point.repeats(points[earlier]) }
+  }
+}
+
 // Whether these first rows show that the text has no header with the columns that a survey needs.
 spec fn lacks_header(text: Str, seen: Sheet) -> Bool {
   seen.begins(text)
@@ -106,8 +184,7 @@ spec fn lacks_header(text: Str, seen: Sheet) -> Bool {
 spec fn lists_bad_rows(codes: CodeSpec, layout: Layout, rows: [Row], problems: [Problem]) -> Bool {
   every row: Int {
     problem.names_row(problems, row)
-      == (layout.is_entry(rows, row)
-        and not is_good_row(codes, layout.columns, rows[row - 1].cells))
+      == (layout.is_entry(rows, row) and not layout.is_good(codes, rows, row))
   }
 }
 
