@@ -118,10 +118,7 @@ proof fn points_are_undamaged(codes: CodeSpec, layout: Layout, rows: [Row], poin
   claim every point in points { point.has_fix() }
   claim has_no_repeats(points)
 
-  prove every point in points { point.has_fix() } by {
-    unfold is_point_of(codes, layout.columns, rows[point.row - 1].cells, point)
-    unfold is_sound(codes, layout.columns, rows[point.row - 1].cells)
-  }
+  prove every point in points { point.has_fix() }
 
   prove every at, point in points {
     every earlier in 0..at { not point.repeats(points[earlier]) }
