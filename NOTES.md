@@ -9,7 +9,8 @@ None.
 3. A line is never drawn across a signal loss.
 4. A depth appears only where one was measured, and a missing one stays missing.
 5. An unknown or ambiguous code is reported with its row, and never guessed at.
-6. Nothing that was traced is left off the map, and nothing is drawn twice.
+6. Nothing that was traced is left off the map, and nothing is drawn twice. Rows with no id count as
+   separate points, however alike they are.
 7. The map says where the signal was lost, and says it nowhere else.
 8. A survey that breaks no rule is never refused.
 9. No map is written from a survey with text under a blank heading to the right of its codes, a
@@ -35,7 +36,6 @@ None.
 - Rows that can't be read are reported first. Starts and branches are checked once all rows read.
 - Below the header, a cell of several lines holds another row if its last line and its first, put
   together, have a row's number of cells, with a position or a known code in its place.
-- The last row needs no line ending.
 - A heading or a cell is blank if it has only spaces of any kind, such as tabs and no-break spaces.
 - A row with text under several blank headings right of its code is reported once, at the first.
 - A row is checked for being a repeat once its position and code can be read. It can repeat, or be

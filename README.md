@@ -46,6 +46,15 @@ as in a spreadsheet:
     locator: row 3: unknown code "LZ"
     locator: 1 problem, so no map was written
 
+### Damage that isn't noticed
+These can't be told from a good survey, and the program doesn't guess at them. Each can give a wrong
+map with no warning, so check the export for them:
+- A code that spills into a column with a heading. If a note column comes next, `EL,LS` can be read
+  as `EL` with the note `LS`, and the line then crosses the loss.
+- Repeated rows with no id. They're drawn again, if their codes fit.
+- A file that's cut short in its last code. `EL12` may be read as `EL1`, `D1.5` as `D1`, or `EL LS`
+  as `EL`, since the last row needs no line ending.
+
 ## The map
 The map is a FeatureCollection. It has a LineString for each unbroken stretch of two or more points,
 and a Point for each row. Every feature has `cable`, `utility` and `depth_unit`.

@@ -65,3 +65,28 @@ test "every row's problems are reported, up to where the CSV is broken" {
     "line 6: a quote isn't closed",
   ]
 }
+
+test "damage that can't be told from a good survey isn't guessed at" {
+  expect read_sample("lon,lat,code,note\n1,2,EL,ST\n").map(point => point.typed_code) == ["EL"]
+  expect read_sample("lon,lat,code\n1,2,EL\n1,2,EL\n").map(point => point.row) == [2, 3]
+  expect read_sample("lon,lat,code\n1,2,EL12 ST\n1,3,EL1").map(point => point.typed_code)
+    == ["EL12 ST", "EL1"]
+}
+
+test "a repeat goes by the numbers in a position, and by the text of an id and a code" {
+  rows = [
+    "id,lon,lat,code", "1,0,2,EL ST", "01,0,2,EL ST", "1,0,2,EL  ST", "1,0,2,ST EL", "1,2,0,EL ST",
+    " 1,-0,2.0,EL ST ", "1,0,2,EL ST",
+  ]
+  expect problems_in(rows.join("\n")) == ["row 7: this repeats row 2", "row 8: this repeats row 2"]
+}
+
+test "one kind of damage doesn't hide another, or an unknown code" {
+  expect problems_in("id,lon,lat,code,,\n1,1,2,EL,a,b\n1,1,2,EL,,\n1,0,0,XX,,c\n") == [
+    "row 2: column 5 has no heading, so its text may be part of the code",
+    "row 3: this repeats row 2",
+    "row 4: column 6 has no heading, so its text may be part of the code",
+    "row 4: the position is 0,0, so the receiver had no fix",
+    `row 4: unknown code "XX"`,
+  ]
+}
