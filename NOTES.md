@@ -15,21 +15,36 @@ None.
 8. A survey that breaks no rule is never refused.
 9. No map is written from a survey with text under a blank heading to the right of its codes, a
    repeated point, or a point at 0,0, and each such row is named.
+10. A row with no cable never starts, ends, breaks or bridges a cable. It's on a line only as the
+    first position of a branch that names it, and a mark is never on a line.
+11. Every object is on the map once, where it was shot, and a depth measured at one with no cable
+    appears on no line.
+12. With a spec that defines no object, every survey gets the same map as it did before there were
+    objects, or is refused at the same rows.
 
 ## Other rules that a user would notice
-- Codes, cable names and ids are matched exactly, so `el1` is unknown, and `EL01` isn't `EL1`.
+- Codes, names and ids are matched exactly, so `el1` is unknown, and `EL01` isn't `EL1`.
 - No code takes precedence: with `line D drain` and `depth D1 m`, the word `D12` is ambiguous.
 - A spec can't define a code twice, or mix units of depth. Depths are never converted.
 - A depth is digits with an optional point. `D0` is a measured depth of zero.
-- Every row names exactly one cable, and has at most one depth and one branch. So a point that's on
-  no cable is refused, and two cables in one trench need a row each.
+- Every row names a cable or an object, and has at most one cable, object, depth and branch. So two
+  cables in one trench need a row each.
+- A code whose words don't go together gets one message. Two objects come first, then a mark that
+  isn't alone, then an asset that needs a cable.
+- A code with an unknown or ambiguous word is reported for those words, and for a mark among the
+  rest, but for nothing else about its words.
 - A cable has to begin with a start or a branch code, so that a mistyped number is reported.
 - Starting a cable that's still open is refused, except for a start code straight after its loss.
-- A branch needs a name other than its parent's and the same utility, and can't leave a point where
-  the signal was lost.
+- A branch from a cable needs a name other than its parent's and the same utility, and can't leave a
+  point where the signal was lost. That goes for an asset on a cable too, even at the cable's end.
+- A cable that's still open can't branch from an asset, even after a loss.
+- A branch from a mark is reported as that, even if its cable is still open.
 - A branch is drawn straight from the point that it names, even past a gap. After `SV BR:1` and
   `SV LS END`, another `SV BR:1` is a new cable, and is drawn from point 1.
-- Ids may repeat, but a branch whose target names two earlier points is ambiguous.
+- Ids may repeat, but a branch whose target names two earlier points is ambiguous. So `BR:MH1` is
+  ambiguous if `MH1` is also the id of any row but the latest with that object.
+- An object's name means just its latest row. If a branch can't leave that, no earlier one is tried.
+- Each row with an object gets a Point of its own, even if the object's name was used before.
 - A branch's junction has no depth on the branch's line, since it was measured on the parent.
 - A point with both an end and a loss ends its cable, and its line's `ends` is `signal_lost`.
 - A segment across longitude 180 is refused. End the cable on one side, and start it on the other.
