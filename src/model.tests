@@ -30,7 +30,7 @@ fn Label.text(self, codes: Dialect) -> Text {
   }
 }
 
-type Mark = plain | start | branch(Label) | start_and_branch(Label)
+type Beginning = plain | start | branch(Label) | start_and_branch(Label)
 
 // A point's own id is that of its position in the walk.
 type Id = own | missing | other(Label)
@@ -43,7 +43,7 @@ type Stop = carry_on | keep_going | end | lost | lost_and_end
 
 pub data Shot {
   name: Name,
-  mark: Mark,
+  beginning: Beginning,
   stop: Stop,
   quarter_metres: u8?,
   id: Id,
@@ -60,7 +60,7 @@ fn Shot.ends(self) -> Bool { @stop is :end | :lost_and_end }
 fn Shot.is_lost(self) -> Bool { @stop is :lost | :lost_and_end }
 
 fn Shot.target(self, codes: Dialect) -> Text? {
-  match @mark {
+  match @beginning {
     :plain | :start => none
     :branch(label) | :start_and_branch(label) => label.text(codes)
   }
@@ -73,7 +73,7 @@ fn Shot.depth(self) -> Text {
 fn Shot.code(self, codes: Dialect) -> Text {
   suffix: Str = if @uses_second_codes { "!" } else { "" }
   var words: List<Text> = [@name.text(codes)]
-  if @mark is :start | :start_and_branch(_) { words.push("{codes.start}{suffix}") }
+  if @beginning is :start | :start_and_branch(_) { words.push("{codes.start}{suffix}") }
   if @target(codes) is some(target) { words.push("{codes.branch}{target}") }
   if @ends() { words.push("{codes.end}{suffix}") }
   if @is_lost() { words.push("{codes.lost}{suffix}") }
@@ -241,8 +241,8 @@ fn Survey.junction(self, at: Int) -> Int? {
 fn Survey.accepts(self, at: Int) -> Bool {
   shot = @walk[at]
   tip = @open_tip(at)
-  if shot.mark is :plain { return tip is not none }
-  if shot.mark is :start { return tip?.is_lost() else true }
+  if shot.beginning is :plain { return tip is not none }
+  if shot.beginning is :start { return tip?.is_lost() else true }
 
   parent = @walk[@junction(at) else return false]
   tip is none
@@ -272,11 +272,11 @@ pub fn Survey.undamaged(take self) -> Survey {
   self
 }
 
-// Makes the walk valid, by also changing the mark of each shot that would be refused.
+// Makes the walk valid, by also changing the beginning of each shot that would be refused.
 pub fn Survey.mended(take self) -> Survey {
   for at in 0..@walk.size {
-    if not @accepts(at) { @walk[at].mark = :plain }
-    if not @accepts(at) { @walk[at].mark = :start }
+    if not @accepts(at) { @walk[at].beginning = :plain }
+    if not @accepts(at) { @walk[at].beginning = :start }
     @undo_damage(at)
   }
 
@@ -304,10 +304,10 @@ fn Survey.feature(self, kind: Str, coordinates: Str, shot: Shot, properties: Str
 fn Survey.line_from(self, first: Int) -> Text? {
   shot = @walk[first]
   is_after_gap = @open_tip(first)?.is_lost() else false
-  if shot.mark is :plain and not is_after_gap { return none }
+  if shot.beginning is :plain and not is_after_gap { return none }
 
   var path = List<Int>(), depths = List<Text>(), ends: Str = "open", parent = "null"
-  var begins: Str = if shot.mark is :start { "start" } else { "after_gap" }
+  var begins: Str = if shot.beginning is :start { "start" } else { "after_gap" }
   if @junction(first) is some(at) {
     path.push(at)
     depths.push("null")
