@@ -3,7 +3,14 @@
 const depth_units: List<Text> = ["m", "cm", "mm", "ft", "in"]
 
 // What a code does to the point that it's typed on.
-pub type Role = line(utility: Text) | start | end | branch | lost | depth(unit: Text)
+pub type Role =
+  | line(utility: Text)
+  | start
+  | end
+  | branch
+  | lost
+  | depth(unit: Text)
+  | asset(object_type: Text)
 
 pub data Definition { code: Text, role: Role }
 
@@ -13,8 +20,18 @@ pub data CodeSpec { definitions: List<Definition>, depth_unit: Text? }
 // A cable's name is its line code, with any number after it, such as EL or EL2.
 pub data Cable { name: Text, utility: Text }
 
+// An object's name is its code, with any number after it, such as MH or MH12.
+pub data Object { name: Text, object_type: Text }
+
 // One way to read a word of a field code.
-pub type Meaning = cable(Cable) | start | end | branch(target: Text) | lost | depth(F64)
+pub type Meaning =
+  | cable(Cable)
+  | start
+  | end
+  | branch(target: Text)
+  | lost
+  | depth(F64)
+  | object(Object)
 
 pub fn Meaning.as_cable(self) -> Cable? {
   if self is :cable(cable) { cable } else { none }
@@ -26,6 +43,10 @@ pub fn Meaning.as_branch(self) -> Text? {
 
 pub fn Meaning.as_depth(self) -> F64? {
   if self is :depth(depth) { depth } else { none }
+}
+
+pub fn Meaning.as_object(self) -> Object? {
+  if self is :object(object) { object } else { none }
 }
 
 pub type SpecError = bad_line(number: Int, reason: Text) | missing_role(keyword: Text)
@@ -97,6 +118,7 @@ fn parse_definition(words: [Str], line_number: Int) -> Definition {
     ["branch", code] => Definition { code, role: :branch }
     ["lost", code] => Definition { code, role: :lost }
     ["depth", code, unit] if depth_units.has(unit) => Definition { code, role: :depth(unit) }
+    ["asset", code, _, ..] => Definition { code, role: :asset(words[2..].join(" ")) }
     else => fail SpecError.bad_line(line_number, "expected {expected_form(words[0])}")
   }
 }
@@ -108,13 +130,14 @@ table expected_form(keyword: Str) -> Str {
   "branch" => "branch CODE"
   "lost"   => "lost CODE"
   "depth"  => "depth CODE UNIT, where UNIT is m, cm, mm, ft or in"
-  else     => "line, start, end, branch, lost or depth"
+  "asset"  => "asset CODE TYPE"
+  else     => "line, start, end, branch, lost, depth or asset"
 }
 
 // Whether the word is this code, followed by just what its role allows.
 spec fn Definition.fits(self, word: Str) -> Bool {
   word.strip_prefix(@code) is some(suffix) and match @role {
-    :line(_) => every byte in suffix.bytes { '0' <= byte <= '9' }
+    :line(_) | :asset(_) => every byte in suffix.bytes { '0' <= byte <= '9' }
     :start | :end | :lost => word == @code
     :branch => word != @code
     :depth(_) => (every byte in suffix.bytes { '0' <= byte <= '9' or byte == '.' })
@@ -134,6 +157,7 @@ spec fn Definition.gives(self, word: Str, meaning: Meaning) -> Bool {
       and word.strip_prefix(@code) is some(suffix)
       and suffix.to_float() is some(typed)
       and identical(depth, typed)
+    :object(object) => @role == :asset(object.object_type) and object.name == word
   }
 }
 
@@ -168,6 +192,7 @@ fn Definition.meaning_of(self, word: Str) -> Meaning? {
     :branch if not suffix.is_empty() => :branch(suffix)
     :lost if suffix.is_empty() => :lost
     :depth(_) => :depth(try parse_depth(suffix))
+    :asset(object_type) if is_all_digits(suffix) => :object(Object { name: word, object_type })
     else => none
   }
 }

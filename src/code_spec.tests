@@ -16,7 +16,7 @@ test "a comment straight after a utility isn't part of its name" {
   expect codes.definitions[0] == Definition { code: "EL", role: :line("electric") }
 }
 
-type Form = line | long_line | start | end | branch | lost | depth
+type Form = line | long_line | start | end | branch | lost | depth | asset
 
 table Gap | text: Str {
   nothing | ""
@@ -44,6 +44,7 @@ fn SpecLine.written(self, number: Int) -> (Text, Definition) {
     :branch => ("branch {code}", :branch)
     :lost => ("lost {code}", :lost)
     :depth => ("depth {code} ft", :depth("ft"))
+    :asset => ("asset {code} stop  valve", :asset("stop valve"))
   }
 
   // A # that touches a code is part of it.
@@ -69,8 +70,10 @@ test "a spec defines just what its lines say, whatever their comments" (drawn: L
 test "a mistake in a spec is reported with its line" {
   expect refusal("line EL") == "line 1: expected line CODE UTILITY"
   expect refusal("\nstart ST B") == "line 2: expected start CODE"
-  expect refusal("polygon P") == "line 1: expected line, start, end, branch, lost or depth"
+  expect refusal("asset MH # a manhole") == "line 1: expected asset CODE TYPE"
+  expect refusal("polygon P") == "line 1: expected line, start, end, branch, lost, depth or asset"
   expect refusal("line E electric\nend E") == `line 2: "E" is already defined`
+  expect refusal("line E electric\nasset E earth rod") == `line 2: "E" is already defined`
 }
 
 test "a code with the wrong number of words is reported with its form" {
@@ -79,7 +82,7 @@ test "a code with the wrong number of words is reported with its form" {
 }
 
 test "a spec needs a line code and a start code" {
-  expect refusal("start ST") == `there is no "line" code`
+  expect refusal(each("start ST", "start ST\nasset MH manhole")) == `there is no "line" code`
   expect refusal("line EL electric") == `there is no "start" code`
 }
 
@@ -88,6 +91,13 @@ test "a line code may be followed by a number, and nothing else" {
   name = each("EL", "EL2", "EL007")
   expect codes.meanings(name) == [:cable(Cable { name, utility: "electric" })]
   expect codes.meanings(each("E", "el", "ELX", "EL1.5", "EL-1", "ST1", "XEL")).is_empty()
+}
+
+test "an asset's code may be followed by a number, and nothing else" {
+  codes = parse("line EL electric\nstart ST\nasset MH manhole")
+  name = each("MH", "MH12", "MH007")
+  expect codes.meanings(name) == [:object(Object { name, object_type: "manhole" })]
+  expect codes.meanings(each("M", "mh", "MHX", "MH1.5", "MH-1")).is_empty()
 }
 
 test "a word that fits two codes has both meanings" {

@@ -1,5 +1,5 @@
 // Reads the code that a crew typed at one point, such as "EL1 ST".
-import ./code_spec { Cable, CodeSpec, Meaning }
+import ./code_spec { Cable, CodeSpec, Meaning, Object }
 
 pub data FieldCode {
   cable: Cable,
@@ -8,6 +8,7 @@ pub data FieldCode {
   branch_target: Text?,  // A point's id, or a cable's name for its latest point.
   loses_signal: Bool,    // This is the last point before a gap.
   depth: F64?,
+  object: Object?,
 }
 
 pub type CodeProblem =
@@ -17,7 +18,7 @@ pub type CodeProblem =
   | several(Kind)
 
 // The kinds of word that a point may have only one of.
-pub type Kind = cable | branch | depth
+pub type Kind = cable | branch | depth | object
 
 pub data BadCode { problems: List<CodeProblem> }
 
@@ -41,6 +42,7 @@ fn describe(meaning: Meaning) -> Text {
     :branch(target) => "a branch from {target}"
     :lost => "a signal loss"
     :depth(_) => "a depth"
+    :object(object) => "an asset ({object.object_type})"
   }
 }
 
@@ -54,6 +56,9 @@ spec fn says(codes: CodeSpec, words: [Str], meaning: Meaning) -> Bool {
 pub spec fn is_reading(codes: CodeSpec, words: [Str], code: FieldCode) -> Bool {
   (every word in words { codes.fit_count(word) == 1 })
     and (every cable: Cable { says(codes, words, :cable(cable)) == (code.cable == cable) })
+    and (every object: Object {
+      says(codes, words, :object(object)) == (code.object == object)
+    })
     and says(codes, words, :start) == code.is_start
     and says(codes, words, :end) == code.is_end
     and says(codes, words, :lost) == code.loses_signal
@@ -70,15 +75,18 @@ spec fn is_of_kind(codes: CodeSpec, word: Str, kind: Kind) -> Bool {
     :cable => any cable: Cable { codes.gives(word, :cable(cable)) }
     :branch => any target: Text { codes.gives(word, :branch(target)) }
     :depth => any depth: F64 { codes.gives(word, :depth(depth)) }
+    :object => any object: Object { codes.gives(word, :object(object)) }
   }
 }
 
-// Whether each word has one meaning, with one cable among them, and at most one branch and depth.
+// Whether each word has one meaning, with one cable among them, and at most one branch, depth and
+// object.
 pub spec fn is_readable(codes: CodeSpec, words: [Str]) -> Bool {
   (every word in words { codes.fit_count(word) == 1 })
     and words.count(word => is_of_kind(codes, word, :cable)) == 1
     and words.count(word => is_of_kind(codes, word, :branch)) <= 1
     and words.count(word => is_of_kind(codes, word, :depth)) <= 1
+    and words.count(word => is_of_kind(codes, word, :object)) <= 1
 }
 
 // Whether the problems name each word that's unknown or ambiguous.
@@ -105,6 +113,9 @@ pub fn read(codes: CodeSpec, words: [Str]) -> FieldCode {
   meanings = sole_meanings(codes, words)
   proof kinds_are_counted(codes, words, meanings)
 
+  objects = meanings.filter_map(meaning => meaning.as_object())
+  if objects.size > 1 { fail BadCode { problems: [:several(:object)] } }
+
   cables = meanings.filter_map(meaning => meaning.as_cable())
   if cables.size > 1 { fail BadCode { problems: [:several(:cable)] } }
 
@@ -121,6 +132,7 @@ pub fn read(codes: CodeSpec, words: [Str]) -> FieldCode {
     branch_target: targets.first(),
     loses_signal: meanings.any(meaning => meaning is :lost),
     depth: depths.first(),
+    object: objects.first(),
   }
 }
 
@@ -137,6 +149,8 @@ proof fn kinds_are_counted(codes: CodeSpec, words: [Str], meanings: [Meaning]) {
     == words.count(word => is_of_kind(codes, word, :branch))
   claim meanings.filter_map(meaning => meaning.as_depth()).size
     == words.count(word => is_of_kind(codes, word, :depth))
+  claim meanings.filter_map(meaning => meaning.as_object()).size
+    == words.count(word => is_of_kind(codes, word, :object))
 
   if words.size > 0 {
     last = words.size - 1
@@ -147,6 +161,7 @@ proof fn kinds_are_counted(codes: CodeSpec, words: [Str], meanings: [Meaning]) {
     prove (is_of_kind(codes, words[last], :cable) == (meanings[last] is :cable(_)))
       and (is_of_kind(codes, words[last], :branch) == (meanings[last] is :branch(_)))
       and (is_of_kind(codes, words[last], :depth) == (meanings[last] is :depth(_)))
+      and (is_of_kind(codes, words[last], :object) == (meanings[last] is :object(_)))
   }
 }
 

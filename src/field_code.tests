@@ -1,6 +1,15 @@
 // W1 is both a water pipe and an end code.
-const sample_spec =
-  "line EL electric\nline W water\nstart ST\nend END\nend W1\ndepth D m\nbranch BR:"
+const sample_spec = """
+  line EL electric
+  line W water
+  start ST
+  end END
+  end W1
+  depth D m
+  branch BR:
+  asset MH manhole
+  asset VLV stop valve
+  """
 
 fn read_sample(code: Str) -> FieldCode { read(code_spec.parse(sample_spec), code.words().list()) }
 
@@ -48,4 +57,11 @@ test "a branch names one target" {
   expect read_sample("EL2 BR:104").branch_target == "104"
   expect messages("EL2 BR:") == [`unknown code "BR:"`]
   expect messages("EL2 BR:104 BR:EL1") == ["ambiguous code: it has more than one branch"]
+}
+
+test "a cable's point may have one object" {
+  expect read_sample("VLV3 W D0.9").object == Object { name: "VLV3", object_type: "stop valve" }
+  expect read_sample("W").object is none
+  expect messages(each("W MH1 VLV2", "W MH1 MH1", "MH1 VLV2"))
+    == ["ambiguous code: it has more than one object"]
 }

@@ -1,4 +1,5 @@
 // Describes the points and lines as GeoJSON features (RFC 7946).
+import format { Flat }
 import json { Json }
 import ./field_code { FieldCode }
 import ./joins { Opening }
@@ -17,7 +18,11 @@ data PointProperties {
   signal_lost: Bool,
   depth: F64?,
   depth_unit: Text?,
+  object: Flat<ObjectProperties>,
 }
+
+// A Point with no object leaves these out, where its other properties would be null.
+data ObjectProperties { object: Text?, object_type: Text? }
 
 // `rows` and `depths` have an item for each of the line's positions. A depth isn't a third
 // coordinate, since that can't be left out of some positions, and viewers interpolate it.
@@ -45,6 +50,7 @@ LineFeature is Json { kind as "type" }
 PointGeometry is Json { kind as "type" }
 LineGeometry is Json { kind as "type" }
 PointProperties is Json { writes_null = true }
+ObjectProperties is Json
 LineProperties is Json { writes_null = true }
 
 // Passes a FeatureCollection to `add` in pieces, with each feature on a line of its own. The points
@@ -84,7 +90,10 @@ fn point_feature(point: Point, depth_unit: Text?) -> PointFeature {
   claim result.properties.row == point.row
     and result.properties.id == point.id
     and result.properties.code == point.typed_code
+  claim result.properties.object.value.object == point.code.object?.name
+    and result.properties.object.value.object_type == point.code.object?.object_type
 
+  object = point.code.object
   PointFeature {
     geometry: PointGeometry { coordinates: coordinates_of(point.position) },
     properties: PointProperties {
@@ -96,6 +105,7 @@ fn point_feature(point: Point, depth_unit: Text?) -> PointFeature {
       signal_lost: point.code.loses_signal,
       depth: point.code.depth,
       depth_unit,
+      object: Flat(ObjectProperties { object: object?.name, object_type: object?.object_type }),
     },
   }
 }

@@ -150,6 +150,15 @@ test "the map of a generated walk matches the model" (attempt: Survey) with scen
   })
 }
 
+test "a spec needn't define any object" (attempt: Survey) with scenarios {
+  valid = attempt.without_objects().mended()
+  with_tool(() => {
+    write_file("generated", valid.paperwork.spec_text(defines_objects: false))
+    expect run_command("generated", input: valid.csv([]))
+      == CommandResult { stdout: valid.expected_map() }
+  })
+}
+
 // Returns the row that each problem is reported at.
 fn reported_rows(stderr: Str) -> List<Int> {
   stderr.lines().filter_map(line => (try line.strip_prefix("locator: row ")).cut(':').0.to_int())
@@ -391,5 +400,34 @@ test "rows that differ in code or position, or have no id, aren't repeats" with 
       street_point(6, "null", "-1.256,51.753", "GAS"),
       street_point(7, "null", "-1.256,51.753", "GAS"),
     ])
+  })
+}
+
+const site_spec = """
+  line EL electric
+  line SV electric
+  line GAS gas
+  line TEL telecom
+  start ST
+  end END
+  branch BR:
+  lost LS
+  depth D m
+  asset MH manhole
+  asset VLV stop valve # on a pipe
+  """
+
+// The rows are given without their ids, which count from 1.
+fn run_site(rows: [Str]) -> CommandResult {
+  var input = "id,lon,lat,code\n"
+  for at, row in rows { input.add("{at + 1},{row}\n") }
+  write_file("site.codes", site_spec)
+  run_command("site.codes", input)
+}
+
+test "a row can't have two objects" with scenarios {
+  with_tool(() => {
+    expect run_site(["-1.258,51.752,GAS ST", "-1.257,51.752,GAS MH1 VLV2"])
+      == refusal(["row 3: ambiguous code: it has more than one object"])
   })
 }

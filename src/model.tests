@@ -18,6 +18,26 @@ fn Name.utility(self, codes: Dialect) -> Str {
   if self is :water { codes.water_utility } else { "electric" }
 }
 
+type Object = manhole | numbered_manhole | valve
+
+fn Object.text(self, codes: Dialect) -> Text {
+  match self {
+    :manhole => "{codes.manhole()}"
+    :numbered_manhole => "{codes.manhole()}1"
+    :valve => "{codes.valve()}12"
+  }
+}
+
+fn Object.type_text(self, codes: Dialect) -> Str {
+  match self {
+    :manhole | :numbered_manhole => "manhole"
+    :valve => codes.valve_type()
+  }
+}
+
+// What was shot.
+type Subject = cable | on_cable(Object) | two_on_cable(Object, Object)
+
 // What a branch code can name. Any of these may also be a point's id.
 type Label = cable(Name) | point(Position) | shared
 type Position = Int where 0 <= it <= 5
@@ -42,6 +62,7 @@ type Degrees = own | zero | minus_zero | of(Position)
 type Stop = carry_on | keep_going | end | lost | lost_and_end
 
 pub data Shot {
+  subject: Subject,
   name: Name,
   beginning: Beginning,
   stop: Stop,
@@ -54,6 +75,19 @@ pub data Shot {
   first_word: u8,  // The code's words are rotated by this many places.
   blank_rows_above: BlankRows,
   jottings: Jottings,
+}
+
+fn Shot.objects(self) -> List<Object> {
+  match @subject {
+    :cable => []
+    :on_cable(object) => [object]
+    :two_on_cable(one, other) => [one, other]
+  }
+}
+
+// Returns why the shot's words don't go together.
+fn Shot.misfit(self) -> Str? {
+  if @objects().size > 1 { "ambiguous code: it has more than one object" } else { none }
 }
 
 fn Shot.ends(self) -> Bool { @stop is :end | :lost_and_end }
@@ -73,6 +107,7 @@ fn Shot.depth(self) -> Text {
 fn Shot.code(self, codes: Dialect) -> Text {
   suffix: Str = if @uses_second_codes { "!" } else { "" }
   var words: List<Text> = [@name.text(codes)]
+  for object in @objects() { words.push(object.text(codes)) }
   if @beginning is :start | :start_and_branch(_) { words.push("{codes.start}{suffix}") }
   if @target(codes) is some(target) { words.push("{codes.branch}{target}") }
   if @ends() { words.push("{codes.end}{suffix}") }
@@ -155,9 +190,10 @@ pub fn Survey.paste(edit self, paste: Paste) {
   @walk.push(shot)
 }
 
-// Returns the first shot that this one repeats. A shot with a bad word isn't a point.
+// Returns the first shot that this one repeats. A shot whose code can't be read isn't a point.
 fn Survey.original(self, slips: [Slip], at: Int) -> Int? {
   id = try @id(at)
+  if @walk[at].misfit() is not none { return none }
   for earlier in 0..at {
     if @id(earlier) == id
         and @longitude(earlier) == @longitude(at)
@@ -185,8 +221,13 @@ pub fn Survey.expected_complaints(self, slips: [Slip]) -> List<Text> {
       complaints.push("row {@row(at)}: the position is 0,0, so the receiver had no fix")
     }
 
-    for word in @bad_words(slips, at, true) + @bad_words(slips, at, false) {
+    bad_words = @bad_words(slips, at, true) + @bad_words(slips, at, false)
+    for word in bad_words {
       complaints.push("row {@row(at)}: {@paperwork.complaint(word)}")
+    }
+
+    if bad_words.is_empty() and shot.misfit() is some(reason) {
+      complaints.push("row {@row(at)}: {reason}")
     }
 
     if @original(slips, at) is some(first) {
@@ -261,6 +302,7 @@ pub fn Survey.refused_rows(self) -> List<Int> {
 }
 
 fn Survey.undo_damage(edit self, at: Int) {
+  if @walk[at].objects().size > 1 { @walk[at].subject = :cable }
   if @paperwork.spilled_column(@walk[at].jottings) is not none { @walk[at].jottings = Jottings {} }
   if @lacks_fix(at) { @walk[at].north = :own }
   if @original([], at) is not none { @walk[at].id = :missing }
@@ -269,6 +311,11 @@ fn Survey.undo_damage(edit self, at: Int) {
 // Makes every row readable, and leaves the starts and branches as they are.
 pub fn Survey.undamaged(take self) -> Survey {
   for at in 0..@walk.size { @undo_damage(at) }
+  self
+}
+
+pub fn Survey.without_objects(take self) -> Survey {
+  for edit shot in @walk { shot.subject = :cable }
   self
 }
 
@@ -285,6 +332,12 @@ pub fn Survey.mended(take self) -> Survey {
 
 fn Survey.feature(self, kind: Str, coordinates: Str, shot: Shot, properties: Str) -> Text {
   codes = @paperwork.dialect
+  var object_properties = ""
+  if kind == "Point" and shot.objects() is [object] {
+    object_properties = ",\"object\":{json_text(object.text(codes))},"
+      + "\"object_type\":{json_text(object.type_text(codes))}"
+  }
+
   `{"type":"Feature","geometry":{"type":"`
     + kind
     + `","coordinates":[`
@@ -297,6 +350,7 @@ fn Survey.feature(self, kind: Str, coordinates: Str, shot: Shot, properties: Str
     + properties
     + `,"depth_unit":`
     + json_text(codes.unit)
+    + object_properties
     + `}}`
 }
 

@@ -8,6 +8,23 @@ pub table Dialect | main: Str | service: Str | water: Str | start: Str | end: St
   foreign | "Ström" | "H"  | "VA-" | "A"  | "Z"   | "von" | "weg#" | "T" | "cm" | "6\" main"
 }
 
+// The objects' codes. In `terse` they begin with other codes.
+pub table Dialect.manhole(self) -> Str {
+  :usual   => "MH"
+  :terse   => "EM"
+  :foreign => "Schacht#"
+}
+
+pub table Dialect.valve(self) -> Str {
+  :usual   => "VLV"
+  :terse   => "EWV"
+  :foreign => "V-"
+}
+
+pub fn Dialect.valve_type(self) -> Str {
+  if self is :foreign { "6\" valve" } else { "stop valve" }
+}
+
 // The last two have a blank heading.
 type Column = id | longitude | latitude | code | depth | margin | padding
 
@@ -25,7 +42,7 @@ pub data Paperwork {
 }
 
 // The start, end, loss and depth each have a second code, which ends in "!".
-pub fn Paperwork.spec_text(self) -> Text {
+pub fn Paperwork.spec_text(self, defines_objects: Bool = true) -> Text {
   codes = @dialect
   var lines: List<Text> = [
     "line {codes.main} electric",
@@ -44,6 +61,12 @@ pub fn Paperwork.spec_text(self) -> Text {
   lines.push("end {codes.water}9")
   lines.push("line {codes.depth}99 drain")
   lines.push("lost {codes.branch}X")
+  if defines_objects {
+    lines.push("asset {codes.manhole()} manhole")
+    lines.push("asset {codes.valve()} {codes.valve_type()}# on a pipe")
+    lines.push("asset {codes.main}8 pole")  // This overlaps too.
+  }
+
   if @is_spec_reversed { lines.reverse() }
   @file_of(lines)
 }
@@ -167,6 +190,8 @@ pub type BadWord =
   | cable_or_end
   | depth_or_cable
   | branch_or_loss
+  | lettered_asset
+  | cable_or_asset
 
 pub fn BadWord.text(self, codes: Dialect) -> Text {
   match self {
@@ -180,6 +205,8 @@ pub fn BadWord.text(self, codes: Dialect) -> Text {
     :cable_or_end => "{codes.water}9"
     :depth_or_cable => "{codes.depth}99"
     :branch_or_loss => "{codes.branch}X"
+    :lettered_asset => "{codes.manhole()}1a"
+    :cable_or_asset => "{codes.main}81"
   }
 }
 
@@ -190,6 +217,7 @@ pub fn Paperwork.complaint(self, word: BadWord) -> Text {
     :cable_or_end => ["a cable ({@dialect.water_utility})", "an end"]
     :depth_or_cable => ["a depth", "a cable (drain)"]
     :branch_or_loss => ["a branch from X", "a signal loss"]
+    :cable_or_asset => ["a cable (electric)", "an asset (pole)"]
     else => return "unknown code \"{typed}\""
   }
 
