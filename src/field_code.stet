@@ -1,20 +1,25 @@
 // Reads the code that a crew typed at one point, such as "EL1 ST".
 import ./code_spec { Cable, CodeSpec, Meaning, Object }
 
-pub data FieldCode {
-  cable: Cable,
-  is_start: Bool,
-  is_end: Bool,
-  branch_target: Text?,  // A point's id, or a cable's name for its latest point.
-  loses_signal: Bool,    // This is the last point before a gap.
-  depth: F64?,
-  object: Object?,
+pub type FieldCode {
+  pub readonly cable: Cable?,
+  pub readonly is_start: Bool,
+  pub readonly is_end: Bool,
+  pub readonly branch_target: Text?,  // A point's id, or a cable's name for its latest point.
+  pub readonly loses_signal: Bool,    // This is the last point before a gap.
+  pub readonly depth: F64?,
+  pub readonly object: Object?,
 }
+  // A point with no cable is an object, and has none of the words that act on a cable.
+  claim if @cable is none {
+    @object is not none and not (@is_start or @is_end or @loses_signal) and @branch_target is none
+  }
 
 pub type CodeProblem =
   | unknown(word: Text)
   | ambiguous(word: Text, meanings: List<Meaning>)
   | no_cable
+  | asset_needs_cable
   | several(Kind)
 
 // The kinds of word that a point may have only one of.
@@ -30,6 +35,7 @@ pub fn CodeProblem.message(self) -> Text {
       "ambiguous code \"{word}\": it could be {choices}"
     }
     :no_cable => "the code names no cable"
+    :asset_needs_cable => "the code has a start, end, loss or branch, but names no cable"
     :several(kind) => "ambiguous code: it has more than one {kind.name}"
   }
 }
@@ -79,14 +85,21 @@ spec fn is_of_kind(codes: CodeSpec, word: Str, kind: Kind) -> Bool {
   }
 }
 
-// Whether each word has one meaning, with one cable among them, and at most one branch, depth and
-// object.
+// Whether each word has one meaning, with at most one of each kind among them, and they name a
+// cable or else just an object and its depth.
 pub spec fn is_readable(codes: CodeSpec, words: [Str]) -> Bool {
   (every word in words { codes.fit_count(word) == 1 })
-    and words.count(word => is_of_kind(codes, word, :cable)) == 1
+    and words.count(word => is_of_kind(codes, word, :cable)) <= 1
     and words.count(word => is_of_kind(codes, word, :branch)) <= 1
     and words.count(word => is_of_kind(codes, word, :depth)) <= 1
     and words.count(word => is_of_kind(codes, word, :object)) <= 1
+    and ((any word in words { is_of_kind(codes, word, :cable) }) or is_lone_object(codes, words))
+}
+
+spec fn is_lone_object(codes: CodeSpec, words: [Str]) -> Bool {
+  (any word in words { is_of_kind(codes, word, :object) }) and every word in words {
+    is_of_kind(codes, word, :object) or is_of_kind(codes, word, :depth)
+  }
 }
 
 // Whether the problems name each word that's unknown or ambiguous.
@@ -118,15 +131,19 @@ pub fn read(codes: CodeSpec, words: [Str]) -> FieldCode {
 
   cables = meanings.filter_map(meaning => meaning.as_cable())
   if cables.size > 1 { fail BadCode { problems: [:several(:cable)] } }
+  if cables.is_empty() and not objects.is_empty() and meanings.any(acts_on_cable) {
+    fail BadCode { problems: [:asset_needs_cable] }
+  }
 
   targets = meanings.filter_map(meaning => meaning.as_branch())
   if targets.size > 1 { fail BadCode { problems: [:several(:branch)] } }
 
   depths = meanings.filter_map(meaning => meaning.as_depth())
   if depths.size > 1 { fail BadCode { problems: [:several(:depth)] } }
+  if cables.is_empty() and objects.is_empty() { fail BadCode { problems: [:no_cable] } }
 
   FieldCode {
-    cable: cables.first() else fail BadCode { problems: [:no_cable] },
+    cable: cables.first(),
     is_start: meanings.any(meaning => meaning is :start),
     is_end: meanings.any(meaning => meaning is :end),
     branch_target: targets.first(),
@@ -135,6 +152,8 @@ pub fn read(codes: CodeSpec, words: [Str]) -> FieldCode {
     object: objects.first(),
   }
 }
+
+fn acts_on_cable(meaning: Meaning) -> Bool { meaning is :start | :end | :lost | :branch(_) }
 
 spec fn is_sole_meaning(codes: CodeSpec, word: Str, meaning: Meaning) -> Bool {
   every other: Meaning { codes.gives(word, other) == identical(other, meaning) }

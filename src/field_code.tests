@@ -7,6 +7,7 @@ const sample_spec = """
   end W1
   depth D m
   branch BR:
+  lost LS
   asset MH manhole
   asset VLV stop valve
   """
@@ -41,7 +42,7 @@ test "an ambiguous word is reported with all that it could be" {
     == "ambiguous code \"{word}\": it could be {choices} or a depth"
 }
 
-test "a code names exactly one cable" {
+test "a code with no object names exactly one cable" {
   expect messages(each("", "END")) == ["the code names no cable"]
   expect messages("EL1 W2") == ["ambiguous code: it has more than one cable"]
 }
@@ -64,4 +65,12 @@ test "a cable's point may have one object" {
   expect read_sample("W").object is none
   expect messages(each("W MH1 VLV2", "W MH1 MH1", "MH1 VLV2"))
     == ["ambiguous code: it has more than one object"]
+}
+
+test "an asset with no cable may have a depth, and nothing that acts on a cable" {
+  code = read_sample("D1.8 MH12")
+  expect code.cable is none and code.object?.name == "MH12" and code.depth == 1.8
+  expect messages("MH12 D1 D2") == ["ambiguous code: it has more than one depth"]
+  expect messages("MH12 {each("ST", "END", "LS", "BR:1", "BR:1 BR:2", "D1 D2 ST")}")
+    == ["the code has a start, end, loss or branch, but names no cable"]
 }

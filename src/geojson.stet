@@ -10,8 +10,8 @@ data PointGeometry { kind: Text = "Point", coordinates: [F64; 2] }
 data LineGeometry { kind: Text = "LineString", coordinates: List<[F64; 2]> }
 
 data PointProperties {
-  cable: Text,
-  utility: Text,
+  cable: Text?,
+  utility: Text?,
   row: Int,
   id: Text?,
   code: Text,
@@ -85,8 +85,8 @@ fn point_feature(point: Point, depth_unit: Text?) -> PointFeature {
   claim identical(result.properties.depth, point.code.depth)
   claim result.properties.depth_unit == depth_unit
   claim result.properties.signal_lost == point.code.loses_signal
-  claim result.properties.cable == point.code.cable.name
-    and result.properties.utility == point.code.cable.utility
+  claim result.properties.cable == point.code.cable?.name
+    and result.properties.utility == point.code.cable?.utility
   claim result.properties.row == point.row
     and result.properties.id == point.id
     and result.properties.code == point.typed_code
@@ -97,8 +97,8 @@ fn point_feature(point: Point, depth_unit: Text?) -> PointFeature {
   PointFeature {
     geometry: PointGeometry { coordinates: coordinates_of(point.position) },
     properties: PointProperties {
-      cable: point.code.cable.name,
-      utility: point.code.cable.utility,
+      cable: point.code.cable?.name,
+      utility: point.code.cable?.utility,
       row: point.row,
       id: point.id,
       code: point.typed_code,
@@ -115,7 +115,7 @@ spec fn LineProperties.identifies(self, points: [Point], line: Line) -> Bool {
   require line.is_stretch(points)
 
   every at in line.points {
-    points[at].code.cable.name == @cable and points[at].code.cable.utility == @utility
+    points[at].code.cable is some(own) and own.name == @cable and own.utility == @utility
   }
 }
 
@@ -131,7 +131,7 @@ spec fn LineProperties.tells_ending(self, points: [Point], line: Line) -> Bool {
     :open => not is_ended
       and not is_lost
       and every later in line.points[line.points.size - 1] + 1..points.size {
-        points[later].code.cable.name != @cable
+        not points[later].is_on(@cable)
       }
   }
 }
@@ -146,7 +146,11 @@ spec fn LineProperties.tells_beginning(self, points: [Point], line: Line) -> Boo
     :after_gap => joins.is_right_opening(points, first, :after_gap) and @branches_from is none
     :branch => any junction in 0..first {
       joins.is_branch(points, junction, first)
-        and @branches_from == points[junction].code.cable.name
+        and if points[junction].code.cable is some(parent) {
+          @branches_from == parent.name
+        } else {
+          points[junction].code.object is some(asset) and @branches_from == asset.name
+        }
     }
   }
 }
@@ -188,7 +192,7 @@ fn line_feature(points: [Point], line: Line, depth_unit: Text?) -> LineFeature? 
   if path.size < 2 { return none }
 
   last = points[path[path.size - 1]]
-  cable = last.code.cable
+  cable = last.code.cable else panic("a line's own points are on its cable")
   LineFeature {
     geometry: LineGeometry { coordinates: path.map(at => coordinates_of(points[at].position)) },
     properties: LineProperties {
@@ -196,13 +200,16 @@ fn line_feature(points: [Point], line: Line, depth_unit: Text?) -> LineFeature? 
       utility: cable.utility,
       begins: beginning(line.opening),
       ends: ending(last.code),
-      branches_from: if line.opening is :branch(at) { points[at].code.cable.name } else { none },
+      branches_from: if line.opening is :branch(at) { parent_name(points[at].code) } else { none },
       rows: path.map(at => points[at].row),
       depths: depths_along(points, line),
       depth_unit,
     },
   }
 }
+
+// An asset on a cable is just a point of that cable, so only one with no cable is the parent.
+fn parent_name(junction: FieldCode) -> Text? { junction.cable?.name else junction.object?.name }
 
 // A depth at a junction was measured on the parent, so the branch doesn't inherit it.
 fn depths_along(points: [Point], line: Line) -> List<F64?> {

@@ -32,3 +32,9 @@ test "a branch is drawn from its junction, without the parent's depth" {
   expect branch.properties.begins == :branch
   expect json.encode(branch.properties.depths) == "[null,0.5]"
 }
+
+test "a branch from an asset with no cable has its name, and not its depth" {
+  [branch] = line_features(["MH7 D2", "EL BR:100 D0.5"]) else panic("there is one line")
+  expect branch.properties.rows == [2, 3] and branch.properties.branches_from == "MH7"
+  expect json.encode(branch.properties.depths) == "[null,0.5]"
+}

@@ -3,7 +3,7 @@ import ./code_spec { Cable }
 import ./problem { Problem, Rejected }
 import ./survey { Point }
 
-pub type Join = opens(Opening) | follows(Size)
+pub type Join = opens(Opening) | follows(Size) | no_cable
 
 // Why a new line begins at a point.
 pub type Opening = start | after_gap | branch(junction: Size)
@@ -11,14 +11,15 @@ pub type Opening = start | after_gap | branch(junction: Size)
 // Whether `last` is the latest point with this cable name before `at`.
 pub spec fn is_latest_of(points: [Point], cable: Str, last: Int, at: Int) -> Bool {
   0 <= last < at <= points.size
-    and points[last].code.cable.name == cable
-    and every between in last + 1..at { points[between].code.cable.name != cable }
+    and points[last].is_on(cable)
+    and every between in last + 1..at { not points[between].is_on(cable) }
 }
 
 // Whether `to` is the next point of `from`'s cable, which neither ended nor lost its signal there.
 pub spec fn is_continuation(points: [Point], from: Int, to: Int) -> Bool {
   0 <= to < points.size
-    and is_latest_of(points, points[to].code.cable.name, from, to)
+    and points[to].code.cable is some(cable)
+    and is_latest_of(points, cable.name, from, to)
     and not points[from].code.is_end
     and not points[from].code.loses_signal
 }
@@ -39,12 +40,15 @@ pub spec fn is_branch(points: [Point], from: Int, to: Int) -> Bool {
     }
 }
 
-// Whether a branch may leave `from`: it's another cable of the same utility, with a signal.
+// Whether a branch may leave `from`: it's another cable of the same utility, with a signal, or an
+// asset with no cable.
 pub spec fn is_safe_junction(points: [Point], from: Int, to: Int) -> Bool {
   0 <= from < to < points.size
-    and points[from].code.cable.name != points[to].code.cable.name
-    and points[from].code.cable.utility == points[to].code.cable.utility
+    and points[to].code.cable is some(branch)
     and not points[from].code.loses_signal
+    and if points[from].code.cable is some(parent) {
+      parent.name != branch.name and parent.utility == branch.utility
+    }
 }
 
 // Whether this is the reason for a line to begin at `at`. A branch code outranks a start code.
@@ -64,6 +68,7 @@ pub spec fn is_right_join(points: [Point], at: Int, join: Join) -> Bool {
   0 <= at < points.size and match join {
     :follows(from) => is_continuation(points, from, at) and points[at].code.branch_target is none
     :opens(opening) => is_right_opening(points, at, opening) and has_no_predecessor(points, at)
+    :no_cable => points[at].code.cable is none
   }
 }
 
@@ -74,7 +79,8 @@ pub spec fn has_no_predecessor(points: [Point], at: Int) -> Bool {
 // Whether `last` is the latest point of `at`'s cable before it, and didn't end that cable.
 pub spec fn is_open_tip(points: [Point], last: Int, at: Int) -> Bool {
   0 <= at < points.size
-    and is_latest_of(points, points[at].code.cable.name, last, at)
+    and points[at].code.cable is some(cable)
+    and is_latest_of(points, cable.name, last, at)
     and not points[last].code.is_end
 }
 
@@ -85,7 +91,9 @@ spec fn crosses_antimeridian(from: Point, to: Point) -> Bool {
 // Whether a point's code fits the points before it.
 pub spec fn is_allowed(points: [Point], at: Int) -> Bool {
   0 <= at < points.size
-    and if points[at].code.branch_target is not none {
+    and if points[at].code.cable is none {
+      true
+    } else if points[at].code.branch_target is not none {
       (every last in 0..at { not is_open_tip(points, last, at) }) and any from in 0..at {
         is_branch(points, from, at)
           and is_safe_junction(points, from, at)
@@ -150,7 +158,7 @@ spec fn Walked.covers(self, points: [Point], at: Int) -> Bool {
       @latest_with_id.get(id) is some(last) and any first in 0..last { points[first].id == id }
     })
     and every earlier in 0..at {
-      @latest_of_cable.has(points[earlier].code.cable.name)
+      (if points[earlier].code.cable is some(cable) { @latest_of_cable.has(cable.name) })
         and if points[earlier].id is some(id) {
           @latest_with_id.get(id) == earlier or @repeated_ids.has(id)
         }
@@ -162,7 +170,7 @@ fn Walked.add(edit self, points: [Point], at: Size) {
   claim @covers(points, at + 1)
 
   point = points[at]
-  @latest_of_cable[point.code.cable.name] = at
+  if point.code.cable is some(cable) { @latest_of_cable[cable.name] = at }
   if point.id is some(id) {
     if @latest_with_id.has(id) { @repeated_ids.add(id) }
     @latest_with_id[id] = at
@@ -197,8 +205,12 @@ pub fn find(points: [Point]) -> List<Join> {
     invariant problems.is_empty() == every done in 0..at { is_allowed(points, done) }
     invariant lists_conflicts(points, at, problems)
 
-    joins.push(join_for(points, at, walked)) catch conflict {
-      problems.push(problem.at_row(point.row, conflict.message(point.code.cable.name)))
+    if point.code.cable is some(cable) {
+      joins.push(join_for(points, at, cable, walked)) catch conflict {
+        problems.push(problem.at_row(point.row, conflict.message(cable.name)))
+      }
+    } else {
+      joins.push(:no_cable)
     }
 
     walked.add(points, at)
@@ -210,13 +222,13 @@ pub fn find(points: [Point]) -> List<Join> {
 
 // A cable never starts by itself, so that a mistyped number, such as EL11 for EL1, is reported and
 // doesn't become a new cable.
-fn join_for(points: [Point], at: Size, walked: Walked) -> Join {
-  proved require at < points.size and walked.covers(points, at)
+fn join_for(points: [Point], at: Size, cable: Cable, walked: Walked) -> Join {
+  proved require at < points.size and points[at].code.cable == cable and walked.covers(points, at)
   claim succeeds == is_allowed(points, at)
   claim if succeeds { is_right_join(points, at, result) }
 
   code = points[at].code
-  if walked.latest_of_cable.get(code.cable.name) is some(last) and not points[last].code.is_end {
+  if walked.latest_of_cable.get(cable.name) is some(last) and not points[last].code.is_end {
     if code.branch_target is not none { fail Conflict.not_ended(points[last].row) }
     if points[last].code.loses_signal {
       return :opens(if code.is_start { :start } else { :after_gap })
@@ -229,7 +241,7 @@ fn join_for(points: [Point], at: Size, walked: Walked) -> Join {
 
   if code.branch_target is some(target) {
     junction = walked.resolve(target)
-    check_branch(points[junction], code.cable)
+    check_branch(points[junction], cable)
     check_span(points[junction], points[at])
     return :opens(:branch(junction))
   }
@@ -239,7 +251,7 @@ fn join_for(points: [Point], at: Size, walked: Walked) -> Join {
 }
 
 fn check_branch(junction: Point, branch: Cable) {
-  parent = junction.code.cable
+  parent = junction.code.cable else return  // Any cable may leave an asset that has none.
   if parent.name == branch.name { fail Conflict.branch_from_itself }
   if parent.utility != branch.utility {
     fail Conflict.branch_from_other_utility(junction.row, parent.utility)

@@ -107,3 +107,26 @@ test "a cable may go on across longitude 180 if no segment is drawn there" {
   points[1].position.longitude = -179.9999
   expect find(points)[1] is :opens(_)
 }
+
+test "an asset with no cable neither breaks a cable nor bridges its gap" {
+  expect joins_of(["EL ST", "MH1", "MH1", "EL LS", "MH2", "EL"])
+    == [:opens(:start), :no_cable, :no_cable, :follows(0), :no_cable, :opens(:after_gap)]
+  expect problems_in(["EL ST LS", "MH1", "EL BR:101"])
+    == ["row 4: EL is started again, but it wasn't ended at row 2"]
+}
+
+test "any utility may leave an asset with no cable, but not one on another utility's cable" {
+  expect joins_of(["MH1", "EL BR:100", "W BR:100"])
+    == [:no_cable, :opens(:branch(0)), :opens(:branch(0))]
+  expect problems_in(["EL ST MH1 END", "W BR:100"])
+    == ["row 3: W can't branch from row 2, which is another utility (electric)"]
+}
+
+test "a branch from an asset isn't drawn the long way round the globe" {
+  var points = sample_points(["MH1", "EL BR:100"])
+  points[0].position.longitude = 179.9999
+  points[1].position.longitude = -179.9999
+  expect find(points) fails Rejected {
+    problems: [Problem { message: "EL can't be drawn from row 2 across longitude 180", .. }],
+  }
+}

@@ -38,9 +38,7 @@ pub spec fn Line.is_stretch(self, points: [Point]) -> Bool {
   @points.size > 0
     and (every at in @points { at < points.size })
     and joins.is_right_opening(points, @points[0], @opening)
-    and (every at in @points {
-      points[at].code.cable.name == points[@points[0]].code.cable.name
-    })
+    and (every at in @points { points[at].shares_cable_with(points[@points[0]]) })
     and (every step in 0..@points.size - 1 { not stops(points[@points[step]]) })
     and is_last_of_stretch(points, @points[@points.size - 1])
 }
@@ -49,9 +47,8 @@ spec fn stops(point: Point) -> Bool { point.code.is_end or point.code.loses_sign
 
 spec fn is_last_of_stretch(points: [Point], last: Int) -> Bool {
   0 <= last < points.size
-    and (stops(points[last]) or every later in last + 1..points.size {
-      points[later].code.cable.name != points[last].code.cable.name
-    })
+    and (stops(points[last])
+      or every later in last + 1..points.size { not points[later].shares_cable_with(points[last]) })
 }
 
 // Returns the survey's lines in the order that they were begun, or fails with every conflict.
@@ -110,6 +107,17 @@ pub fn trace_cables(points: [Point]) -> List<Line> {
     }
   }
 
+  // A point with no cable is on a line only as the junction of a branch that names it.
+  claim if succeeds {
+    every line in result {
+      every step, at in line.path() {
+        if points[at].code.cable is none {
+          step == 0 and joins.is_branch(points, at, line.points[0])
+        }
+      }
+    }
+  }
+
   all_joins = joins.find(points)
   lines = gather(all_joins)
   prove every line in lines { line.is_stretch(points) } by {
@@ -121,12 +129,13 @@ pub fn trace_cables(points: [Point]) -> List<Line> {
 
 spec fn is_harmless(points: [Point], from: Int, to: Int) -> Bool {
   0 <= from < to < points.size
-    and points[from].code.cable.utility == points[to].code.cable.utility
+    and points[to].code.cable is some(cable)
+    and (if points[from].code.cable is some(parent) { parent.utility == cable.utility })
     and not points[from].code.loses_signal
     and every between in from..to {
       not (points[between].code.loses_signal
-        and points[between].code.cable.name == points[from].code.cable.name
-        and points[between].code.cable.name == points[to].code.cable.name)
+        and points[between].shares_cable_with(points[from])
+        and points[between].shares_cable_with(points[to]))
     }
 }
 
@@ -144,16 +153,18 @@ spec fn Line.is_finished(self, all_joins: [Join]) -> Bool {
 }
 
 fn gather(all_joins: [Join]) -> List<Line> {
-  // A point is followed by one later point at most.
+  // A point is followed by one later point at most, and only if it's on a cable.
   proved require every at, join in all_joins {
     if join is :follows(from) {
-      from < at and every other in 0..at { all_joins[other] != :follows(from) }
+      from < at
+        and all_joins[from] != :no_cable
+        and every other in 0..at { all_joins[other] != :follows(from) }
     }
   }
 
   claim every line in result { line.is_chain(all_joins) }
   claim every at in 0..all_joins.size {
-    any line in result { line.points.has(at) }
+    all_joins[at] == :no_cable or any line in result { line.points.has(at) }
   }
 
   claim every later, line in result {
@@ -167,15 +178,19 @@ fn gather(all_joins: [Join]) -> List<Line> {
 
   claim every line in result { line.is_finished(all_joins) }
 
-  var lines = List<Line>(), line_of_point = List<Size>()
+  var lines = List<Line>(), line_of_point = List<Size?>()
   for at, join in all_joins {
     invariant line_of_point.size == at
     invariant every line in lines {
       line.is_chain(all_joins) and every own in line.points { own < at }
     }
 
-    invariant every done, line in line_of_point {
-      line < lines.size and lines[line].points.has(done)
+    invariant every done, found in line_of_point {
+      if found is some(line) {
+        line < lines.size and lines[line].points.has(done)
+      } else {
+        all_joins[done] == :no_cable
+      }
     }
 
     invariant every index, line in lines {
@@ -190,10 +205,11 @@ fn gather(all_joins: [Join]) -> List<Line> {
         lines.push(Line { opening, points: [at] })
       }
       :follows(previous) => {
-        line = line_of_point[previous]
+        line = line_of_point[previous] else panic("a point that's followed is on a line")
         line_of_point.push(line)
         lines[line].points.push(at)
       }
+      :no_cable => line_of_point.push(none)
     }
   }
 

@@ -431,3 +431,10 @@ test "a row can't have two objects" with scenarios {
       == refusal(["row 3: ambiguous code: it has more than one object"])
   })
 }
+
+test "a loss at an asset with no cable isn't dropped" with scenarios {
+  with_tool(() => {
+    expect run_site(["-1.258,51.752,EL ST", "-1.257,51.752,MH1 LS", "-1.256,51.752,EL END"])
+      == refusal(["row 3: the code has a start, end, loss or branch, but names no cable"])
+  })
+}

@@ -35,8 +35,8 @@ fn Object.type_text(self, codes: Dialect) -> Str {
   }
 }
 
-// What was shot.
-type Subject = cable | on_cable(Object) | two_on_cable(Object, Object)
+// What was shot. Two cases mean the same, so that most shots are on a cable.
+type Subject = cable | just_cable | on_cable(Object) | alone(Object) | two_on_cable(Object, Object)
 
 // What a branch code can name. Any of these may also be a point's id.
 type Label = cable(Name) | point(Position) | shared
@@ -63,7 +63,7 @@ type Stop = carry_on | keep_going | end | lost | lost_and_end
 
 pub data Shot {
   subject: Subject,
-  name: Name,
+  name: Name,  // This isn't typed if the subject is alone.
   beginning: Beginning,
   stop: Stop,
   quarter_metres: u8?,
@@ -77,17 +77,26 @@ pub data Shot {
   jottings: Jottings,
 }
 
+fn Shot.cable(self) -> Name? {
+  if @subject is :alone(_) { none } else { @name }
+}
+
 fn Shot.objects(self) -> List<Object> {
   match @subject {
-    :cable => []
-    :on_cable(object) => [object]
+    :cable | :just_cable => []
+    :on_cable(object) | :alone(object) => [object]
     :two_on_cable(one, other) => [one, other]
   }
 }
 
 // Returns why the shot's words don't go together.
 fn Shot.misfit(self) -> Str? {
-  if @objects().size > 1 { "ambiguous code: it has more than one object" } else { none }
+  if @objects().size > 1 { return "ambiguous code: it has more than one object" }
+  if @cable() is none and (@beginning is not :plain or @ends() or @is_lost()) {
+    return "the code has a start, end, loss or branch, but names no cable"
+  }
+
+  none
 }
 
 fn Shot.ends(self) -> Bool { @stop is :end | :lost_and_end }
@@ -106,7 +115,8 @@ fn Shot.depth(self) -> Text {
 
 fn Shot.code(self, codes: Dialect) -> Text {
   suffix: Str = if @uses_second_codes { "!" } else { "" }
-  var words: List<Text> = [@name.text(codes)]
+  var words = List<Text>()
+  if @cable() is some(name) { words.push(name.text(codes)) }
   for object in @objects() { words.push(object.text(codes)) }
   if @beginning is :start | :start_and_branch(_) { words.push("{codes.start}{suffix}") }
   if @target(codes) is some(target) { words.push("{codes.branch}{target}") }
@@ -263,14 +273,14 @@ pub fn Survey.csv(self, slips: [Slip], strays: [Stray] = []) -> Text {
 
 // Returns the shot before this one on its cable, unless that ended the cable.
 fn Survey.open_tip(self, at: Int) -> Shot? {
-  tip = try @walk[..at].last_where(shot => shot.name == @walk[at].name)
+  tip = try @walk[..at].last_where(shot => shot.cable() == @walk[at].name)
   if tip.ends() { none } else { tip }
 }
 
 // Returns the point that the shot's branch code names, if it names just one.
 fn Survey.junction(self, at: Int) -> Int? {
   target = try @walk[at].target(@paperwork.dialect)
-  latest = @walk[..at].find_last_where(shot => shot.name.text(@paperwork.dialect) == target)
+  latest = @walk[..at].find_last_where(shot => shot.cable()?.text(@paperwork.dialect) == target)
   var named = List<Int>()
   for earlier in 0..at {
     if @id(earlier) == target or latest == earlier { named.push(earlier) }
@@ -281,11 +291,15 @@ fn Survey.junction(self, at: Int) -> Int? {
 
 fn Survey.accepts(self, at: Int) -> Bool {
   shot = @walk[at]
+  if shot.cable() is none { return true }
+
   tip = @open_tip(at)
   if shot.beginning is :plain { return tip is not none }
   if shot.beginning is :start { return tip?.is_lost() else true }
 
   parent = @walk[@junction(at) else return false]
+  if parent.cable() is none { return tip is none }
+
   tip is none
     and parent.name != shot.name
     and parent.name.utility(@paperwork.dialect) == shot.name.utility(@paperwork.dialect)
@@ -303,12 +317,17 @@ pub fn Survey.refused_rows(self) -> List<Int> {
 
 fn Survey.undo_damage(edit self, at: Int) {
   if @walk[at].objects().size > 1 { @walk[at].subject = :cable }
+  if @walk[at].cable() is none {
+    @walk[at].beginning = :plain
+    @walk[at].stop = :carry_on
+  }
+
   if @paperwork.spilled_column(@walk[at].jottings) is not none { @walk[at].jottings = Jottings {} }
   if @lacks_fix(at) { @walk[at].north = :own }
   if @original([], at) is not none { @walk[at].id = :missing }
 }
 
-// Makes every row readable, and leaves the starts and branches as they are.
+// Makes every row readable, and leaves the cables' starts and branches as they are.
 pub fn Survey.undamaged(take self) -> Survey {
   for at in 0..@walk.size { @undo_damage(at) }
   self
@@ -343,9 +362,9 @@ fn Survey.feature(self, kind: Str, coordinates: Str, shot: Shot, properties: Str
     + `","coordinates":[`
     + coordinates
     + `]},"properties":{"cable":`
-    + json_text(shot.name.text(codes))
+    + json_text(shot.cable()?.text(codes))
     + `,"utility":`
-    + json_text(shot.name.utility(codes))
+    + json_text(shot.cable()?.utility(codes))
     + `,`
     + properties
     + `,"depth_unit":`
@@ -357,6 +376,8 @@ fn Survey.feature(self, kind: Str, coordinates: Str, shot: Shot, properties: Str
 // Returns the line whose first shot is `first`, by walking on until its cable stops.
 fn Survey.line_from(self, first: Int) -> Text? {
   shot = @walk[first]
+  if shot.cable() is none { return none }
+
   is_after_gap = @open_tip(first)?.is_lost() else false
   if shot.beginning is :plain and not is_after_gap { return none }
 
@@ -366,11 +387,15 @@ fn Survey.line_from(self, first: Int) -> Text? {
     path.push(at)
     depths.push("null")
     begins = "branch"
-    parent = json_text(@walk[at].name.text(@paperwork.dialect))
+    codes = @paperwork.dialect
+    parent = json_text(match @walk[at].subject {
+      :alone(asset) => asset.text(codes)
+      else => @walk[at].name.text(codes)
+    })
   }
 
   for at in first..@walk.size {
-    if @walk[at].name != shot.name { continue }
+    if @walk[at].cable() != shot.name { continue }
     path.push(at)
     depths.push(@walk[at].depth())
     if @walk[at].ends() { ends = "end" }

@@ -11,6 +11,7 @@ pub const sample_spec = """
   branch BR:
   lost LS
   depth D m
+  asset MH manhole
   """
 
 // Returns a CSV file with a point for each code. The ids count from 100, and the rows from 2.

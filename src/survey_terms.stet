@@ -146,12 +146,17 @@ spec fn are_points_of(codes: CodeSpec, layout: Layout, rows: [Row], points: [Poi
     }
 }
 
+pub spec fn Point.is_on(self, cable: Str) -> Bool { @code.cable is some(own) and own.name == cable }
+
+// Two points with no cable don't share one.
+pub spec fn Point.shares_cable_with(self, other: Point) -> Bool {
+  other.code.cable is some(cable) and @is_on(cable.name)
+}
+
 pub spec fn has_one_utility_per_cable(points: [Point]) -> Bool {
   every one in points {
     every other in points {
-      if one.code.cable.name == other.code.cable.name {
-        one.code.cable.utility == other.code.cable.utility
-      }
+      if one.shares_cable_with(other) { one.code.cable == other.code.cable }
     }
   }
 }

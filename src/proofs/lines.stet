@@ -12,9 +12,9 @@ proof fn chain_is_stretch(points: [Point], all_joins: [Join], line: Line) {
 
   // If the cable had later points, the first of them would follow this one.
   last = line.points[line.points.size - 1]
-  name = points[last].code.cable.name
   if not stops(points[last])
-      and points[last + 1..].find_where(point => point.code.cable.name == name) is some(offset) {
+      and points[last + 1..].find_where(point => point.shares_cable_with(points[last]))
+        is some(offset) {
     // That contradicts `is_finished`.
     prove joins.is_continuation(points, last, last + 1 + offset)
     prove all_joins[last + 1 + offset] == :follows(last)

@@ -106,8 +106,9 @@ proof fn names_decide_utilities(codes: CodeSpec, layout: Layout, rows: [Row], po
 
   // A cable's name is one of its point's words, and a word fits only one code.
   prove every point in points {
-    codes.fit_count(point.code.cable.name) == 1
-      and codes.gives(point.code.cable.name, :cable(point.code.cable))
+    if point.code.cable is some(cable) {
+      codes.fit_count(cable.name) == 1 and codes.gives(cable.name, :cable(cable))
+    }
   } by {
     unfold is_point_of(codes, layout.columns, rows[point.row - 1].cells, point)
   }
