@@ -5,7 +5,7 @@ pub type FieldCode {
   pub readonly cable: Cable?,
   pub readonly is_start: Bool,
   pub readonly is_end: Bool,
-  pub readonly branch_target: Text?,  // A point's id, or a cable's name for its latest point.
+  pub readonly branch_target: Text?,  // An id, or a cable's or object's name for its latest point.
   pub readonly loses_signal: Bool,    // This is the last point before a gap.
   pub readonly depth: F64?,
   pub readonly object: Object?,

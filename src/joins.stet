@@ -15,6 +15,13 @@ pub spec fn is_latest_of(points: [Point], cable: Str, last: Int, at: Int) -> Boo
     and every between in last + 1..at { not points[between].is_on(cable) }
 }
 
+// Whether `last` is the latest point with this object before `at`.
+spec fn is_latest_with(points: [Point], object: Str, last: Int, at: Int) -> Bool {
+  0 <= last < at <= points.size
+    and points[last].has_object(object)
+    and every between in last + 1..at { not points[between].has_object(object) }
+}
+
 // Whether `to` is the next point of `from`'s cable, which neither ended nor lost its signal there.
 pub spec fn is_continuation(points: [Point], from: Int, to: Int) -> Bool {
   0 <= to < points.size
@@ -27,7 +34,9 @@ pub spec fn is_continuation(points: [Point], from: Int, to: Int) -> Bool {
 // Whether a branch code at `at` could mean the point `named` by this target.
 pub spec fn is_named(points: [Point], target: Str, named: Int, at: Int) -> Bool {
   0 <= named < at <= points.size
-    and ((points[named].id is some(id) and id == target) or is_latest_of(points, target, named, at))
+    and ((points[named].id is some(id) and id == target)
+      or is_latest_of(points, target, named, at)
+      or is_latest_with(points, target, named, at))
 }
 
 // Whether `to` has a branch code that names `from`, and no other point.
@@ -145,6 +154,7 @@ fn Conflict.message(self, cable: Str) -> Text {
 // The points that have been walked so far, by the names that a later code can call them.
 type Walked {
   latest_of_cable: Map<Text, Size> = Map(),
+  latest_with_object: Map<Text, Size> = Map(),
   latest_with_id: Map<Text, Size> = Map(),
   repeated_ids: Set<Text> = Set(),
 }
@@ -153,12 +163,16 @@ type Walked {
 spec fn Walked.covers(self, points: [Point], at: Int) -> Bool {
   0 <= at <= points.size
     and (every cable, last in @latest_of_cable { is_latest_of(points, cable, last, at) })
+    and (every object, last in @latest_with_object { is_latest_with(points, object, last, at) })
     and (every id, last in @latest_with_id { last < at and points[last].id == id })
     and (every id in @repeated_ids {
       @latest_with_id.get(id) is some(last) and any first in 0..last { points[first].id == id }
     })
     and every earlier in 0..at {
       (if points[earlier].code.cable is some(cable) { @latest_of_cable.has(cable.name) })
+        and (if points[earlier].code.object is some(object) {
+          @latest_with_object.has(object.name)
+        })
         and if points[earlier].id is some(id) {
           @latest_with_id.get(id) == earlier or @repeated_ids.has(id)
         }
@@ -171,6 +185,7 @@ fn Walked.add(edit self, points: [Point], at: Size) {
 
   point = points[at]
   if point.code.cable is some(cable) { @latest_of_cable[cable.name] = at }
+  if point.code.object is some(object) { @latest_with_object[object.name] = at }
   if point.id is some(id) {
     if @latest_with_id.has(id) { @repeated_ids.add(id) }
     @latest_with_id[id] = at
@@ -180,11 +195,16 @@ fn Walked.add(edit self, points: [Point], at: Size) {
 // Returns the one point that a branch's target names.
 fn Walked.resolve(self, target: Str) -> Size {
   if @repeated_ids.has(target) { fail Conflict.ambiguous_target(target) }
-  match (@latest_with_id.get(target), @latest_of_cable.get(target)) {
-    (some(by_id), some(by_cable)) if by_id != by_cable => fail Conflict.ambiguous_target(target)
-    (some(at), _) | (none, some(at)) => at
-    (none, none) => fail Conflict.unknown_target(target)
+
+  by_id = @latest_with_id.get(target)
+  by_cable = @latest_of_cable.get(target)
+  by_object = @latest_with_object.get(target)
+  named = by_id else by_cable else by_object else fail Conflict.unknown_target(target)
+  if [by_cable, by_object].any(other => other is some(at) and at != named) {
+    fail Conflict.ambiguous_target(target)
   }
+
+  named
 }
 
 // Returns a join for each point, or fails with every conflict.

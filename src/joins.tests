@@ -130,3 +130,28 @@ test "a branch from an asset isn't drawn the long way round the globe" {
     problems: [Problem { message: "EL can't be drawn from row 2 across longitude 180", .. }],
   }
 }
+
+test "an object's name means the latest earlier row with just that name" {
+  expect joins_of(["MH", "MH", "MH1", "EL MH BR:MH", "SV BR:MH", "MH"])[3..5]
+    == [:opens(:branch(1)), :opens(:branch(3))]
+  expect problems_in(["MH12", "EL BR:MH1 MH1"])
+    == [`row 3: unknown branch: no earlier point or cable is called "MH1"`]
+}
+
+test "an earlier row isn't tried if a branch can't leave the object's latest one" {
+  expect problems_in(["MH1", "W ST MH1", "EL BR:MH1"])
+    == ["row 4: EL can't branch from row 3, which is another utility (water)"]
+}
+
+test "an object's name is ambiguous if it's the id of another row" {
+  var points = sample_points(["MH1", "MH1", "EL BR:MH1"])
+  points[1].id = "MH1"
+  expect find(points)[2] == :opens(:branch(1))
+
+  swap(edit points[0].id, edit points[1].id)
+  expect find(points) fails Rejected {
+    problems: [
+      Problem { message: `ambiguous branch: "MH1" names more than one earlier point`, .. },
+    ],
+  }
+}

@@ -289,14 +289,27 @@ fn street_map(features: [Text]) -> CommandResult {
 }
 
 fn street_feature(kind: Str, cable: Str, coordinates: Str, properties: Str) -> Text {
-  utility: Str = if cable == "GAS" { "gas" } else { "electric" }
+  utility: Str = match cable {
+    "GAS" | "GAS2" => "gas"
+    "TEL" => "telecom"
+    else => "electric"
+  }
+
   "\{\"type\":\"Feature\",\"geometry\":\{\"type\":\"{kind}\",\"coordinates\":[{coordinates}]},"
     + "\"properties\":\{\"cable\":\"{cable}\",\"utility\":\"{utility}\",{properties},"
     + `"depth_unit":"m"}}`
 }
 
-fn street_line(cable: Str, coordinates: Str, ends: Str, rows: Str, depths: Str) -> Text {
-  properties = "\"begins\":\"start\",\"ends\":\"{ends}\",\"branches_from\":null,"
+fn street_line(
+  cable: Str,
+  coordinates: Str,
+  ends: Str,
+  rows: Str,
+  depths: Str,
+  begins: Str = "start",
+  parent: Str = "null",
+) -> Text {
+  properties = "\"begins\":\"{begins}\",\"ends\":\"{ends}\",\"branches_from\":{parent},"
     + "\"rows\":[{rows}],\"depths\":[{depths}]"
   street_feature("LineString", cable, coordinates, properties)
 }
@@ -436,5 +449,81 @@ test "a loss at an asset with no cable isn't dropped" with scenarios {
   with_tool(() => {
     expect run_site(["-1.258,51.752,EL ST", "-1.257,51.752,MH1 LS", "-1.256,51.752,EL END"])
       == refusal(["row 3: the code has a start, end, loss or branch, but names no cable"])
+  })
+}
+
+// Adds an object's properties to a Point.
+fn with_object(point: Str, name: Str, object_type: Str) -> Text {
+  point.trim_suffix("}}") + ",\"object\":\"{name}\",\"object_type\":\"{object_type}\"}}"
+}
+
+// The Point of an object with no cable, whose code begins with its name.
+fn lone_point(
+  row: Int,
+  coordinates: Str,
+  code: Str,
+  object_type: Str,
+  depth: Str = "null",
+) -> Text {
+  name = code.cut(' ').0
+  point = street_point(row, "\"{row - 1}\"", coordinates, code, depth)
+    .replace("\"cable\":\"{name}\",\"utility\":\"electric\"", `"cable":null,"utility":null`)
+  with_object(point, name, object_type)
+}
+
+test "cables of any utility leave a manhole, by its name or its id" with scenarios {
+  rows = [
+    "-1.258,51.752,MH D2",
+    "-1.256,51.752,MH D1.8",
+    "-1.255,51.752,EL BR:MH D0.6",
+    "-1.256,51.753,TEL BR:2 END",
+    "-1.258,51.753,TEL BR:1 D0.35 END",
+    "-1.254,51.752,EL END",
+  ]
+  mains = "[-1.256,51.752],[-1.255,51.752],[-1.254,51.752]"
+  east = "[-1.256,51.752],[-1.256,51.753]"
+  west = "[-1.258,51.752],[-1.258,51.753]"
+  with_tool(() => {
+    expect run_site(rows) == street_map([
+      street_line("EL", mains, "end", "3,4,7", "null,0.6,null", "branch", `"MH"`),
+      street_line("TEL", east, "end", "3,5", "null,null", "branch", `"MH"`),
+      street_line("TEL", west, "end", "2,6", "null,0.35", "branch", `"MH"`),
+      lone_point(2, "-1.258,51.752", "MH D2", "manhole", depth: "2"),
+      lone_point(3, "-1.256,51.752", "MH D1.8", "manhole", depth: "1.8"),
+      street_point(4, `"3"`, "-1.255,51.752", "EL BR:MH D0.6", depth: "0.6"),
+      street_point(5, `"4"`, "-1.256,51.753", "TEL BR:2 END"),
+      street_point(6, `"5"`, "-1.258,51.753", "TEL BR:1 D0.35 END", depth: "0.35"),
+      street_point(7, `"6"`, "-1.254,51.752", "EL END"),
+    ])
+  })
+}
+
+test "a branch from a valve on a pipe has the pipe as its parent" with scenarios {
+  rows = [
+    "-1.258,51.752,GAS ST",
+    "-1.257,51.752,GAS VLV3 D0.9",
+    "-1.256,51.752,GAS END",
+    "-1.257,51.753,GAS2 BR:VLV3 END",
+  ]
+  pipe = "[-1.258,51.752],[-1.257,51.752],[-1.256,51.752]"
+  service = "[-1.257,51.752],[-1.257,51.753]"
+  valve = street_point(3, `"2"`, "-1.257,51.752", "GAS VLV3 D0.9", depth: "0.9")
+  with_tool(() => {
+    expect run_site(rows) == street_map([
+      street_line("GAS", pipe, "end", "2,3,4", "null,0.9,null"),
+      street_line("GAS2", service, "end", "3,5", "null,null", "branch", `"GAS"`),
+      street_point(2, `"1"`, "-1.258,51.752", "GAS ST"),
+      with_object(valve, "VLV3", "stop valve"),
+      street_point(4, `"3"`, "-1.256,51.752", "GAS END"),
+      street_point(5, `"4"`, "-1.257,51.753", "GAS2 BR:VLV3 END"),
+    ])
+  })
+}
+
+test "a branch can't leave a manhole where its cable's signal was lost" with scenarios {
+  rows = ["-1.258,51.752,EL ST", "-1.257,51.752,EL MH1 LS", "-1.257,51.753,SV BR:MH1 END"]
+  with_tool(() => {
+    expect run_site(rows)
+      == refusal(["row 4: SV can't branch from row 3, where the signal was lost"])
   })
 }

@@ -39,12 +39,13 @@ fn Object.type_text(self, codes: Dialect) -> Str {
 type Subject = cable | just_cable | on_cable(Object) | alone(Object) | two_on_cable(Object, Object)
 
 // What a branch code can name. Any of these may also be a point's id.
-type Label = cable(Name) | point(Position) | shared
+type Label = cable(Name) | object(Object) | point(Position) | shared
 type Position = Int where 0 <= it <= 5
 
 fn Label.text(self, codes: Dialect) -> Text {
   match self {
     :cable(name) => name.text(codes)
+    :object(object) => object.text(codes)
     :point(at) => "P{at}"
     :shared => "7"
   }
@@ -280,7 +281,11 @@ fn Survey.open_tip(self, at: Int) -> Shot? {
 // Returns the point that the shot's branch code names, if it names just one.
 fn Survey.junction(self, at: Int) -> Int? {
   target = try @walk[at].target(@paperwork.dialect)
-  latest = @walk[..at].find_last_where(shot => shot.cable()?.text(@paperwork.dialect) == target)
+  codes = @paperwork.dialect
+  latest = @walk[..at].find_last_where(shot => {
+    shot.cable()?.text(codes) == target or shot.objects().any(each => each.text(codes) == target)
+  })
+
   var named = List<Int>()
   for earlier in 0..at {
     if @id(earlier) == target or latest == earlier { named.push(earlier) }

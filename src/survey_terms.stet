@@ -148,6 +148,10 @@ spec fn are_points_of(codes: CodeSpec, layout: Layout, rows: [Row], points: [Poi
 
 pub spec fn Point.is_on(self, cable: Str) -> Bool { @code.cable is some(own) and own.name == cable }
 
+pub spec fn Point.has_object(self, name: Str) -> Bool {
+  @code.object is some(own) and own.name == name
+}
+
 // Two points with no cable don't share one.
 pub spec fn Point.shares_cable_with(self, other: Point) -> Bool {
   other.code.cable is some(cable) and @is_on(cable.name)
