@@ -11,6 +11,7 @@ pub type Role =
   | lost
   | depth(unit: Text)
   | asset(object_type: Text)
+  | mark(object_type: Text)
 
 pub data Definition { code: Text, role: Role }
 
@@ -20,8 +21,9 @@ pub data CodeSpec { definitions: List<Definition>, depth_unit: Text? }
 // A cable's name is its line code, with any number after it, such as EL or EL2.
 pub data Cable { name: Text, utility: Text }
 
-// An object's name is its code, with any number after it, such as MH or MH12.
-pub data Object { name: Text, object_type: Text }
+// An object is an asset, which is part of the buried network, or else a mark. Its name is its code,
+// with any number after it, such as MH or MH12.
+pub data Object { name: Text, object_type: Text, is_mark: Bool }
 
 // One way to read a word of a field code.
 pub type Meaning =
@@ -119,6 +121,7 @@ fn parse_definition(words: [Str], line_number: Int) -> Definition {
     ["lost", code] => Definition { code, role: :lost }
     ["depth", code, unit] if depth_units.has(unit) => Definition { code, role: :depth(unit) }
     ["asset", code, _, ..] => Definition { code, role: :asset(words[2..].join(" ")) }
+    ["mark", code, _, ..] => Definition { code, role: :mark(words[2..].join(" ")) }
     else => fail SpecError.bad_line(line_number, "expected {expected_form(words[0])}")
   }
 }
@@ -131,13 +134,14 @@ table expected_form(keyword: Str) -> Str {
   "lost"   => "lost CODE"
   "depth"  => "depth CODE UNIT, where UNIT is m, cm, mm, ft or in"
   "asset"  => "asset CODE TYPE"
-  else     => "line, start, end, branch, lost, depth or asset"
+  "mark"   => "mark CODE TYPE"
+  else     => "line, start, end, branch, lost, depth, asset or mark"
 }
 
 // Whether the word is this code, followed by just what its role allows.
 spec fn Definition.fits(self, word: Str) -> Bool {
   word.strip_prefix(@code) is some(suffix) and match @role {
-    :line(_) | :asset(_) => every byte in suffix.bytes { '0' <= byte <= '9' }
+    :line(_) | :asset(_) | :mark(_) => every byte in suffix.bytes { '0' <= byte <= '9' }
     :start | :end | :lost => word == @code
     :branch => word != @code
     :depth(_) => (every byte in suffix.bytes { '0' <= byte <= '9' or byte == '.' })
@@ -157,7 +161,9 @@ spec fn Definition.gives(self, word: Str, meaning: Meaning) -> Bool {
       and word.strip_prefix(@code) is some(suffix)
       and suffix.to_float() is some(typed)
       and identical(depth, typed)
-    :object(object) => @role == :asset(object.object_type) and object.name == word
+    :object(object) => object.name == word
+      and @role
+        == if object.is_mark { :mark(object.object_type) } else { :asset(object.object_type) }
   }
 }
 
@@ -192,7 +198,8 @@ fn Definition.meaning_of(self, word: Str) -> Meaning? {
     :branch if not suffix.is_empty() => :branch(suffix)
     :lost if suffix.is_empty() => :lost
     :depth(_) => :depth(try parse_depth(suffix))
-    :asset(object_type) if is_all_digits(suffix) => :object(Object { name: word, object_type })
+    :asset(object_type) | :mark(object_type) if is_all_digits(suffix) =>
+      :object(Object { name: word, object_type, is_mark: @role is :mark(_) })
     else => none
   }
 }

@@ -16,7 +16,7 @@ test "a comment straight after a utility isn't part of its name" {
   expect codes.definitions[0] == Definition { code: "EL", role: :line("electric") }
 }
 
-type Form = line | long_line | start | end | branch | lost | depth | asset
+type Form = line | long_line | start | end | branch | lost | depth | asset | mark
 
 table Gap | text: Str {
   nothing | ""
@@ -45,6 +45,7 @@ fn SpecLine.written(self, number: Int) -> (Text, Definition) {
     :lost => ("lost {code}", :lost)
     :depth => ("depth {code} ft", :depth("ft"))
     :asset => ("asset {code} stop  valve", :asset("stop valve"))
+    :mark => ("mark {code} control point", :mark("control point"))
   }
 
   // A # that touches a code is part of it.
@@ -71,7 +72,10 @@ test "a mistake in a spec is reported with its line" {
   expect refusal("line EL") == "line 1: expected line CODE UTILITY"
   expect refusal("\nstart ST B") == "line 2: expected start CODE"
   expect refusal("asset MH # a manhole") == "line 1: expected asset CODE TYPE"
-  expect refusal("polygon P") == "line 1: expected line, start, end, branch, lost, depth or asset"
+  expect refusal("mark CP") == "line 1: expected mark CODE TYPE"
+  expect refusal("polygon P")
+    == "line 1: expected line, start, end, branch, lost, depth, asset or mark"
+  expect refusal("asset P pole\nmark P peg") == `line 2: "P" is already defined`
   expect refusal("line E electric\nend E") == `line 2: "E" is already defined`
   expect refusal("line E electric\nasset E earth rod") == `line 2: "E" is already defined`
 }
@@ -93,10 +97,11 @@ test "a line code may be followed by a number, and nothing else" {
   expect codes.meanings(each("E", "el", "ELX", "EL1.5", "EL-1", "ST1", "XEL")).is_empty()
 }
 
-test "an asset's code may be followed by a number, and nothing else" {
-  codes = parse("line EL electric\nstart ST\nasset MH manhole")
+test "an object's code may be followed by a number, and nothing else" {
+  (keyword, is_mark) = each(("asset", false), ("mark", true))
+  codes = parse("line EL electric\nstart ST\n{keyword} MH manhole")
   name = each("MH", "MH12", "MH007")
-  expect codes.meanings(name) == [:object(Object { name, object_type: "manhole" })]
+  expect codes.meanings(name) == [:object(Object { name, object_type: "manhole", is_mark })]
   expect codes.meanings(each("M", "mh", "MHX", "MH1.5", "MH-1")).is_empty()
 }
 

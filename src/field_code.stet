@@ -15,11 +15,16 @@ pub type FieldCode {
     @object is not none and not (@is_start or @is_end or @loses_signal) and @branch_target is none
   }
 
+  claim if @is_mark() { @cable is none and @depth is none }
+
+pub fn FieldCode.is_mark(self) -> Bool { @object is some(object) and object.is_mark }
+
 pub type CodeProblem =
   | unknown(word: Text)
   | ambiguous(word: Text, meanings: List<Meaning>)
   | no_cable
   | asset_needs_cable
+  | mark_not_alone
   | several(Kind)
 
 // The kinds of word that a point may have only one of.
@@ -36,6 +41,7 @@ pub fn CodeProblem.message(self) -> Text {
     }
     :no_cable => "the code names no cable"
     :asset_needs_cable => "the code has a start, end, loss or branch, but names no cable"
+    :mark_not_alone => "a mark has to be the only word in its code"
     :several(kind) => "ambiguous code: it has more than one {kind.name}"
   }
 }
@@ -48,6 +54,7 @@ fn describe(meaning: Meaning) -> Text {
     :branch(target) => "a branch from {target}"
     :lost => "a signal loss"
     :depth(_) => "a depth"
+    :object(object) if object.is_mark => "a mark ({object.object_type})"
     :object(object) => "an asset ({object.object_type})"
   }
 }
@@ -86,7 +93,7 @@ spec fn is_of_kind(codes: CodeSpec, word: Str, kind: Kind) -> Bool {
 }
 
 // Whether each word has one meaning, with at most one of each kind among them, and they name a
-// cable or else just an object and its depth.
+// cable or else just an object and its depth. A mark has to be the only word.
 pub spec fn is_readable(codes: CodeSpec, words: [Str]) -> Bool {
   (every word in words { codes.fit_count(word) == 1 })
     and words.count(word => is_of_kind(codes, word, :cable)) <= 1
@@ -94,6 +101,9 @@ pub spec fn is_readable(codes: CodeSpec, words: [Str]) -> Bool {
     and words.count(word => is_of_kind(codes, word, :depth)) <= 1
     and words.count(word => is_of_kind(codes, word, :object)) <= 1
     and ((any word in words { is_of_kind(codes, word, :cable) }) or is_lone_object(codes, words))
+    and every object: Object {
+      if object.is_mark and says(codes, words, :object(object)) { words.size == 1 }
+    }
 }
 
 spec fn is_lone_object(codes: CodeSpec, words: [Str]) -> Bool {
@@ -128,6 +138,7 @@ pub fn read(codes: CodeSpec, words: [Str]) -> FieldCode {
 
   objects = meanings.filter_map(meaning => meaning.as_object())
   if objects.size > 1 { fail BadCode { problems: [:several(:object)] } }
+  if words.size > 1 and meanings.any(is_mark) { fail BadCode { problems: [:mark_not_alone] } }
 
   cables = meanings.filter_map(meaning => meaning.as_cable())
   if cables.size > 1 { fail BadCode { problems: [:several(:cable)] } }
@@ -152,6 +163,8 @@ pub fn read(codes: CodeSpec, words: [Str]) -> FieldCode {
     object: objects.first(),
   }
 }
+
+fn is_mark(meaning: Meaning) -> Bool { meaning is :object(object) and object.is_mark }
 
 fn acts_on_cable(meaning: Meaning) -> Bool { meaning is :start | :end | :lost | :branch(_) }
 
@@ -213,6 +226,9 @@ fn sole_meanings(codes: CodeSpec, words: [Str]) -> List<Meaning> {
     }
   }
 
-  if not problems.is_empty() { fail BadCode { problems } }
-  meanings
+  if problems.is_empty() { return meanings }
+
+  // Whatever those words were meant to be, they can't go with a mark.
+  if meanings.any(is_mark) { problems.push(:mark_not_alone) }
+  fail BadCode { problems }
 }

@@ -10,6 +10,8 @@ const sample_spec = """
   lost LS
   asset MH manhole
   asset VLV stop valve
+  mark CP control point
+  mark MH9 nail
   """
 
 fn read_sample(code: Str) -> FieldCode { read(code_spec.parse(sample_spec), code.words().list()) }
@@ -61,7 +63,8 @@ test "a branch names one target" {
 }
 
 test "a cable's point may have one object" {
-  expect read_sample("VLV3 W D0.9").object == Object { name: "VLV3", object_type: "stop valve" }
+  expect read_sample("VLV3 W D0.9").object
+    == Object { name: "VLV3", object_type: "stop valve", is_mark: false }
   expect read_sample("W").object is none
   expect messages(each("W MH1 VLV2", "W MH1 MH1", "MH1 VLV2"))
     == ["ambiguous code: it has more than one object"]
@@ -73,4 +76,17 @@ test "an asset with no cable may have a depth, and nothing that acts on a cable"
   expect messages("MH12 D1 D2") == ["ambiguous code: it has more than one depth"]
   expect messages("MH12 {each("ST", "END", "LS", "BR:1", "BR:1 BR:2", "D1 D2 ST")}")
     == ["the code has a start, end, loss or branch, but names no cable"]
+}
+
+test "a mark stands alone" {
+  crowded = "a mark has to be the only word in its code"
+  expect read_sample("CP1").is_mark() and not read_sample("MH1").is_mark()
+  expect messages("CP1 {each("EL", "ST", "END", "LS", "BR:1", "D1", "EL W", "D1 D2")}") == [crowded]
+  expect messages("CP1 nail") == [`unknown code "nail"`, crowded]
+  expect messages(each("CP1 MH1", "CP1 CP1 EL")) == ["ambiguous code: it has more than one object"]
+}
+
+test "a word that fits an asset and a mark is ambiguous" {
+  expect messages("MH90")
+    == [`ambiguous code "MH90": it could be an asset (manhole) or a mark (nail)`]
 }

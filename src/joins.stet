@@ -55,6 +55,7 @@ pub spec fn is_safe_junction(points: [Point], from: Int, to: Int) -> Bool {
   0 <= from < to < points.size
     and points[to].code.cable is some(branch)
     and not points[from].code.loses_signal
+    and not points[from].code.is_mark()
     and if points[from].code.cable is some(parent) {
       parent.name != branch.name and parent.utility == branch.utility
     }
@@ -135,6 +136,7 @@ type Conflict =
   | branch_from_itself
   | branch_from_other_utility(junction_row: Int, utility: Text)
   | branch_from_loss(junction_row: Int)
+  | branch_from_mark(junction_row: Int)
   | crosses_antimeridian(from_row: Int)
 
 fn Conflict.message(self, cable: Str) -> Text {
@@ -147,6 +149,7 @@ fn Conflict.message(self, cable: Str) -> Text {
     :branch_from_other_utility(row, utility) =>
       "{cable} can't branch from row {row}, which is another utility ({utility})"
     :branch_from_loss(row) => "{cable} can't branch from row {row}, where the signal was lost"
+    :branch_from_mark(row) => "{cable} can't branch from row {row}, which is a mark"
     :crosses_antimeridian(row) => "{cable} can't be drawn from row {row} across longitude 180"
   }
 }
@@ -249,7 +252,13 @@ fn join_for(points: [Point], at: Size, cable: Cable, walked: Walked) -> Join {
 
   code = points[at].code
   if walked.latest_of_cable.get(cable.name) is some(last) and not points[last].code.is_end {
-    if code.branch_target is not none { fail Conflict.not_ended(points[last].row) }
+    if code.branch_target is some(target) {
+      // Ending the cable wouldn't mend a branch from a mark, so that's reported first.
+      named = walked.resolve(target) catch _ { fail Conflict.not_ended(points[last].row) }
+      check_not_mark(points[named])
+      fail Conflict.not_ended(points[last].row)
+    }
+
     if points[last].code.loses_signal {
       return :opens(if code.is_start { :start } else { :after_gap })
     }
@@ -270,7 +279,12 @@ fn join_for(points: [Point], at: Size, cable: Cable, walked: Walked) -> Join {
   :opens(:start)
 }
 
+fn check_not_mark(junction: Point) {
+  if junction.code.is_mark() { fail Conflict.branch_from_mark(junction.row) }
+}
+
 fn check_branch(junction: Point, branch: Cable) {
+  check_not_mark(junction)
   parent = junction.code.cable else return  // Any cable may leave an asset that has none.
   if parent.name == branch.name { fail Conflict.branch_from_itself }
   if parent.utility != branch.utility {

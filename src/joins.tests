@@ -155,3 +155,8 @@ test "an object's name is ambiguous if it's the id of another row" {
     ],
   }
 }
+
+test "a branch can't leave a mark, whether or not its cable is open" {
+  expect problems_in(["CP1", each("EL ST", "EL ST END"), "EL BR:{each("CP1", "100")}"])
+    == ["row 4: EL can't branch from row 2, which is a mark"]
+}

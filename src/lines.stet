@@ -107,13 +107,15 @@ pub fn trace_cables(points: [Point]) -> List<Line> {
     }
   }
 
-  // A point with no cable is on a line only as the junction of a branch that names it.
+  // A point with no cable is on a line only as the junction of a branch that names it, and a
+  // mark is never on one.
   claim if succeeds {
     every line in result {
       every step, at in line.path() {
-        if points[at].code.cable is none {
-          step == 0 and joins.is_branch(points, at, line.points[0])
-        }
+        not points[at].code.is_mark()
+          and if points[at].code.cable is none {
+            step == 0 and joins.is_branch(points, at, line.points[0])
+          }
       }
     }
   }

@@ -428,6 +428,7 @@ const site_spec = """
   depth D m
   asset MH manhole
   asset VLV stop valve # on a pipe
+  mark CP control point
   """
 
 // The rows are given without their ids, which count from 1.
@@ -525,5 +526,77 @@ test "a branch can't leave a manhole where its cable's signal was lost" with sce
   with_tool(() => {
     expect run_site(rows)
       == refusal(["row 4: SV can't branch from row 3, where the signal was lost"])
+  })
+}
+
+test "objects are mapped where they were shot, and leave a pipe and its gap alone" with scenarios {
+  rows = [
+    "-1.259,51.751,CP1",
+    "-1.258,51.752,GAS ST",
+    "-1.2575,51.753,MH12 D1.8",
+    "-1.257,51.752,VLV3 GAS D0.9",
+    "-1.256,51.752,GAS LS",
+    "-1.255,51.752,VLV",
+    "-1.254,51.752,GAS",
+    "-1.253,51.752,GAS END",
+  ]
+  before_gap = "[-1.258,51.752],[-1.257,51.752],[-1.256,51.752]"
+  valve = street_point(5, `"4"`, "-1.257,51.752", "GAS VLV3 D0.9", depth: "0.9")
+    .replace("GAS VLV3", "VLV3 GAS")
+  loss = street_point(6, `"5"`, "-1.256,51.752", "GAS LS")
+    .replace(`"signal_lost":false`, `"signal_lost":true`)
+  with_tool(() => {
+    expect run_site(rows) == street_map([
+      street_line("GAS", before_gap, "signal_lost", "3,5,6", "null,0.9,null"),
+      street_line("GAS", "[-1.254,51.752],[-1.253,51.752]", "end", "8,9", "null,null", "after_gap"),
+      lone_point(2, "-1.259,51.751", "CP1", "control point"),
+      street_point(3, `"2"`, "-1.258,51.752", "GAS ST"),
+      lone_point(4, "-1.2575,51.753", "MH12 D1.8", "manhole", depth: "1.8"),
+      with_object(valve, "VLV3", "stop valve"),
+      loss,
+      lone_point(7, "-1.255,51.752", "VLV", "stop valve"),
+      street_point(8, `"7"`, "-1.254,51.752", "GAS"),
+      street_point(9, `"8"`, "-1.253,51.752", "GAS END"),
+    ])
+  })
+}
+
+test "a survey may have objects alone" with scenarios {
+  with_tool(() => {
+    expect run_site(["1,2,CP", "1,2,MH"]) == street_map([
+      lone_point(2, "1,2", "CP", "control point"),
+      lone_point(3, "1,2", "MH", "manhole"),
+    ])
+  })
+}
+
+test "a mark is never on a line" with scenarios {
+  with_tool(() => {
+    expect run_site(["-1.259,51.751,CP1", "-1.258,51.752,EL BR:1", "-1.257,51.752,EL END"])
+      == refusal(["row 3: EL can't branch from row 2, which is a mark"])
+    expect run_site(["-1.258,51.752,EL ST", "-1.257,51.752,EL CP1", "-1.256,51.752,EL END"])
+      == refusal(["row 3: a mark has to be the only word in its code"])
+  })
+}
+
+test "an object's row is checked for damage like any other" with scenarios {
+  object = each("MH1", "CP1")
+  rows: List<Text> = [
+    "id,lon,lat,code,note,",
+    "1,1,2,{object},,",
+    "1,1,2,{object},,",
+    "2,0,0,{object},,",
+    "3,1,2,{object},,D1",
+    "4,1,2,{object},\",",
+    "5,,,{object},\",",
+  ]
+  with_tool(() => {
+    write_file("site.codes", site_spec)
+    expect run_command("site.codes", input: rows.join("\n")) == refusal([
+      "row 3: this repeats row 2",
+      "row 4: the position is 0,0, so the receiver had no fix",
+      "row 5: column 6 has no heading, so its text may be part of the code",
+      "row 6: a quote in column 5 runs on into another point's row",
+    ])
   })
 }

@@ -18,13 +18,14 @@ fn Name.utility(self, codes: Dialect) -> Str {
   if self is :water { codes.water_utility } else { "electric" }
 }
 
-type Object = manhole | numbered_manhole | valve
+type Object = manhole | numbered_manhole | valve | control_point
 
 fn Object.text(self, codes: Dialect) -> Text {
   match self {
     :manhole => "{codes.manhole()}"
     :numbered_manhole => "{codes.manhole()}1"
     :valve => "{codes.valve()}12"
+    :control_point => "{codes.control_point()}1"
   }
 }
 
@@ -32,6 +33,7 @@ fn Object.type_text(self, codes: Dialect) -> Str {
   match self {
     :manhole | :numbered_manhole => "manhole"
     :valve => codes.valve_type()
+    :control_point => "control point"
   }
 }
 
@@ -90,9 +92,14 @@ fn Shot.objects(self) -> List<Object> {
   }
 }
 
+fn Shot.has_mark(self) -> Bool { @objects().has(:control_point) }
+
+const crowded_mark = "a mark has to be the only word in its code"
+
 // Returns why the shot's words don't go together.
 fn Shot.misfit(self) -> Str? {
   if @objects().size > 1 { return "ambiguous code: it has more than one object" }
+  if @has_mark() and @code(:usual).contains(" ") { return crowded_mark }
   if @cable() is none and (@beginning is not :plain or @ends() or @is_lost()) {
     return "the code has a start, end, loss or branch, but names no cable"
   }
@@ -237,6 +244,10 @@ pub fn Survey.expected_complaints(self, slips: [Slip]) -> List<Text> {
       complaints.push("row {@row(at)}: {@paperwork.complaint(word)}")
     }
 
+    if not bad_words.is_empty() and shot.has_mark() {
+      complaints.push("row {@row(at)}: {crowded_mark}")
+    }
+
     if bad_words.is_empty() and shot.misfit() is some(reason) {
       complaints.push("row {@row(at)}: {reason}")
     }
@@ -303,7 +314,7 @@ fn Survey.accepts(self, at: Int) -> Bool {
   if shot.beginning is :start { return tip?.is_lost() else true }
 
   parent = @walk[@junction(at) else return false]
-  if parent.cable() is none { return tip is none }
+  if parent.cable() is none { return tip is none and not parent.has_mark() }
 
   tip is none
     and parent.name != shot.name
@@ -322,6 +333,11 @@ pub fn Survey.refused_rows(self) -> List<Int> {
 
 fn Survey.undo_damage(edit self, at: Int) {
   if @walk[at].objects().size > 1 { @walk[at].subject = :cable }
+  if @walk[at].has_mark() {
+    @walk[at].subject = :alone(:control_point)
+    @walk[at].quarter_metres = none
+  }
+
   if @walk[at].cable() is none {
     @walk[at].beginning = :plain
     @walk[at].stop = :carry_on

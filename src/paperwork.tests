@@ -21,6 +21,12 @@ pub table Dialect.valve(self) -> Str {
   :foreign => "V-"
 }
 
+pub table Dialect.control_point(self) -> Str {
+  :usual   => "CP"
+  :terse   => "EMC"
+  :foreign => "Festpunkt"
+}
+
 pub fn Dialect.valve_type(self) -> Str {
   if self is :foreign { "6\" valve" } else { "stop valve" }
 }
@@ -64,6 +70,7 @@ pub fn Paperwork.spec_text(self, defines_objects: Bool = true) -> Text {
   if defines_objects {
     lines.push("asset {codes.manhole()} manhole")
     lines.push("asset {codes.valve()} {codes.valve_type()}# on a pipe")
+    lines.push("mark {codes.control_point()} control point")
     lines.push("asset {codes.main}8 pole")  // This overlaps too.
   }
 

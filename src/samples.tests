@@ -12,6 +12,7 @@ pub const sample_spec = """
   lost LS
   depth D m
   asset MH manhole
+  mark CP control point
   """
 
 // Returns a CSV file with a point for each code. The ids count from 100, and the rows from 2.
