@@ -8,7 +8,7 @@ pub type FieldCode {
   pub readonly branch_target: Text?,  // An id, or a cable's or object's name for its latest point.
   pub readonly loses_signal: Bool,    // This is the last point before a gap.
   pub readonly depth: F64?,
-  pub readonly object: Object?,
+  pub readonly object: Frozen<Object>?,  // Most points have none, so it's kept out of line.
 }
   // A point with no cable is an object, and has none of the words that act on a cable.
   claim if @cable is none {
@@ -70,7 +70,7 @@ pub spec fn is_reading(codes: CodeSpec, words: [Str], code: FieldCode) -> Bool {
   (every word in words { codes.fit_count(word) == 1 })
     and (every cable: Cable { says(codes, words, :cable(cable)) == (code.cable == cable) })
     and (every object: Object {
-      says(codes, words, :object(object)) == (code.object == object)
+      says(codes, words, :object(object)) == (code.object?.value == object)
     })
     and says(codes, words, :start) == code.is_start
     and says(codes, words, :end) == code.is_end
@@ -160,7 +160,7 @@ pub fn read(codes: CodeSpec, words: [Str]) -> FieldCode {
     branch_target: targets.first(),
     loses_signal: meanings.any(meaning => meaning is :lost),
     depth: depths.first(),
-    object: objects.first(),
+    object: objects.first().map(object => Frozen.of(object)),
   }
 }
 

@@ -63,7 +63,7 @@ test "a branch names one target" {
 }
 
 test "a cable's point may have one object" {
-  expect read_sample("VLV3 W D0.9").object
+  expect read_sample("VLV3 W D0.9").object?.value
     == Object { name: "VLV3", object_type: "stop valve", is_mark: false }
   expect read_sample("W").object is none
   expect messages(each("W MH1 VLV2", "W MH1 MH1", "MH1 VLV2"))
