@@ -40,3 +40,20 @@ printf 'locator: row 1000002: this repeats row 3\nlocator: 1 problem, so no map 
   | diff - errors
 test "$code" = 1
 test ! -s map
+
+# Half of a million rows are assets, and each of the rest branches from one, by its name or its id.
+echo 'asset MH manhole' >> codes
+awk 'BEGIN {
+  print "id,lon,lat,code"
+  for (n = 0; n < 500000; n++) printf "%d,%.5f,51,MH%d D2\n", n, n / 1e5, n
+  for (n = 0; n < 500000; n++) {
+    printf "S%d,%.5f,52,SV%d BR:%s%d\n", n, n / 1e5, n, n % 2 ? "MH" : "", n
+  }
+}' > points
+
+"$PROGRAM" codes points --out map
+expect_count 1000000 '"type":"Point"'
+expect_count 500000 '"object_type":"manhole"'
+expect_count 500000 '"depths":[null,null]'
+expect_count 1 '"branches_from":"MH0","rows":[2,500002]'
+expect_count 1 '"branches_from":"MH499999","rows":[500001,1000001]'
