@@ -15,7 +15,7 @@ pub type FieldCode {
     @object is not none and not (@is_start or @is_end or @loses_signal) and @branch_target is none
   }
 
-  claim if @is_mark() { @cable is none and @depth is none }
+  claim if @object is some(object) and object.is_mark { @cable is none and @depth is none }
 
 pub fn FieldCode.is_mark(self) -> Bool { @object is some(object) and object.is_mark }
 
@@ -70,7 +70,7 @@ pub spec fn is_reading(codes: CodeSpec, words: [Str], code: FieldCode) -> Bool {
   (every word in words { codes.fit_count(word) == 1 })
     and (every cable: Cable { says(codes, words, :cable(cable)) == (code.cable == cable) })
     and (every object: Object {
-      says(codes, words, :object(object)) == (code.object?.value == object)
+      says(codes, words, :object(object)) == (code.object is some(own) and own.value == object)
     })
     and says(codes, words, :start) == code.is_start
     and says(codes, words, :end) == code.is_end
@@ -153,6 +153,7 @@ pub fn read(codes: CodeSpec, words: [Str]) -> FieldCode {
   if depths.size > 1 { fail BadCode { problems: [:several(:depth)] } }
   if cables.is_empty() and objects.is_empty() { fail BadCode { problems: [:no_cable] } }
 
+  proof firsts_are_all_that_is_said(codes, words, meanings)
   FieldCode {
     cable: cables.first(),
     is_start: meanings.any(meaning => meaning is :start),
@@ -194,6 +195,25 @@ proof fn kinds_are_counted(codes: CodeSpec, words: [Str], meanings: [Meaning]) {
       and (is_of_kind(codes, words[last], :branch) == (meanings[last] is :branch(_)))
       and (is_of_kind(codes, words[last], :depth) == (meanings[last] is :depth(_)))
       and (is_of_kind(codes, words[last], :object) == (meanings[last] is :object(_)))
+  }
+}
+
+// Where there's at most one meaning of a kind, the first is the only one that the words have.
+proof fn firsts_are_all_that_is_said(codes: CodeSpec, words: [Str], meanings: [Meaning]) {
+  spec cables = meanings.filter_map(meaning => meaning.as_cable())
+  spec objects = meanings.filter_map(meaning => meaning.as_object())
+  spec targets = meanings.filter_map(meaning => meaning.as_branch())
+  spec depths = meanings.filter_map(meaning => meaning.as_depth())
+
+  require meanings.size == words.size
+  require every at, word in words { is_sole_meaning(codes, word, meanings[at]) }
+  require cables.size <= 1, objects.size <= 1, targets.size <= 1, depths.size <= 1
+
+  claim every cable: Cable { says(codes, words, :cable(cable)) == (cables.first() == cable) }
+  claim every object: Object { says(codes, words, :object(object)) == (objects.first() == object) }
+  claim every target: Text { says(codes, words, :branch(target)) == (targets.first() == target) }
+  claim every depth: F64 {
+    says(codes, words, :depth(depth)) == identical(depths.first(), some(depth))
   }
 }
 

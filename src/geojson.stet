@@ -176,6 +176,13 @@ fn line_feature(points: [Point], line: Line, depth_unit: Text?) -> LineFeature? 
     }
   }
 
+  // A depth that was measured at an object with no cable is on no line.
+  claim if result is some(feature) {
+    every step, at in drawn {
+      if points[at].code.cable is none { feature.properties.depths[step] is none }
+    }
+  }
+
   claim if result is some(feature) {
     feature.properties.rows.size == drawn.size
       and every step, at in drawn { feature.properties.rows[step] == points[at].row }

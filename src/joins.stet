@@ -55,7 +55,7 @@ pub spec fn is_safe_junction(points: [Point], from: Int, to: Int) -> Bool {
   0 <= from < to < points.size
     and points[to].code.cable is some(branch)
     and not points[from].code.loses_signal
-    and not points[from].code.is_mark()
+    and not points[from].is_mark()
     and if points[from].code.cable is some(parent) {
       parent.name != branch.name and parent.utility == branch.utility
     }

@@ -112,7 +112,7 @@ pub fn trace_cables(points: [Point]) -> List<Line> {
   claim if succeeds {
     every line in result {
       every step, at in line.path() {
-        not points[at].code.is_mark()
+        not points[at].is_mark()
           and if points[at].code.cable is none {
             step == 0 and joins.is_branch(points, at, line.points[0])
           }

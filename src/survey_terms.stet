@@ -152,6 +152,8 @@ pub spec fn Point.has_object(self, name: Str) -> Bool {
   @code.object is some(own) and own.name == name
 }
 
+pub spec fn Point.is_mark(self) -> Bool { @code.object is some(own) and own.is_mark }
+
 // Two points with no cable don't share one.
 pub spec fn Point.shares_cable_with(self, other: Point) -> Bool {
   other.code.cable is some(cable) and @is_on(cable.name)
