@@ -209,9 +209,18 @@ proof fn firsts_are_all_that_is_said(codes: CodeSpec, words: [Str], meanings: [M
   require every at, word in words { is_sole_meaning(codes, word, meanings[at]) }
   require cables.size <= 1, objects.size <= 1, targets.size <= 1, depths.size <= 1
 
-  claim every cable: Cable { says(codes, words, :cable(cable)) == (cables.first() == cable) }
-  claim every object: Object { says(codes, words, :object(object)) == (objects.first() == object) }
-  claim every target: Text { says(codes, words, :branch(target)) == (targets.first() == target) }
+  claim every cable: Cable {
+    says(codes, words, :cable(cable)) == (cables.first() == cable)
+  }
+
+  claim every object: Object {
+    says(codes, words, :object(object)) == (objects.first() == object)
+  }
+
+  claim every target: Text {
+    says(codes, words, :branch(target)) == (targets.first() == target)
+  }
+
   claim every depth: F64 {
     says(codes, words, :depth(depth)) == identical(depths.first(), some(depth))
   }

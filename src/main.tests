@@ -238,16 +238,20 @@ test "stray quotes give no map, even where they pair up around other rows" (
 const street_codes: [u8] = embed "../examples/street.codes"
 const street_points: [u8] = embed "../examples/street.csv"
 
-test "the README's example has a branch, a gap and missing depths" with scenarios {
+test "the README's example has branches, a gap, missing depths and objects" with scenarios {
   with_tool(() => {
     write_file("street.codes", street_codes)
     write_file("street.csv", street_points)
     map = run_command("street.codes street.csv").stdout
-    expect map.count("LineString") == 4
+    expect map.count("LineString") == 5
     expect map.contains(`"rows":[2,4,6,10],"depths":[0.6,null,0.65,null]`)
     expect map.contains(`"ends":"signal_lost","branches_from":null,"rows":[3,5]`)
     expect map.contains(`"branches_from":"EL1","rows":[4,7],"depths":[null,0.45]`)
     expect map.contains(`"begins":"after_gap","ends":"end","branches_from":null,"rows":[8,9]`)
+    expect map.contains(`"branches_from":"MH12","rows":[11,12,13],"depths":[null,0.6,null]`)
+    expect map.contains(`"depth":1.1,"depth_unit":"m","object":"VLV3","object_type":"stop valve"`)
+    expect map.contains(`"depth":1.8,"depth_unit":"m","object":"MH12","object_type":"manhole"`)
+    expect map.contains(`"object":"CP1","object_type":"control point"`)
   })
 }
 
