@@ -1,7 +1,10 @@
 # Notes
 
 ## Open questions
-None.
+- What should `ends` be when the signal is lost at a poor fix, as in `EL PF LS`? The ticket on poor
+  fixes doesn't mention losses, and says `open` if no good point follows. Rules 3 and 7 outrank that,
+  so the row is accepted, and the line stops at the good point before it with `signal_lost`, whether
+  or not a good point follows. The poor fix's Point shows which shot had the loss.
 
 ## Rules that must always hold
 1. A point is joined only to its own cable, however the crew hopped between cables.
@@ -21,6 +24,9 @@ None.
     appears on no line.
 12. With a spec that defines no object, every survey gets the same map as it did before there were
     objects, or is refused at the same rows.
+13. A poor fix is on the map once, as a Point, and neither its position nor its depth is on a line.
+14. With a spec that has no `poor` line, every survey gets the same map as it did before there were
+    poor fixes, or is refused at the same rows.
 
 ## Other rules that a user would notice
 - Codes, names and ids are matched exactly, so `el1` is unknown, and `EL01` isn't `EL1`.
@@ -30,15 +36,19 @@ None.
 - Every row names a cable or an object, and has at most one cable, object, depth and branch. So two
   cables in one trench need a row each.
 - A code whose words don't go together gets one message. Two objects come first, then a mark that
-  isn't alone, then an asset that needs a cable.
+  isn't alone, then a poor fix or an asset that needs a cable. So `CP1 PF` is reported for its mark.
 - A code with an unknown or ambiguous word is reported for those words, and for a mark among the
   rest, but for nothing else about its words.
 - A cable has to begin with a start or a branch code, so that a mistyped number is reported.
 - Starting a cable that's still open is refused, except for a start code straight after its loss.
+  A poor fix counts as a point between them, so `EL LS`, `EL PF`, `EL ST` is refused.
+- A poor fix doesn't close a gap. After `EL LS` and `EL PF`, the next good point begins a line with
+  `after_gap`, and the line before keeps its `signal_lost` even if no good point follows.
 - A branch from a cable needs a name other than its parent's and the same utility, and can't leave a
   point where the signal was lost. That goes for an asset on a cable too, even at the cable's end.
 - A cable that's still open can't branch from an asset, even after a loss.
-- A branch from a mark is reported as that, even if its cable is still open.
+- A branch from a mark or a poor fix is reported as that, even if its cable is still open. A target
+  that names several points is reported as ambiguous, even if one of them is a poor fix.
 - A branch is drawn straight from the point that it names, even past a gap. After `SV BR:1` and
   `SV LS END`, another `SV BR:1` is a new cable, and is drawn from point 1.
 - Ids may repeat, but a branch whose target names two earlier points is ambiguous. So `BR:MH1` is
