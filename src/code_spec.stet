@@ -9,6 +9,7 @@ pub type Role =
   | end
   | branch
   | lost
+  | poor
   | depth(unit: Text)
   | asset(object_type: Text)
   | mark(object_type: Text)
@@ -32,6 +33,7 @@ pub type Meaning =
   | end
   | branch(target: Text)
   | lost
+  | poor
   | depth(F64)
   | object(Object)
 
@@ -119,6 +121,7 @@ fn parse_definition(words: [Str], line_number: Int) -> Definition {
     ["end", code] => Definition { code, role: :end }
     ["branch", code] => Definition { code, role: :branch }
     ["lost", code] => Definition { code, role: :lost }
+    ["poor", code] => Definition { code, role: :poor }
     ["depth", code, unit] if depth_units.has(unit) => Definition { code, role: :depth(unit) }
     ["asset", code, _, ..] => Definition { code, role: :asset(words[2..].join(" ")) }
     ["mark", code, _, ..] => Definition { code, role: :mark(words[2..].join(" ")) }
@@ -132,17 +135,18 @@ table expected_form(keyword: Str) -> Str {
   "end"    => "end CODE"
   "branch" => "branch CODE"
   "lost"   => "lost CODE"
+  "poor"   => "poor CODE"
   "depth"  => "depth CODE UNIT, where UNIT is m, cm, mm, ft or in"
   "asset"  => "asset CODE TYPE"
   "mark"   => "mark CODE TYPE"
-  else     => "line, start, end, branch, lost, depth, asset or mark"
+  else     => "line, start, end, branch, lost, poor, depth, asset or mark"
 }
 
 // Whether the word is this code, followed by just what its role allows.
 spec fn Definition.fits(self, word: Str) -> Bool {
   word.strip_prefix(@code) is some(suffix) and match @role {
     :line(_) | :asset(_) | :mark(_) => every byte in suffix.bytes { '0' <= byte <= '9' }
-    :start | :end | :lost => word == @code
+    :start | :end | :lost | :poor => word == @code
     :branch => word != @code
     :depth(_) => (every byte in suffix.bytes { '0' <= byte <= '9' or byte == '.' })
       and suffix.to_float() is not none
@@ -157,6 +161,7 @@ spec fn Definition.gives(self, word: Str, meaning: Meaning) -> Bool {
     :end => @role is :end
     :branch(target) => @role is :branch and word == @code + target
     :lost => @role is :lost
+    :poor => @role is :poor
     :depth(depth) => @role is :depth(_)
       and word.strip_prefix(@code) is some(suffix)
       and suffix.to_float() is some(typed)
@@ -197,6 +202,7 @@ fn Definition.meaning_of(self, word: Str) -> Meaning? {
     :end if suffix.is_empty() => :end
     :branch if not suffix.is_empty() => :branch(suffix)
     :lost if suffix.is_empty() => :lost
+    :poor if suffix.is_empty() => :poor
     :depth(_) => :depth(try parse_depth(suffix))
     :asset(object_type) | :mark(object_type) if is_all_digits(suffix) =>
       :object(Object { name: word, object_type, is_mark: @role is :mark(_) })

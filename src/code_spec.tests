@@ -16,7 +16,7 @@ test "a comment straight after a utility isn't part of its name" {
   expect codes.definitions[0] == Definition { code: "EL", role: :line("electric") }
 }
 
-type Form = line | long_line | start | end | branch | lost | depth | asset | mark
+type Form = line | long_line | start | end | branch | lost | poor | depth | asset | mark
 
 table Gap | text: Str {
   nothing | ""
@@ -43,6 +43,7 @@ fn SpecLine.written(self, number: Int) -> (Text, Definition) {
     :end => ("end {code}", :end)
     :branch => ("branch {code}", :branch)
     :lost => ("lost {code}", :lost)
+    :poor => ("poor {code}", :poor)
     :depth => ("depth {code} ft", :depth("ft"))
     :asset => ("asset {code} stop  valve", :asset("stop valve"))
     :mark => ("mark {code} control point", :mark("control point"))
@@ -74,14 +75,15 @@ test "a mistake in a spec is reported with its line" {
   expect refusal("asset MH # a manhole") == "line 1: expected asset CODE TYPE"
   expect refusal("mark CP") == "line 1: expected mark CODE TYPE"
   expect refusal("polygon P")
-    == "line 1: expected line, start, end, branch, lost, depth, asset or mark"
+    == "line 1: expected line, start, end, branch, lost, poor, depth, asset or mark"
   expect refusal("asset P pole\nmark P peg") == `line 2: "P" is already defined`
   expect refusal("line E electric\nend E") == `line 2: "E" is already defined`
   expect refusal("line E electric\nasset E earth rod") == `line 2: "E" is already defined`
+  expect refusal("poor PF\n{each("poor", "lost")} PF") == `line 2: "PF" is already defined`
 }
 
 test "a code with the wrong number of words is reported with its form" {
-  keyword = each("start", "end", "branch", "lost")
+  keyword = each("start", "end", "branch", "lost", "poor")
   expect refusal(keyword + each("", " A B")) == "line 1: expected {keyword} CODE"
 }
 
@@ -103,6 +105,12 @@ test "an object's code may be followed by a number, and nothing else" {
   name = each("MH", "MH12", "MH007")
   expect codes.meanings(name) == [:object(Object { name, object_type: "manhole", is_mark })]
   expect codes.meanings(each("M", "mh", "MHX", "MH1.5", "MH-1")).is_empty()
+}
+
+test "a poor fix takes no number" {
+  codes = parse("line EL electric\nstart ST\npoor PF")
+  expect codes.meanings("PF") == [:poor]
+  expect codes.meanings(each("P", "pf", "PF1", "PFX")).is_empty()
 }
 
 test "a word that fits two codes has both meanings" {

@@ -7,6 +7,7 @@ pub type FieldCode {
   pub readonly is_end: Bool,
   pub readonly branch_target: Text?,  // An id, or a cable's or object's name for its latest point.
   pub readonly loses_signal: Bool,    // This is the last point before a gap.
+  pub readonly is_poor_fix: Bool,     // The position may be well off the cable.
   pub readonly depth: F64?,
   pub readonly object: Frozen<Object>?,  // Most points have none, so it's kept out of line.
 }
@@ -17,6 +18,11 @@ pub type FieldCode {
 
   claim if @object is some(object) and object.is_mark { @cable is none and @depth is none }
 
+  // A poor fix is on a cable, and has none of the words that need a good position.
+  claim if @is_poor_fix {
+    @cable is not none and not (@is_start or @is_end) and @branch_target is none
+  }
+
 pub fn FieldCode.is_mark(self) -> Bool { @object is some(object) and object.is_mark }
 
 pub type CodeProblem =
@@ -25,6 +31,8 @@ pub type CodeProblem =
   | no_cable
   | asset_needs_cable
   | mark_not_alone
+  | poor_fix_needs_cable
+  | needs_good_fix
   | several(Kind)
 
 // The kinds of word that a point may have only one of.
@@ -42,6 +50,8 @@ pub fn CodeProblem.message(self) -> Text {
     :no_cable => "the code names no cable"
     :asset_needs_cable => "the code has a start, end, loss or branch, but names no cable"
     :mark_not_alone => "a mark has to be the only word in its code"
+    :poor_fix_needs_cable => "the code has a poor fix, but names no cable"
+    :needs_good_fix => "a poor fix can't have a start, end or branch, which need a good position"
     :several(kind) => "ambiguous code: it has more than one {kind.name}"
   }
 }
@@ -53,6 +63,7 @@ fn describe(meaning: Meaning) -> Text {
     :end => "an end"
     :branch(target) => "a branch from {target}"
     :lost => "a signal loss"
+    :poor => "a poor fix"
     :depth(_) => "a depth"
     :object(object) if object.is_mark => "a mark ({object.object_type})"
     :object(object) => "an asset ({object.object_type})"
@@ -75,6 +86,7 @@ pub spec fn is_reading(codes: CodeSpec, words: [Str], code: FieldCode) -> Bool {
     and says(codes, words, :start) == code.is_start
     and says(codes, words, :end) == code.is_end
     and says(codes, words, :lost) == code.loses_signal
+    and says(codes, words, :poor) == code.is_poor_fix
     and (every target: Text {
       says(codes, words, :branch(target)) == (code.branch_target == target)
     })
@@ -93,7 +105,8 @@ spec fn is_of_kind(codes: CodeSpec, word: Str, kind: Kind) -> Bool {
 }
 
 // Whether each word has one meaning, with at most one of each kind among them, and they name a
-// cable or else just an object and its depth. A mark has to be the only word.
+// cable or else just an object and its depth. A mark has to be the only word, and a poor fix can't
+// have a start, end or branch.
 pub spec fn is_readable(codes: CodeSpec, words: [Str]) -> Bool {
   (every word in words { codes.fit_count(word) == 1 })
     and words.count(word => is_of_kind(codes, word, :cable)) <= 1
@@ -101,6 +114,11 @@ pub spec fn is_readable(codes: CodeSpec, words: [Str]) -> Bool {
     and words.count(word => is_of_kind(codes, word, :depth)) <= 1
     and words.count(word => is_of_kind(codes, word, :object)) <= 1
     and ((any word in words { is_of_kind(codes, word, :cable) }) or is_lone_object(codes, words))
+    and (if says(codes, words, :poor) {
+      not says(codes, words, :start)
+        and not says(codes, words, :end)
+        and not any word in words { is_of_kind(codes, word, :branch) }
+    })
     and every object: Object {
       if object.is_mark and says(codes, words, :object(object)) { words.size == 1 }
     }
@@ -142,6 +160,10 @@ pub fn read(codes: CodeSpec, words: [Str]) -> FieldCode {
 
   cables = meanings.filter_map(meaning => meaning.as_cable())
   if cables.size > 1 { fail BadCode { problems: [:several(:cable)] } }
+
+  is_poor_fix = meanings.any(meaning => meaning is :poor)
+  if is_poor_fix and cables.is_empty() { fail BadCode { problems: [:poor_fix_needs_cable] } }
+  if is_poor_fix and meanings.any(needs_good_fix) { fail BadCode { problems: [:needs_good_fix] } }
   if cables.is_empty() and not objects.is_empty() and meanings.any(acts_on_cable) {
     fail BadCode { problems: [:asset_needs_cable] }
   }
@@ -160,6 +182,7 @@ pub fn read(codes: CodeSpec, words: [Str]) -> FieldCode {
     is_end: meanings.any(meaning => meaning is :end),
     branch_target: targets.first(),
     loses_signal: meanings.any(meaning => meaning is :lost),
+    is_poor_fix,
     depth: depths.first(),
     object: objects.first().map(object => Frozen.of(object)),
   }
@@ -168,6 +191,8 @@ pub fn read(codes: CodeSpec, words: [Str]) -> FieldCode {
 fn is_mark(meaning: Meaning) -> Bool { meaning is :object(object) and object.is_mark }
 
 fn acts_on_cable(meaning: Meaning) -> Bool { meaning is :start | :end | :lost | :branch(_) }
+
+fn needs_good_fix(meaning: Meaning) -> Bool { meaning is :start | :end | :branch(_) }
 
 spec fn is_sole_meaning(codes: CodeSpec, word: Str, meaning: Meaning) -> Bool {
   every other: Meaning { codes.gives(word, other) == identical(other, meaning) }

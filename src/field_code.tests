@@ -12,6 +12,8 @@ const sample_spec = """
   asset VLV stop valve
   mark CP control point
   mark MH9 nail
+  poor PF
+  poor EL9
   """
 
 fn read_sample(code: Str) -> FieldCode { read(code_spec.parse(sample_spec), code.words().list()) }
@@ -89,4 +91,26 @@ test "a mark stands alone" {
 test "a word that fits an asset and a mark is ambiguous" {
   expect messages("MH90")
     == [`ambiguous code "MH90": it could be an asset (manhole) or a mark (nail)`]
+}
+
+test "a poor fix may have a depth, an asset and a loss" {
+  code = read_sample("PF W VLV3 D0.9 LS")
+  expect code.is_poor_fix and code.loses_signal and code.depth == 0.9
+  expect code.cable?.name == "W" and code.object?.name == "VLV3"
+  expect not read_sample("W").is_poor_fix
+}
+
+test "a poor fix can't have a start, end or branch" {
+  expect messages("EL PF {each("ST", "END", "BR:1", "LS END", "BR:1 BR:2")}")
+    == ["a poor fix can't have a start, end or branch, which need a good position"]
+}
+
+test "a poor fix needs a cable" {
+  expect messages("PF {each("", "D1", "ST", "MH1", "MH1 D1", "MH1 LS", "MH1 END")}")
+    == ["the code has a poor fix, but names no cable"]
+  expect messages("PF CP1") == ["a mark has to be the only word in its code"]
+}
+
+test "a word that fits a cable and a poor fix is ambiguous" {
+  expect messages("W EL9") == [`ambiguous code "EL9": it could be a cable (electric) or a poor fix`]
 }

@@ -18,11 +18,11 @@ data PointProperties {
   signal_lost: Bool,
   depth: F64?,
   depth_unit: Text?,
-  object: Flat<ObjectProperties>,
+  extras: Flat<ExtraProperties>,
 }
 
-// A Point with no object leaves these out, where its other properties would be null.
-data ObjectProperties { object: Text?, object_type: Text? }
+// A Point leaves out those that it doesn't have, where its other properties would be null.
+data ExtraProperties { object: Text?, object_type: Text?, poor_fix: Bool? }
 
 // `rows` and `depths` have an item for each of the line's positions. A depth isn't a third
 // coordinate, since that can't be left out of some positions, and viewers interpolate it.
@@ -50,7 +50,7 @@ LineFeature is Json { kind as "type" }
 PointGeometry is Json { kind as "type" }
 LineGeometry is Json { kind as "type" }
 PointProperties is Json { writes_null = true }
-ObjectProperties is Json
+ExtraProperties is Json
 LineProperties is Json { writes_null = true }
 
 // Passes a FeatureCollection to `add` in pieces, with each feature on a line of its own. The points
@@ -90,8 +90,10 @@ fn point_feature(point: Point, depth_unit: Text?) -> PointFeature {
   claim result.properties.row == point.row
     and result.properties.id == point.id
     and result.properties.code == point.typed_code
-  claim result.properties.object.value.object == point.code.object?.name
-    and result.properties.object.value.object_type == point.code.object?.object_type
+  claim result.properties.extras.value.object == point.code.object?.name
+    and result.properties.extras.value.object_type == point.code.object?.object_type
+  claim result.properties.extras.value.poor_fix
+    == if point.code.is_poor_fix { some(true) } else { none }
 
   object = point.code.object
   PointFeature {
@@ -105,7 +107,11 @@ fn point_feature(point: Point, depth_unit: Text?) -> PointFeature {
       signal_lost: point.code.loses_signal,
       depth: point.code.depth,
       depth_unit,
-      object: Flat(ObjectProperties { object: object?.name, object_type: object?.object_type }),
+      extras: Flat(ExtraProperties {
+        object: object?.name,
+        object_type: object?.object_type,
+        poor_fix: if point.code.is_poor_fix { true } else { none },
+      }),
     },
   }
 }

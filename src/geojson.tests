@@ -38,3 +38,11 @@ test "a branch from an asset with no cable has its name, and not its depth" {
   expect branch.properties.rows == [2, 3] and branch.properties.branches_from == "MH7"
   expect json.encode(branch.properties.depths) == "[null,0.5]"
 }
+
+test "only a poor fix's Point has poor_fix, which comes last" {
+  shown = sample_points(["EL D1", "EL D1 PF", "EL MH1 PF"])
+    .map(point => json.encode(point_feature(point, "m").properties))
+  expect shown[0].ends_with(`"depth":1,"depth_unit":"m"}`)
+  expect shown[1].ends_with(`"depth":1,"depth_unit":"m","poor_fix":true}`)
+  expect shown[2].ends_with(`"object":"MH1","object_type":"manhole","poor_fix":true}`)
+}

@@ -433,6 +433,7 @@ const site_spec = """
   asset MH manhole
   asset VLV stop valve # on a pipe
   mark CP control point
+  poor PF
   """
 
 // The rows are given without their ids, which count from 1.
@@ -583,16 +584,16 @@ test "a mark is never on a line" with scenarios {
   })
 }
 
-test "an object's row is checked for damage like any other" with scenarios {
-  object = each("MH1", "CP1")
+test "the row of an object or a poor fix is checked for damage like any other" with scenarios {
+  code = each("MH1", "CP1", "EL PF")
   rows: List<Text> = [
     "id,lon,lat,code,note,",
-    "1,1,2,{object},,",
-    "1,1,2,{object},,",
-    "2,0,0,{object},,",
-    "3,1,2,{object},,D1",
-    "4,1,2,{object},\",",
-    "5,,,{object},\",",
+    "1,1,2,{code},,",
+    "1,1,2,{code},,",
+    "2,0,0,{code},,",
+    "3,1,2,{code},,D1",
+    "4,1,2,{code},\",",
+    "5,,,{code},\",",
   ]
   with_tool(() => {
     write_file("site.codes", site_spec)
@@ -602,5 +603,23 @@ test "an object's row is checked for damage like any other" with scenarios {
       "row 5: column 6 has no heading, so its text may be part of the code",
       "row 6: a quote in column 5 runs on into another point's row",
     ])
+  })
+}
+
+test "a poor fix can't end a cable" with scenarios {
+  with_tool(() => {
+    expect run_site(["-1.259,51.752,EL ST", "-1.258,51.752,EL", "-1.257,51.7529,EL END PF"])
+      == refusal([
+        "row 4: a poor fix can't have a start, end or branch, which need a good position",
+      ])
+  })
+}
+
+test "a poor fix needs a cable that's open" with scenarios {
+  with_tool(() => {
+    expect run_site(["-1.259,51.752,EL ST", "-1.258,51.7529,MH1 PF"])
+      == refusal(["row 3: the code has a poor fix, but names no cable"])
+    expect run_site(["-1.259,51.752,EL ST", "-1.258,51.752,EL END", "-1.257,51.7529,EL PF"])
+      == refusal(["row 4: EL hasn't been started, or has already ended"])
   })
 }

@@ -10,6 +10,7 @@ pub const sample_spec = """
   end END
   branch BR:
   lost LS
+  poor PF
   depth D m
   asset MH manhole
   mark CP control point
