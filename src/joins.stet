@@ -49,12 +49,13 @@ pub spec fn is_branch(points: [Point], from: Int, to: Int) -> Bool {
     }
 }
 
-// Whether a branch may leave `from`: it's another cable of the same utility, with a signal, or an
-// asset with no cable.
+// Whether a branch may leave `from`: it's another cable of the same utility, with a signal and a
+// good fix, or an asset with no cable.
 pub spec fn is_safe_junction(points: [Point], from: Int, to: Int) -> Bool {
   0 <= from < to < points.size
     and points[to].code.cable is some(branch)
     and not points[from].code.loses_signal
+    and not points[from].code.is_poor_fix
     and not points[from].is_mark()
     and if points[from].code.cable is some(parent) {
       parent.name != branch.name and parent.utility == branch.utility
@@ -137,6 +138,7 @@ type Conflict =
   | branch_from_other_utility(junction_row: Int, utility: Text)
   | branch_from_loss(junction_row: Int)
   | branch_from_mark(junction_row: Int)
+  | branch_from_poor_fix(junction_row: Int)
   | crosses_antimeridian(from_row: Int)
 
 fn Conflict.message(self, cable: Str) -> Text {
@@ -150,6 +152,7 @@ fn Conflict.message(self, cable: Str) -> Text {
       "{cable} can't branch from row {row}, which is another utility ({utility})"
     :branch_from_loss(row) => "{cable} can't branch from row {row}, where the signal was lost"
     :branch_from_mark(row) => "{cable} can't branch from row {row}, which is a mark"
+    :branch_from_poor_fix(row) => "{cable} can't branch from row {row}, which is a poor fix"
     :crosses_antimeridian(row) => "{cable} can't be drawn from row {row} across longitude 180"
   }
 }
@@ -253,9 +256,10 @@ fn join_for(points: [Point], at: Size, cable: Cable, walked: Walked) -> Join {
   code = points[at].code
   if walked.latest_of_cable.get(cable.name) is some(last) and not points[last].code.is_end {
     if code.branch_target is some(target) {
-      // Ending the cable wouldn't mend a branch from a mark, so that's reported first.
+      // Ending the cable wouldn't mend a branch from a mark or a poor fix, so those are reported
+      // first.
       named = walked.resolve(target) catch _ { fail Conflict.not_ended(points[last].row) }
-      check_not_mark(points[named])
+      check_junction(points[named])
       fail Conflict.not_ended(points[last].row)
     }
 
@@ -279,12 +283,14 @@ fn join_for(points: [Point], at: Size, cable: Cable, walked: Walked) -> Join {
   :opens(:start)
 }
 
-fn check_not_mark(junction: Point) {
+// No cable at all may leave these.
+fn check_junction(junction: Point) {
   if junction.code.is_mark() { fail Conflict.branch_from_mark(junction.row) }
+  if junction.code.is_poor_fix { fail Conflict.branch_from_poor_fix(junction.row) }
 }
 
 fn check_branch(junction: Point, branch: Cable) {
-  check_not_mark(junction)
+  check_junction(junction)
   parent = junction.code.cable else return  // Any cable may leave an asset that has none.
   if parent.name == branch.name { fail Conflict.branch_from_itself }
   if parent.utility != branch.utility {

@@ -160,3 +160,15 @@ test "a branch can't leave a mark, whether or not its cable is open" {
   expect problems_in(["CP1", each("EL ST", "EL ST END"), "EL BR:{each("CP1", "100")}"])
     == ["row 4: EL can't branch from row 2, which is a mark"]
 }
+
+test "a branch from a poor fix is reported as that, whatever else is wrong with it" {
+  poor = each("EL MH1 PF", "EL MH1 PF LS")
+  branch = each("SV1", "SV2", "EL", "W")
+  expect problems_in(["SV1 ST", "EL ST", poor, "{branch} BR:{each("102", "EL", "MH1")}"])
+    == ["row 5: {branch} can't branch from row 4, which is a poor fix"]
+}
+
+test "a branch may leave the good points on either side of a poor fix" {
+  codes = ["EL ST", each("EL PF", "EL PF LS"), "EL", "SV1 BR:100", "SV2 BR:EL"]
+  expect joins_of(codes)[3..] == [:opens(:branch(0)), :opens(:branch(2))]
+}

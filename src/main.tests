@@ -623,3 +623,13 @@ test "a poor fix needs a cable that's open" with scenarios {
       == refusal(["row 4: EL hasn't been started, or has already ended"])
   })
 }
+
+test "a branch can't leave a poor fix, by its cable's name or its id" with scenarios {
+  first: List<Str> = ["-1.259,51.752,EL1 ST", "-1.258,51.7529,EL1 PF"]
+  with_tool(() => {
+    expect run_site(first + ["-1.258,51.751,SV BR:EL1 END"])
+      == refusal(["row 4: SV can't branch from row 3, which is a poor fix"])
+    expect run_site(first + ["-1.257,51.752,EL1 END", "-1.258,51.751,SV BR:2 END"])
+      == refusal(["row 5: SV can't branch from row 3, which is a poor fix"])
+  })
+}
