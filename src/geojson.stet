@@ -212,7 +212,7 @@ fn line_feature(points: [Point], line: Line, depth_unit: Text?) -> LineFeature? 
       cable: cable.name,
       utility: cable.utility,
       begins: beginning(line.opening),
-      ends: ending(last.code),
+      ends: ending(line, last.code),
       branches_from: if line.opening is :branch(at) { parent_name(points[at].code) } else { none },
       rows: path.map(at => points[at].row),
       depths: depths_along(points, line),
@@ -238,8 +238,8 @@ table beginning(opening: Opening) -> Beginning {
 }
 
 // A loss outranks an end code, since it warns that the cable may go on.
-fn ending(last: FieldCode) -> Ending {
-  if last.loses_signal { :signal_lost } else if last.is_end { :end } else { :open }
+fn ending(line: Line, last: FieldCode) -> Ending {
+  if last.loses_signal or line.is_cut { :signal_lost } else if last.is_end { :end } else { :open }
 }
 
 fn coordinates_of(position: Position) -> [F64; 2] { [position.longitude, position.latitude] }

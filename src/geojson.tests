@@ -46,3 +46,19 @@ test "only a poor fix's Point has poor_fix, which comes last" {
   expect shown[1].ends_with(`"depth":1,"depth_unit":"m","poor_fix":true}`)
   expect shown[2].ends_with(`"object":"MH1","object_type":"manhole","poor_fix":true}`)
 }
+
+test "a line stops before a loss at a poor fix, and says that the signal was lost" {
+  features = line_features(["EL ST", "EL", "EL PF LS", "EL", "EL", "EL PF", "EL PF LS"])
+  expect features.map(each => (each.properties.rows, each.properties.begins, each.properties.ends))
+    == [([2, 3], :start, :signal_lost), ([5, 6], :after_gap, :signal_lost)]
+}
+
+test "poor fixes after a gap don't change how the line before it ends, or make a line" {
+  [line] = line_features(["EL ST", "EL LS", "EL PF", "EL PF"]) else panic("there is one line")
+  expect line.properties.rows == [2, 3] and line.properties.ends == :signal_lost
+}
+
+test "lines are in the order of their first good points" {
+  features = line_features(["EL ST LS", "EL PF", "W ST", "EL", "EL", "W"])
+  expect features.map(each => each.properties.rows) == [[4, 7], [5, 6]]
+}

@@ -3,7 +3,9 @@ import ./code_spec { Cable }
 import ./problem { Problem, Rejected }
 import ./survey { Point }
 
-pub type Join = opens(Opening) | follows(Size) | no_cable
+// A poor fix is on no line. But if the signal was lost at it, it `cuts` its cable's line short, at
+// the good point before it.
+pub type Join = opens(Opening) | follows(Size) | no_cable | skipped | cuts(Size)
 
 // Why a new line begins at a point.
 pub type Opening = start | after_gap | branch(junction: Size)
@@ -22,13 +24,48 @@ spec fn is_latest_with(points: [Point], object: Str, last: Int, at: Int) -> Bool
     and every between in last + 1..at { not points[between].has_object(object) }
 }
 
-// Whether `to` is the next point of `from`'s cable, which neither ended nor lost its signal there.
+// Whether `from` is this cable's latest good point before `at`, and the cable has neither ended nor
+// lost its signal there or since.
+spec fn is_loose_end(points: [Point], cable: Str, from: Int, at: Int) -> Bool {
+  0 <= from < at <= points.size
+    and points[from].is_on(cable)
+    and not points[from].code.is_poor_fix
+    and not points[from].code.is_end
+    and not points[from].code.loses_signal
+    and every between in from + 1..at {
+      if points[between].is_on(cable) {
+        points[between].code.is_poor_fix and not points[between].code.loses_signal
+      }
+    }
+}
+
+// Whether `to` is the next good point of `from`'s cable, with no end or loss before it.
 pub spec fn is_continuation(points: [Point], from: Int, to: Int) -> Bool {
   0 <= to < points.size
     and points[to].code.cable is some(cable)
-    and is_latest_of(points, cable.name, from, to)
-    and not points[from].code.is_end
-    and not points[from].code.loses_signal
+    and is_loose_end(points, cable.name, from, to)
+    and not points[to].code.is_poor_fix
+}
+
+// Whether the line that has reached `from` stops there, since its signal is lost at a poor fix.
+pub spec fn is_cut(points: [Point], from: Int, loss: Int) -> Bool {
+  0 <= loss < points.size
+    and points[loss].code.cable is some(cable)
+    and is_loose_end(points, cable.name, from, loss)
+    and points[loss].code.is_poor_fix
+    and points[loss].code.loses_signal
+}
+
+// Whether `at`'s cable lost its signal at `loss` without ending, and has had no good point since.
+spec fn is_after_loss(points: [Point], loss: Int, at: Int) -> Bool {
+  0 <= loss < at < points.size
+    and points[at].code.cable is some(cable)
+    and points[loss].is_on(cable.name)
+    and points[loss].code.loses_signal
+    and not points[loss].code.is_end
+    and every between in loss + 1..at {
+      if points[between].is_on(cable.name) { points[between].code.is_poor_fix }
+    }
 }
 
 // Whether a branch code at `at` could mean the point `named` by this target.
@@ -64,14 +101,12 @@ pub spec fn is_safe_junction(points: [Point], from: Int, to: Int) -> Bool {
 
 // Whether this is the reason for a line to begin at `at`. A branch code outranks a start code.
 pub spec fn is_right_opening(points: [Point], at: Int, opening: Opening) -> Bool {
-  0 <= at < points.size and match opening {
+  0 <= at < points.size and not points[at].code.is_poor_fix and match opening {
     :branch(from) => is_branch(points, from, at) and is_safe_junction(points, from, at)
     :start => points[at].code.branch_target is none and points[at].code.is_start
     :after_gap => points[at].code.branch_target is none
       and not points[at].code.is_start
-      and any last in 0..at {
-        is_open_tip(points, last, at) and points[last].code.loses_signal
-      }
+      and any loss in 0..at { is_after_loss(points, loss, at) }
   }
 }
 
@@ -80,6 +115,8 @@ pub spec fn is_right_join(points: [Point], at: Int, join: Join) -> Bool {
     :follows(from) => is_continuation(points, from, at) and points[at].code.branch_target is none
     :opens(opening) => is_right_opening(points, at, opening) and has_no_predecessor(points, at)
     :no_cable => points[at].code.cable is none
+    :skipped => points[at].code.is_poor_fix and every from in 0..at { not is_cut(points, from, at) }
+    :cuts(from) => is_cut(points, from, at)
   }
 }
 
@@ -111,11 +148,12 @@ pub spec fn is_allowed(points: [Point], at: Int) -> Bool {
           and not crosses_antimeridian(points[from], points[at])
       }
     } else if points[at].code.is_start {
-      has_no_predecessor(points, at)
+      every last in 0..at {
+        if is_open_tip(points, last, at) { points[last].code.loses_signal }
+      }
     } else {
-      any last in 0..at {
-        is_open_tip(points, last, at)
-          and (points[last].code.loses_signal or not crosses_antimeridian(points[last], points[at]))
+      (any last in 0..at { is_open_tip(points, last, at) }) and every from in 0..at {
+        if is_continuation(points, from, at) { not crosses_antimeridian(points[from], points[at]) }
       }
     }
 }
@@ -163,6 +201,7 @@ type Walked {
   latest_with_object: Map<Text, Size> = Map(),
   latest_with_id: Map<Text, Size> = Map(),
   repeated_ids: Set<Text> = Set(),
+  loose_end_at_poor_fix: Map<Size, Size> = Map(),
 }
 
 // Whether this describes exactly the points before `at`.
@@ -190,12 +229,29 @@ fn Walked.add(edit self, points: [Point], at: Size) {
   claim @covers(points, at + 1)
 
   point = points[at]
-  if point.code.cable is some(cable) { @latest_of_cable[cable.name] = at }
+  if point.code.cable is some(cable) {
+    if point.code.is_poor_fix
+        and not point.code.loses_signal
+        and @latest_of_cable.get(cable.name) is some(last)
+        and @loose_end(points, last) is some(from) {
+      @loose_end_at_poor_fix[at] = from
+    }
+
+    @latest_of_cable[cable.name] = at
+  }
+
   if point.code.object is some(object) { @latest_with_object[object.name] = at }
   if point.id is some(id) {
     if @latest_with_id.has(id) { @repeated_ids.add(id) }
     @latest_with_id[id] = at
   }
+}
+
+// Returns the good point that a cable's line would go on from, if `last` is its latest point.
+fn Walked.loose_end(self, points: [Point], last: Size) -> Size? {
+  code = points[last].code
+  if code.is_poor_fix { return @loose_end_at_poor_fix.get(last) }
+  if code.is_end or code.loses_signal { none } else { last }
 }
 
 // Returns the one point that a branch's target names.
@@ -263,13 +319,19 @@ fn join_for(points: [Point], at: Size, cable: Cable, walked: Walked) -> Join {
       fail Conflict.not_ended(points[last].row)
     }
 
-    if points[last].code.loses_signal {
-      return :opens(if code.is_start { :start } else { :after_gap })
+    if code.is_start {
+      if not points[last].code.loses_signal { fail Conflict.not_ended(points[last].row) }
+      return :opens(:start)
     }
 
-    if code.is_start { fail Conflict.not_ended(points[last].row) }
-    check_span(points[last], points[at])
-    return :follows(last)
+    loose_end = walked.loose_end(points, last)
+    if code.is_poor_fix {
+      return if code.loses_signal and loose_end is some(from) { :cuts(from) } else { :skipped }
+    }
+
+    from = loose_end else return :opens(:after_gap)
+    check_span(points[from], points[at])
+    return :follows(from)
   }
 
   if code.branch_target is some(target) {

@@ -172,3 +172,40 @@ test "a branch may leave the good points on either side of a poor fix" {
   codes = ["EL ST", each("EL PF", "EL PF LS"), "EL", "SV1 BR:100", "SV2 BR:EL"]
   expect joins_of(codes)[3..] == [:opens(:branch(0)), :opens(:branch(2))]
 }
+
+test "a point follows its cable's last good one, past any poor fixes" {
+  expect joins_of(["EL ST", "W ST", "EL PF", "W PF", "EL PF", "EL", "W", "EL PF", "EL"])[2..]
+    == [:skipped, :skipped, :skipped, :follows(0), :follows(1), :skipped, :follows(5)]
+}
+
+test "a loss at a poor fix cuts its line once, and leaves a gap" {
+  expect joins_of(["EL ST", "EL PF", "EL PF LS", each("EL PF", "EL PF LS"), "EL"])
+    == [:opens(:start), :skipped, :cuts(0), :skipped, :opens(:after_gap)]
+}
+
+test "a poor fix doesn't close the gap before it" {
+  expect joins_of(["EL ST LS", each("EL PF", "EL PF LS"), "EL PF", "EL"])
+    == [:opens(:start), :skipped, :skipped, :opens(:after_gap)]
+}
+
+test "a start code has to come straight after a loss, which may be at a poor fix" {
+  expect joins_of(["EL ST", "EL PF LS", "EL ST"]) == [:opens(:start), :cuts(0), :opens(:start)]
+  expect problems_in([each("EL ST", "EL ST LS"), "EL PF", "EL ST"])
+    == ["row 4: EL is started again, but it wasn't ended at row 3"]
+}
+
+test "a cable that isn't started is reported once, at its poor fix" {
+  expect problems_in([each("W ST", "EL ST END", "EL ST END LS"), "EL PF", "EL PF", "EL"])
+    == ["row 3: EL hasn't been started, or has already ended"]
+}
+
+test "a poor fix doesn't carry a line across longitude 180" {
+  var points = sample_points(["EL ST", "EL PF", "EL"])
+  points[0].position.longitude = 179.9999
+  points[2].position.longitude = -179.9999
+  expect find(points) fails Rejected {
+    problems: [
+      Problem { place: :row(4), message: "EL can't be drawn from row 2 across longitude 180" },
+    ],
+  }
+}

@@ -5,8 +5,9 @@ import ./joins { Join, Opening }
 import ./problem { Rejected }
 import ./survey { Point }
 
-// An unbroken stretch of one cable. Its points are indexes into the survey, in walking order.
-pub data Line { opening: Opening, points: List<Size> }
+// An unbroken stretch of one cable. Its points are indexes into the survey, in walking order. It's
+// cut if the signal was lost at a poor fix, after its last point.
+pub data Line { opening: Opening, points: List<Size>, is_cut: Bool = false }
 
 // Returns the points that the line is drawn through: a branch's junction, and then its own.
 pub fn Line.path(self) -> List<Size> {
@@ -211,7 +212,12 @@ fn gather(all_joins: [Join]) -> List<Line> {
         line_of_point.push(line)
         lines[line].points.push(at)
       }
-      :no_cable => line_of_point.push(none)
+      :cuts(last) => {
+        line = line_of_point[last] else panic("a point where a line is cut is on that line")
+        line_of_point.push(none)
+        lines[line].is_cut = true
+      }
+      :no_cable | :skipped => line_of_point.push(none)
     }
   }
 

@@ -633,3 +633,76 @@ test "a branch can't leave a poor fix, by its cable's name or its id" with scena
       == refusal(["row 5: SV can't branch from row 3, which is a poor fix"])
   })
 }
+
+fn with_poor_fix(point: Str) -> Text { point.trim_suffix("}}") + `,"poor_fix":true}}` }
+
+test "a line runs straight past its poor fixes, without their depths" with scenarios {
+  rows = [
+    "-1.259,51.752,EL1 ST D0.6",
+    "-1.259,51.753,GAS ST",
+    "-1.258,51.7529,EL1 PF D0.7",
+    "-1.258,51.753,GAS",
+    "-1.257,51.7511,PF EL1",
+    "-1.256,51.752,EL1 D0.65 END",
+    "-1.256,51.753,GAS END",
+  ]
+  pipe = "[-1.259,51.753],[-1.258,51.753],[-1.256,51.753]"
+  with_tool(() => {
+    expect run_site(rows) == street_map([
+      street_line("EL1", "[-1.259,51.752],[-1.256,51.752]", "end", "2,7", "0.6,0.65"),
+      street_line("GAS", pipe, "end", "3,5,8", "null,null,null"),
+      street_point(2, `"1"`, "-1.259,51.752", "EL1 ST D0.6", depth: "0.6"),
+      street_point(3, `"2"`, "-1.259,51.753", "GAS ST"),
+      with_poor_fix(street_point(4, `"3"`, "-1.258,51.7529", "EL1 PF D0.7", depth: "0.7")),
+      street_point(5, `"4"`, "-1.258,51.753", "GAS"),
+      with_poor_fix(street_point(6, `"5"`, "-1.257,51.7511", "EL1 PF").replace("EL1 PF", "PF EL1")),
+      street_point(7, `"6"`, "-1.256,51.752", "EL1 D0.65 END", depth: "0.65"),
+      street_point(8, `"7"`, "-1.256,51.753", "GAS END"),
+    ])
+  })
+}
+
+test "a line is left open at its last good point, and needs two of them" with scenarios {
+  rows = [
+    "-1.259,51.752,GAS ST",
+    "-1.258,51.752,GAS D1",
+    "-1.257,51.7529,GAS VLV3 D0.9 PF",
+    "-1.259,51.754,EL ST",
+    "-1.258,51.7549,EL PF",
+  ]
+  valve = street_point(4, `"3"`, "-1.257,51.7529", "GAS VLV3 D0.9 PF", depth: "0.9")
+  with_tool(() => {
+    expect run_site(rows) == street_map([
+      street_line("GAS", "[-1.259,51.752],[-1.258,51.752]", "open", "2,3", "null,1"),
+      street_point(2, `"1"`, "-1.259,51.752", "GAS ST"),
+      street_point(3, `"2"`, "-1.258,51.752", "GAS D1", depth: "1"),
+      with_poor_fix(with_object(valve, "VLV3", "stop valve")),
+      street_point(5, `"4"`, "-1.259,51.754", "EL ST"),
+      with_poor_fix(street_point(6, `"5"`, "-1.258,51.7549", "EL PF")),
+    ])
+  })
+}
+
+test "a poor fix may stray across longitude 180, or be on a branch" with scenarios {
+  rows = [
+    "179.9997,-16.8,EL ST",
+    "-179.9999,-16.8,EL PF",
+    "179.9999,-16.8,EL",
+    "179.9999,-16.801,SV BR:EL",
+    "179.9998,-16.802,SV PF D0.4",
+    "179.9999,-16.803,SV END",
+  ]
+  service = "[179.9999,-16.8],[179.9999,-16.801],[179.9999,-16.803]"
+  with_tool(() => {
+    expect run_site(rows) == street_map([
+      street_line("EL", "[179.9997,-16.8],[179.9999,-16.8]", "open", "2,4", "null,null"),
+      street_line("SV", service, "end", "4,5,7", "null,null,null", "branch", `"EL"`),
+      street_point(2, `"1"`, "179.9997,-16.8", "EL ST"),
+      with_poor_fix(street_point(3, `"2"`, "-179.9999,-16.8", "EL PF")),
+      street_point(4, `"3"`, "179.9999,-16.8", "EL"),
+      street_point(5, `"4"`, "179.9999,-16.801", "SV BR:EL"),
+      with_poor_fix(street_point(6, `"5"`, "179.9998,-16.802", "SV PF D0.4", depth: "0.4")),
+      street_point(7, `"6"`, "179.9999,-16.803", "SV END"),
+    ])
+  })
+}
