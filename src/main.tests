@@ -159,6 +159,22 @@ test "a spec needn't define any object" (attempt: Survey) with scenarios {
   })
 }
 
+test "a spec needn't define a poor fix" (attempt: Survey) with scenarios {
+  valid = attempt.without_poor_fixes().mended()
+  with_tool(() => {
+    write_file("generated", valid.paperwork.spec_text(defines_poor: false))
+    expect run_command("generated", input: valid.csv([]))
+      == CommandResult { stdout: valid.expected_map() }
+  })
+}
+
+test "poor fixes and losses along one cable match the model" (attempt: Survey) with scenarios {
+  valid = attempt.along_one_cable().mended()
+  with_tool(() => {
+    expect run_on(valid) == CommandResult { stdout: valid.expected_map() }
+  })
+}
+
 // Returns the row that each problem is reported at.
 fn reported_rows(stderr: Str) -> List<Int> {
   stderr.lines().filter_map(line => (try line.strip_prefix("locator: row ")).cut(':').0.to_int())

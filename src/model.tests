@@ -69,6 +69,7 @@ pub data Shot {
   name: Name,  // This isn't typed if the subject is alone.
   beginning: Beginning,
   stop: Stop,
+  is_poor: Bool,
   quarter_metres: u8?,
   id: Id,
   east: Degrees,
@@ -100,6 +101,11 @@ const crowded_mark = "a mark has to be the only word in its code"
 fn Shot.misfit(self) -> Str? {
   if @objects().size > 1 { return "ambiguous code: it has more than one object" }
   if @has_mark() and @code(:usual).contains(" ") { return crowded_mark }
+  if @is_poor and @cable() is none { return "the code has a poor fix, but names no cable" }
+  if @is_poor and (@beginning is not :plain or @ends()) {
+    return "a poor fix can't have a start, end or branch, which need a good position"
+  }
+
   if @cable() is none and (@beginning is not :plain or @ends() or @is_lost()) {
     return "the code has a start, end, loss or branch, but names no cable"
   }
@@ -130,6 +136,7 @@ fn Shot.code(self, codes: Dialect) -> Text {
   if @target(codes) is some(target) { words.push("{codes.branch}{target}") }
   if @ends() { words.push("{codes.end}{suffix}") }
   if @is_lost() { words.push("{codes.lost}{suffix}") }
+  if @is_poor { words.push("{codes.poor()}{suffix}") }
   if @quarter_metres is not none { words.push("{codes.depth}{suffix}{@depth()}") }
   first = Int(@first_word) % words.size
   (words[first..] + words[..first]).join(" ")
@@ -320,6 +327,7 @@ fn Survey.accepts(self, at: Int) -> Bool {
     and parent.name != shot.name
     and parent.name.utility(@paperwork.dialect) == shot.name.utility(@paperwork.dialect)
     and not parent.is_lost()
+    and not parent.is_poor
 }
 
 pub fn Survey.refused_rows(self) -> List<Int> {
@@ -343,6 +351,7 @@ fn Survey.undo_damage(edit self, at: Int) {
     @walk[at].stop = :carry_on
   }
 
+  if @walk[at].misfit() is not none { @walk[at].is_poor = false }
   if @paperwork.spilled_column(@walk[at].jottings) is not none { @walk[at].jottings = Jottings {} }
   if @lacks_fix(at) { @walk[at].north = :own }
   if @original([], at) is not none { @walk[at].id = :missing }
@@ -356,6 +365,22 @@ pub fn Survey.undamaged(take self) -> Survey {
 
 pub fn Survey.without_objects(take self) -> Survey {
   for edit shot in @walk { shot.subject = :cable }
+  self
+}
+
+pub fn Survey.without_poor_fixes(take self) -> Survey {
+  for edit shot in @walk { shot.is_poor = false }
+  self
+}
+
+// Puts the walk on one cable that's never ended, so that poor fixes and losses come together.
+pub fn Survey.along_one_cable(take self) -> Survey {
+  for edit shot in @walk {
+    shot.name = :main
+    shot.beginning = :plain
+    if shot.ends() { shot.stop = :carry_on }
+  }
+
   self
 }
 
@@ -391,16 +416,26 @@ fn Survey.feature(self, kind: Str, coordinates: Str, shot: Shot, properties: Str
     + `,"depth_unit":`
     + json_text(codes.unit)
     + object_properties
+    + (if kind == "Point" and shot.is_poor { `,"poor_fix":true` } else { "" })
     + `}}`
+}
+
+// Whether the shot's cable has lost its signal, at its last good shot or at a poor fix since.
+fn Survey.is_after_gap(self, at: Int) -> Bool {
+  for shot in reverse @walk[..at] {
+    if shot.cable() != @walk[at].name { continue }
+    if shot.is_lost() { return true }
+    if not shot.is_poor { break }
+  }
+
+  false
 }
 
 // Returns the line whose first shot is `first`, by walking on until its cable stops.
 fn Survey.line_from(self, first: Int) -> Text? {
   shot = @walk[first]
-  if shot.cable() is none { return none }
-
-  is_after_gap = @open_tip(first)?.is_lost() else false
-  if shot.beginning is :plain and not is_after_gap { return none }
+  if shot.cable() is none or shot.is_poor { return none }
+  if shot.beginning is :plain and not @is_after_gap(first) { return none }
 
   var path = List<Int>(), depths = List<Text>(), ends: Str = "open", parent = "null"
   var begins: Str = if shot.beginning is :start { "start" } else { "after_gap" }
@@ -417,8 +452,11 @@ fn Survey.line_from(self, first: Int) -> Text? {
 
   for at in first..@walk.size {
     if @walk[at].cable() != shot.name { continue }
-    path.push(at)
-    depths.push(@walk[at].depth())
+    if not @walk[at].is_poor {
+      path.push(at)
+      depths.push(@walk[at].depth())
+    }
+
     if @walk[at].ends() { ends = "end" }
     if @walk[at].is_lost() { ends = "signal_lost" }
     if ends != "open" { break }

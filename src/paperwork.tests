@@ -27,6 +27,12 @@ pub table Dialect.control_point(self) -> Str {
   :foreign => "Festpunkt"
 }
 
+pub table Dialect.poor(self) -> Str {
+  :usual   => "PF"
+  :terse   => "E??"
+  :foreign => "ungenau"
+}
+
 pub fn Dialect.valve_type(self) -> Str {
   if self is :foreign { "6\" valve" } else { "stop valve" }
 }
@@ -47,8 +53,8 @@ pub data Paperwork {
   is_from_excel: Bool,  // It has a byte-order mark, and CR LF.
 }
 
-// The start, end, loss and depth each have a second code, which ends in "!".
-pub fn Paperwork.spec_text(self, defines_objects: Bool = true) -> Text {
+// The start, end, loss, poor fix and depth each have a second code, which ends in "!".
+pub fn Paperwork.spec_text(self, defines_objects: Bool = true, defines_poor: Bool = true) -> Text {
   codes = @dialect
   var lines: List<Text> = [
     "line {codes.main} electric",
@@ -67,6 +73,12 @@ pub fn Paperwork.spec_text(self, defines_objects: Bool = true) -> Text {
   lines.push("end {codes.water}9")
   lines.push("line {codes.depth}99 drain")
   lines.push("lost {codes.branch}X")
+  if defines_poor {
+    lines.push("poor {codes.poor()}")
+    lines.push("poor {codes.poor()}!")
+    lines.push("poor {codes.service}7")  // This overlaps too.
+  }
+
   if defines_objects {
     lines.push("asset {codes.manhole()} manhole")
     lines.push("asset {codes.valve()} {codes.valve_type()}# on a pipe")
@@ -199,6 +211,8 @@ pub type BadWord =
   | branch_or_loss
   | lettered_asset
   | cable_or_asset
+  | numbered_poor_fix
+  | cable_or_poor_fix
 
 pub fn BadWord.text(self, codes: Dialect) -> Text {
   match self {
@@ -214,6 +228,8 @@ pub fn BadWord.text(self, codes: Dialect) -> Text {
     :branch_or_loss => "{codes.branch}X"
     :lettered_asset => "{codes.manhole()}1a"
     :cable_or_asset => "{codes.main}81"
+    :numbered_poor_fix => "{codes.poor()}1"
+    :cable_or_poor_fix => "{codes.service}7"
   }
 }
 
@@ -225,6 +241,7 @@ pub fn Paperwork.complaint(self, word: BadWord) -> Text {
     :depth_or_cable => ["a depth", "a cable (drain)"]
     :branch_or_loss => ["a branch from X", "a signal loss"]
     :cable_or_asset => ["a cable (electric)", "an asset (pole)"]
+    :cable_or_poor_fix => ["a cable (electric)", "a poor fix"]
     else => return "unknown code \"{typed}\""
   }
 
