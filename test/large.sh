@@ -57,3 +57,21 @@ expect_count 500000 '"object_type":"manhole"'
 expect_count 500000 '"depths":[null,null]'
 expect_count 1 '"branches_from":"MH0","rows":[2,500002]'
 expect_count 1 '"branches_from":"MH499999","rows":[500001,1000001]'
+
+# Two cables share a million rows, and each has just three good points. EL2 loses its signal at one
+# of the poor fixes before its last.
+echo 'poor PF' >> codes
+awk 'BEGIN {
+  print "id,lon,lat,code"
+  for (n = 0; n < 1000000; n++) {
+    words = n < 2 ? "ST" : n < 4 || n >= 999998 ? "" : n == 500001 ? "PF LS" : "PF D1"
+    printf "%d,%.6f,51,EL%d %s\n", n, n / 1e6, 1 + n % 2, words
+  }
+}' > points
+
+"$PROGRAM" codes points --out map
+expect_count 1000000 '"type":"Point"'
+expect_count 999994 '"poor_fix":true'
+expect_count 2 '"type":"LineString"'
+expect_count 1 '"ends":"open","branches_from":null,"rows":[2,4,1000000],"depths":[null,null,null]'
+expect_count 1 '"ends":"signal_lost","branches_from":null,"rows":[3,5],"depths":[null,null]'
