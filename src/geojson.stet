@@ -129,16 +129,18 @@ spec fn LineProperties.identifies(self, points: [Point], line: Line) -> Bool {
 spec fn LineProperties.tells_ending(self, points: [Point], line: Line) -> Bool {
   require line.is_stretch(points)
 
-  is_lost = any at in line.points { points[at].code.loses_signal }
+  last = line.points[line.points.size - 1]
+  is_lost = (any at in line.points { points[at].code.loses_signal })
+    or any loss in last + 1..points.size { joins.is_cut(points, last, loss) }
   is_ended = any at in line.points { points[at].code.is_end }
   match @ends {
     :signal_lost => is_lost
     :end => is_ended and not is_lost
-    :open => not is_ended
-      and not is_lost
-      and every later in line.points[line.points.size - 1] + 1..points.size {
-        not points[later].is_on(@cable)
+    :open => not is_ended and not is_lost and every later in last + 1..points.size {
+      if points[later].is_on(@cable) {
+        points[later].code.is_poor_fix and not points[later].code.loses_signal
       }
+    }
   }
 }
 
@@ -188,6 +190,9 @@ fn line_feature(points: [Point], line: Line, depth_unit: Text?) -> LineFeature? 
       if points[at].code.cable is none { feature.properties.depths[step] is none }
     }
   }
+
+  // With the claims above, this keeps a poor fix's position and depth off the line.
+  claim every at in drawn { not points[at].code.is_poor_fix }
 
   claim if result is some(feature) {
     feature.properties.rows.size == drawn.size

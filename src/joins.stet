@@ -213,6 +213,15 @@ spec fn Walked.covers(self, points: [Point], at: Int) -> Bool {
     and (every id in @repeated_ids {
       @latest_with_id.get(id) is some(last) and any first in 0..last { points[first].id == id }
     })
+    and (every poor, _ in @loose_end_at_poor_fix { poor < at })
+    and (every cable, last in @latest_of_cable {
+      if points[last].code.is_poor_fix {
+        every from: Int {
+          is_loose_end(points, cable, from, at)
+            == (@loose_end_at_poor_fix.get(last) is some(kept) and kept == from)
+        }
+      }
+    })
     and every earlier in 0..at {
       (if points[earlier].code.cable is some(cable) { @latest_of_cable.has(cable.name) })
         and (if points[earlier].code.object is some(object) {
@@ -307,7 +316,9 @@ pub fn find(points: [Point]) -> List<Join> {
 fn join_for(points: [Point], at: Size, cable: Cable, walked: Walked) -> Join {
   proved require at < points.size and points[at].code.cable == cable and walked.covers(points, at)
   claim succeeds == is_allowed(points, at)
-  claim if succeeds { is_right_join(points, at, result) }
+  claim if succeeds and (every earlier in 0..at { is_allowed(points, earlier) }) {
+    is_right_join(points, at, result)
+  }
 
   code = points[at].code
   if walked.latest_of_cable.get(cable.name) is some(last) and not points[last].code.is_end {
@@ -329,6 +340,7 @@ fn join_for(points: [Point], at: Size, cable: Cable, walked: Walked) -> Join {
       return if code.loses_signal and loose_end is some(from) { :cuts(from) } else { :skipped }
     }
 
+    proof open_cable_has_loose_end_or_loss(points, cable.name, last, at)
     from = loose_end else return :opens(:after_gap)
     check_span(points[from], points[at])
     return :follows(from)
@@ -343,6 +355,37 @@ fn join_for(points: [Point], at: Size, cable: Cable, walked: Walked) -> Join {
 
   if not code.is_start { fail Conflict.not_started }
   :opens(:start)
+}
+
+// Going back over an open cable's poor fixes leads to a loss or a good point, since no cable begins
+// with a poor fix.
+proof fn open_cable_has_loose_end_or_loss(points: [Point], cable: Str, last: Int, at: Int) {
+  require 0 <= last < at < points.size, points[last].is_on(cable), points[at].is_on(cable)
+  require not points[last].code.is_end
+  require every between in last + 1..at {
+    if points[between].is_on(cable) {
+      points[between].code.is_poor_fix and not points[between].code.loses_signal
+    }
+  }
+
+  claim if every earlier in 0..at { is_allowed(points, earlier) } {
+    any from in 0..at {
+      is_loose_end(points, cable, from, at) or is_after_loss(points, from, at)
+    }
+  }
+
+  decreases last
+
+  if points[last].code.loses_signal {
+    prove is_after_loss(points, last, at)
+  } else if not points[last].code.is_poor_fix {
+    prove is_loose_end(points, cable, last, at)
+  } else if points[..last].find_last_where(point => point.is_on(cable)) is some(previous)
+      and not points[previous].code.is_end {
+    open_cable_has_loose_end_or_loss(points, cable, previous, at)
+  } else {
+    prove not is_allowed(points, last)
+  }
 }
 
 // No cable at all may leave these.

@@ -33,23 +33,29 @@ spec fn Line.goes_forward(self) -> Bool {
   }
 }
 
-// Whether the line is one whole stretch of one cable. It passes no end or loss, and it stops at one
-// unless the survey has no more points on that cable.
+// Whether the line is one whole stretch of one cable's good points. It passes no end or loss, and
+// it stops at one, or is cut by a loss, unless the survey has no more good points on that cable.
 pub spec fn Line.is_stretch(self, points: [Point]) -> Bool {
   @points.size > 0
     and (every at in @points { at < points.size })
     and joins.is_right_opening(points, @points[0], @opening)
     and (every at in @points { points[at].shares_cable_with(points[@points[0]]) })
     and (every step in 0..@points.size - 1 { not stops(points[@points[step]]) })
-    and is_last_of_stretch(points, @points[@points.size - 1])
+    and (every at in @points { not points[at].code.is_poor_fix })
+    and @is_cut
+      == (any loss in 0..points.size { joins.is_cut(points, @points[@points.size - 1], loss) })
+    and (@is_cut or is_last_of_stretch(points, @points[@points.size - 1]))
 }
 
 spec fn stops(point: Point) -> Bool { point.code.is_end or point.code.loses_signal }
 
 spec fn is_last_of_stretch(points: [Point], last: Int) -> Bool {
   0 <= last < points.size
-    and (stops(points[last])
-      or every later in last + 1..points.size { not points[later].shares_cable_with(points[last]) })
+    and (stops(points[last]) or every later in last + 1..points.size {
+      if points[later].shares_cable_with(points[last]) {
+        points[later].code.is_poor_fix and not points[later].code.loses_signal
+      }
+    })
 }
 
 // Returns the survey's lines in the order that they were begun, or fails with every conflict.
@@ -121,6 +127,21 @@ pub fn trace_cables(points: [Point]) -> List<Line> {
     }
   }
 
+  // A poor fix is on no line, not even as a junction, and no good point of a cable is left out.
+  claim if succeeds {
+    every line in result {
+      every at in line.path() { not points[at].code.is_poor_fix }
+    }
+  }
+
+  claim if succeeds {
+    every at, point in points {
+      if point.code.cable is not none and not point.code.is_poor_fix {
+        any line in result { line.points.has(at) }
+      }
+    }
+  }
+
   all_joins = joins.find(points)
   lines = gather(all_joins)
   prove every line in lines { line.is_stretch(points) } by {
@@ -150,24 +171,32 @@ spec fn Line.is_chain(self, all_joins: [Join]) -> Bool {
     and every step in 1..@points.size { all_joins[@points[step]] == :follows(@points[step - 1]) }
 }
 
+// Whether the line is cut just if one of these joins cuts it.
+spec fn Line.records_cut(self, all_joins: [Join]) -> Bool {
+  @is_cut == any join in all_joins { join is :cuts(last) and @points.has(last) }
+}
+
+spec fn is_drawn(join: Join) -> Bool { join is :opens(_) | :follows(_) }
+
 // Whether no point follows the line's last one.
 spec fn Line.is_finished(self, all_joins: [Join]) -> Bool {
   @points.size > 0 and every join in all_joins { join != :follows(@points[@points.size - 1]) }
 }
 
 fn gather(all_joins: [Join]) -> List<Line> {
-  // A point is followed by one later point at most, and only if it's on a cable.
+  // A point is followed by one later point at most, and is followed or cut only if it's on a line.
   proved require every at, join in all_joins {
-    if join is :follows(from) {
-      from < at
-        and all_joins[from] != :no_cable
-        and every other in 0..at { all_joins[other] != :follows(from) }
-    }
+    (if join is :follows(from) | :cuts(from) { from < at and is_drawn(all_joins[from]) })
+      and if join is :follows(from) {
+        every other in 0..at { all_joins[other] != :follows(from) }
+      }
   }
 
   claim every line in result { line.is_chain(all_joins) }
   claim every at in 0..all_joins.size {
-    all_joins[at] == :no_cable or any line in result { line.points.has(at) }
+    if is_drawn(all_joins[at]) {
+      any line in result { line.points.has(at) }
+    }
   }
 
   claim every later, line in result {
@@ -180,6 +209,7 @@ fn gather(all_joins: [Join]) -> List<Line> {
   }
 
   claim every line in result { line.is_finished(all_joins) }
+  claim every line in result { line.records_cut(all_joins) }
 
   var lines = List<Line>(), line_of_point = List<Size?>()
   for at, join in all_joins {
@@ -192,7 +222,7 @@ fn gather(all_joins: [Join]) -> List<Line> {
       if found is some(line) {
         line < lines.size and lines[line].points.has(done)
       } else {
-        all_joins[done] == :no_cable
+        not is_drawn(all_joins[done])
       }
     }
 
@@ -201,6 +231,8 @@ fn gather(all_joins: [Join]) -> List<Line> {
         line_of_point[own] == index and every earlier in 0..step { line.points[earlier] < own }
       }
     }
+
+    invariant every line in lines { line.records_cut(all_joins[..at]) }
 
     match join {
       :opens(opening) => {
