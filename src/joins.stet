@@ -376,15 +376,11 @@ proof fn open_cable_has_loose_end_or_loss(points: [Point], cable: Str, last: Int
 
   decreases last
 
-  if points[last].code.loses_signal {
-    prove is_after_loss(points, last, at)
-  } else if not points[last].code.is_poor_fix {
-    prove is_loose_end(points, cable, last, at)
-  } else if points[..last].find_last_where(point => point.is_on(cable)) is some(previous)
+  if points[last].code.is_poor_fix
+      and not points[last].code.loses_signal
+      and points[..last].find_last_where(point => point.is_on(cable)) is some(previous)
       and not points[previous].code.is_end {
     open_cable_has_loose_end_or_loss(points, cable, previous, at)
-  } else {
-    prove not is_allowed(points, last)
   }
 }
 

@@ -232,8 +232,6 @@ fn gather(all_joins: [Join]) -> List<Line> {
       }
     }
 
-    invariant every line in lines { line.records_cut(all_joins[..at]) }
-
     match join {
       :opens(opening) => {
         line_of_point.push(lines.size)

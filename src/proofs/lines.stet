@@ -20,11 +20,9 @@ proof fn chain_is_stretch(points: [Point], all_joins: [Join], line: Line) {
     next = last + 1 + offset
     if points[next].code.is_poor_fix {
       prove joins.is_cut(points, last, next)
-      prove all_joins[next] == :cuts(last)
     } else {
       // That contradicts `is_finished`.
       prove joins.is_continuation(points, last, next)
-      prove all_joins[next] == :follows(last)
     }
   }
 }
