@@ -2,7 +2,8 @@
 
 Turns a utility locator's coded survey points into a GeoJSON map of buried cables and pipes. It
 separates interleaved cables, attaches branches, and leaves signal gaps and unmeasured depths empty.
-Valves, manholes, control points and the like go on the map too.
+Valves, manholes, control points and the like go on the map too, and a shot with a poor fix is
+kept out of its line.
 
     stet release -o out/locator
     out/locator examples/street.codes examples/street.csv --out street.geojson
@@ -25,6 +26,7 @@ kind. [examples/street.codes](examples/street.codes) has them all.
 | | `EL2 BR:EL1` | The same, from EL1's latest point. |
 | | `EL2 BR:MH12` | The same, from the latest earlier row with the object MH12. |
 | `lost LS` | `EL1 LS` | This is the last point with a signal. EL1's next point begins a new line. |
+| `poor PF` | `EL1 PF` | The position may be well off the cable, so the line leaves this shot out. |
 | `depth D m` | `EL1 D0.65` | The depth measured here, in `m`, `cm`, `mm`, `ft` or `in`. |
 | `asset VLV stop valve` | `GAS VLV3 D0.9` | A part of the buried network, at an ordinary point of this cable. |
 | `asset MH manhole` | `MH`, `MH12 D1.8` | The same, on no cable. It may have a depth, but no start, end, loss or branch. |
@@ -35,6 +37,13 @@ later rows. Its type is the rest of its line in the spec. A row has one object a
 
 Any number of cables, of any utilities, may branch from an asset with no cable, by its name or its
 row's id. A branch from an asset on a cable is a branch from that cable. None may leave a mark.
+
+A *poor fix* keeps its Point, with its cable, depth and any object, as in `GAS VLV3 D0.9 PF`. Its line
+runs straight from the good point before it to the good point after it, and only good points count
+for the rule on longitude 180. If none follows, the line stops at the last good one, and is `open`.
+A poor fix needs a cable that has been started and not ended. It can't have a start, end or branch,
+and no branch may name it, not even as its cable's latest point. A loss at a poor fix, as in
+`EL1 PF LS`, still leaves a gap: the line stops at the good point before it, with `signal_lost`.
 
 ## The points
 The points are UTF-8 CSV in the order that they were walked, with the columns `longitude` (or `lon`),
@@ -68,9 +77,9 @@ map with no warning, so check the export for them:
   as `EL`, since the last row needs no line ending.
 
 ## The map
-The map is a FeatureCollection. It has a LineString for each unbroken stretch of two or more points,
-and a Point for each row. Every feature has `cable`, `utility` and `depth_unit`. The first two are
-null for an object with no cable.
+The map is a FeatureCollection. It has a LineString for each unbroken stretch of two or more good
+points, and a Point for each row. Every feature has `cable`, `utility` and `depth_unit`. The first
+two are null for an object with no cable.
 
 | Feature | Property | Value |
 |-|-|-|
@@ -81,6 +90,7 @@ null for an object with no cable.
 | Point | `row`, `id`, `code` | Where it came from, and what was typed |
 | | `depth`, `signal_lost` | The depth or null, and whether the signal was lost after it |
 | | `object`, `object_type` | An object's name and type. Other Points don't have these two. |
+| | `poor_fix` | `true`, for a poor fix. Other Points don't have it. |
 
 Coordinates have no third value, so a viewer has no depth to interpolate.
 
@@ -91,38 +101,41 @@ These are proved for every survey and every set of codes.
 - In an accepted survey, each row below the header that isn't blank becomes one point, in order,
   with its own row number, id, position and code.
 - Each word of an accepted code fits exactly one code of the spec. The point's cable, utility,
-  object, start, end, branch target, loss and depth are just what its words say.
+  object, start, end, branch target, loss, poor fix and depth are just what its words say.
 - A point with no cable is an object, and has no start, end, loss or branch. A mark has no cable and
-  no depth.
+  no depth. A poor fix has a cable, and no start, end or branch.
 - An accepted survey has no text under a blank heading to the right of its codes, no point at 0,0,
   and no two points with the same id, position and code, unless they have no id.
 - A table is refused only if it isn't CSV, lacks a good header, or has a row with one of those three
   faults, the wrong number of cells, a cell that seems to hold another row, a position that isn't on
-  the globe, an unknown or ambiguous word, neither a cable nor an object, a start, end, loss or
-  branch with no cable, a mark with another word, or several cables, objects, branches or depths.
+  the globe, an unknown or ambiguous word, neither a cable nor an object, a start, end, loss, branch
+  or poor fix with no cable, a poor fix with a start, end or branch, a mark with another word, or
+  several cables, objects, branches or depths.
   Below a good header, there's a problem at each such row's number and at no other, as far as the
   text is CSV. Of two rows that are the same point, the later one is the repeat.
 
 **From points to lines**
-- Each segment either joins a point to the next one with the same cable name, with no end or loss
-  at the first, or attaches a branch at the one point that its code names. No such segment is
-  missing from the lines, and none is in them twice.
+- Each segment either joins a good point to the next good one with the same cable name, with no end
+  or loss at the first or at a poor fix between them, or attaches a branch at the one point that its
+  code names. No such segment is missing from the lines, and none is in them twice.
 - No segment leaves a point where the signal was lost or joins two utilities, and none joins two
   points of a cable across a loss between them. This goes by the codes, not by the ground: a branch
   is drawn straight from the point that it names, even if that passes a gap in another line.
 - A point with no cable is on a line only as the first position of a branch that names it, and a
   mark is never on a line.
+- A poor fix is never on a line, not even as a branch's junction.
 - The points are refused just when one breaks a rule about starts, branches or longitude 180, as
   given above and in NOTES.md. There's a problem at the row of each such point, and at no other.
 
 **From lines to features**
 - Each feature has its own points' positions, rows, cable, utility and depths, and no depth where
   the point has none. A branch's line has no depth at its junction. A Point has its own id and code,
-  and its object's name and type.
-- A depth that was measured at an object with no cable is on no line.
+  its object's name and type, and `poor_fix` just when it's one.
+- A depth that was measured at a poor fix, or at an object with no cable, is on no line.
 - A Point's `signal_lost` is true just when its code has a loss. A line's `ends` is `signal_lost`
-  just when one of its own points has one, which can only be its last. It's `open` only if the
-  cable wasn't ended and has no later point. `begins` and `branches_from` match its first code.
+  just when one of its own points has one, which can only be its last, or when a poor fix has one
+  after that point and before its cable's next good one. It's `open` only if the cable wasn't ended,
+  and has no later good point or loss. `begins` and `branches_from` match its first code.
 - `depth_unit` is the unit of every depth code in the spec.
 - A map is written only for an accepted survey, and the writer is given all its points and lines.
 
@@ -135,14 +148,15 @@ These are only tested:
 - The problems' wording, including that a row's messages name each of its bad words, the column with
   no heading and the first row that it repeats. Also the place given for a bad header or broken CSV,
   printing the problems, and the exit codes.
-- That the writer puts each feature in the collection once, as JSON, with the two properties of an
-  object on no other feature. Also that `--out` saves all of it or nothing, and never over an input.
-  It can't tell which file a pipe's points came from.
-- That a spec with no objects gives the maps that it gave before there were any.
+- That the writer puts each feature in the collection once, as JSON, with `poor_fix` and the two
+  properties of an object on no other feature. Also that `--out` saves all of it or nothing, and
+  never over an input. It can't tell which file a pipe's points came from.
+- That a spec with no objects, or no `poor` line, gives the maps that it gave before there were any.
 
 The tests compare the whole output with a plain model's on generated surveys. Those have three sets
-of codes, columns and words in any order, objects on and off cables, blank rows, ids that repeat or
-equal a cable's or object's name, stray quotes, unknown and ambiguous words, columns with no
-heading, zeros in positions, and rows that are pasted in again. A script converts 200,000 points,
+of codes, columns and words in any order, objects on and off cables, poor fixes, blank rows, ids that
+repeat or equal a cable's or object's name, stray quotes, unknown and ambiguous words, columns with
+no heading, zeros in positions, and rows that are pasted in again. A script converts 200,000 points,
 finds the one repeat among a million with the same id, and converts half a million assets with a
-branch from each. The survey is held in memory, at 400 to 450 bytes a point.
+branch from each, and a million rows that are nearly all poor fixes. The survey is held in memory,
+at 400 to 450 bytes a point.

@@ -7,6 +7,7 @@ start ST
 end END
 branch BR:   # BR:103 leaves point 103, and BR:EL1 leaves EL1's latest point
 lost LS      # the last point before the signal was lost
+poor PF      # a shot that may be well off the cable, which its line leaves out
 depth D m    # D0.6
 
 # The parts of the buried network, and what else is shot, with the type of each.

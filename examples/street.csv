@@ -10,5 +10,6 @@ id,longitude,latitude,code
 109,-1.25740,51.75204,EL1 END
 110,-1.25735,51.75196,MH12 D1.8
 111,-1.25734,51.75188,EL2 BR:MH12 D0.6
-112,-1.25733,51.75180,EL2 END
-113,-1.25725,51.75183,CP1
+112,-1.25727,51.75185,EL2 D0.55 PF
+113,-1.25733,51.75180,EL2 END
+114,-1.25725,51.75183,CP1

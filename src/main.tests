@@ -254,7 +254,8 @@ test "stray quotes give no map, even where they pair up around other rows" (
 const street_codes: [u8] = embed "../examples/street.codes"
 const street_points: [u8] = embed "../examples/street.csv"
 
-test "the README's example has branches, a gap, missing depths and objects" with scenarios {
+test "the README's example has branches, a gap, missing depths, objects and a poor fix"
+    with scenarios {
   with_tool(() => {
     write_file("street.codes", street_codes)
     write_file("street.csv", street_points)
@@ -264,10 +265,11 @@ test "the README's example has branches, a gap, missing depths and objects" with
     expect map.contains(`"ends":"signal_lost","branches_from":null,"rows":[3,5]`)
     expect map.contains(`"branches_from":"EL1","rows":[4,7],"depths":[null,0.45]`)
     expect map.contains(`"begins":"after_gap","ends":"end","branches_from":null,"rows":[8,9]`)
-    expect map.contains(`"branches_from":"MH12","rows":[11,12,13],"depths":[null,0.6,null]`)
+    expect map.contains(`"branches_from":"MH12","rows":[11,12,14],"depths":[null,0.6,null]`)
     expect map.contains(`"depth":1.1,"depth_unit":"m","object":"VLV3","object_type":"stop valve"`)
     expect map.contains(`"depth":1.8,"depth_unit":"m","object":"MH12","object_type":"manhole"`)
     expect map.contains(`"object":"CP1","object_type":"control point"`)
+    expect map.contains(`"depth":0.55,"depth_unit":"m","poor_fix":true`)
   })
 }
 
