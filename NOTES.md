@@ -2,9 +2,9 @@
 
 ## Open questions
 - What should `ends` be when the signal is lost at a poor fix, as in `EL PF LS`? The ticket on poor
-  fixes doesn't mention losses, and says `open` if no good point follows. Rules 3 and 7 outrank that,
-  so the row is accepted, and the line stops at the good point before it with `signal_lost`, whether
-  or not a good point follows. The poor fix's Point shows which shot had the loss.
+  fixes doesn't mention losses, and says `open` if no good point follows. Rules 3 and 7 outrank
+  that, so the row is accepted, and the line stops at the good point before it with `signal_lost`,
+  whether or not a good point follows. The poor fix's Point shows which shot had the loss.
 
 ## Rules that must always hold
 1. A point is joined only to its own cable, however the crew hopped between cables.

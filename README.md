@@ -38,11 +38,11 @@ later rows. Its type is the rest of its line in the spec. A row has one object a
 Any number of cables, of any utilities, may branch from an asset with no cable, by its name or its
 row's id. A branch from an asset on a cable is a branch from that cable. None may leave a mark.
 
-A *poor fix* keeps its Point, with its cable, depth and any object, as in `GAS VLV3 D0.9 PF`. Its line
-runs straight from the good point before it to the good point after it, and only good points count
-for the rule on longitude 180. If none follows, the line stops at the last good one, and is `open`.
-A poor fix needs a cable that has been started and not ended. It can't have a start, end or branch,
-and no branch may name it, not even as its cable's latest point. A loss at a poor fix, as in
+A *poor fix* keeps its Point, with its cable, depth and any object, as in `GAS VLV3 D0.9 PF`. Its
+line runs straight from the good point before it to the good point after it, and only good points
+count for the rule on longitude 180. If none follows, the line stops at the last good one, and is
+`open`. A poor fix needs a cable that has been started and not ended. It can't have a start, end or
+branch, and no branch may name it, not even as its cable's latest point. A loss at a poor fix, as in
 `EL1 PF LS`, still leaves a gap: the line stops at the good point before it, with `signal_lost`.
 
 ## The points
