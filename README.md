@@ -95,7 +95,10 @@ two are null for an object with no cable.
 Coordinates have no third value, so a viewer has no depth to interpolate.
 
 ## What's proved, and what's tested
-These are proved for every survey and every set of codes.
+These are proved for every survey and every set of codes. They go by the rows and cells as CSV
+divides them, so they don't cover the damage above, or rows that stray quotes have made into part of
+one cell. The check for such quotes misses some, and a line can then cross a loss
+([REVIEWS.md](REVIEWS.md)).
 
 **From rows to points**
 - In an accepted survey, each row below the header that isn't blank becomes one point, in order,
@@ -106,18 +109,19 @@ These are proved for every survey and every set of codes.
   no depth. A poor fix has a cable, and no start, end or branch.
 - An accepted survey has no text under a blank heading to the right of its codes, no point at 0,0,
   and no two points with the same id, position and code, unless they have no id.
-- A table is refused only if it isn't CSV, lacks a good header, or has a row with one of those three
-  faults, the wrong number of cells, a cell that seems to hold another row, a position that isn't on
-  the globe, an unknown or ambiguous word, neither a cable nor an object, a start, end, loss, branch
-  or poor fix with no cable, a poor fix with a start, end or branch, a mark with another word, or
-  several cables, objects, branches or depths.
-  Below a good header, there's a problem at each such row's number and at no other, as far as the
-  text is CSV. Of two rows that are the same point, the later one is the repeat.
+- At this stage, a survey is refused only if it isn't CSV, lacks a good header, or has a bad row.
+  Each bad row is reported, up to any break in the CSV, and no good one is. A bad row has:
+  - one of the three faults just above (of two rows with the same point, the later is the bad one);
+  - the wrong number of cells, or a cell that seems to hold another row;
+  - a position that isn't on the globe;
+  - an unknown or ambiguous word, or several cables, objects, branches or depths;
+  - no cable, unless its code is just an object, or an asset and its depth;
+  - a mark with another word, or a poor fix with a start, end or branch.
 
 **From points to lines**
-- Each segment either joins a good point to the next good one with the same cable name, with no end
-  or loss at the first or at a poor fix between them, or attaches a branch at the one point that its
-  code names. No such segment is missing from the lines, and none is in them twice.
+- Each segment joins a good point (one that isn't a poor fix) to its cable's next good point, with
+  no end or loss to part them, or else attaches a branch at the one point that its code names.
+  Every such segment is in the lines just once.
 - No segment leaves a point where the signal was lost or joins two utilities, and none joins two
   points of a cable across a loss between them. This goes by the codes, not by the ground: a branch
   is drawn straight from the point that it names, even if that passes a gap in another line.
@@ -132,10 +136,11 @@ These are proved for every survey and every set of codes.
   the point has none. A branch's line has no depth at its junction. A Point has its own id and code,
   its object's name and type, and `poor_fix` just when it's one.
 - A depth that was measured at a poor fix, or at an object with no cable, is on no line.
-- A Point's `signal_lost` is true just when its code has a loss. A line's `ends` is `signal_lost`
-  just when one of its own points has one, which can only be its last, or when a poor fix has one
-  after that point and before its cable's next good one. It's `open` only if the cable wasn't ended,
-  and has no later good point or loss. `begins` and `branches_from` match its first code.
+- A Point's `signal_lost` is true just when its code has a loss.
+- A line's `ends` is `signal_lost` just when there's a loss at its last point, or at a poor fix
+  between there and its cable's next good point, if any. It's `open` only if the cable wasn't ended,
+  and has no later good point or loss.
+- A line's `begins` and `branches_from` match the code of its first point, not counting a junction.
 - `depth_unit` is the unit of every depth code in the spec.
 - A map is written only for an accepted survey, and the writer is given all its points and lines.
 
@@ -148,9 +153,10 @@ These are only tested:
 - The problems' wording, including that a row's messages name each of its bad words, the column with
   no heading and the first row that it repeats. Also the place given for a bad header or broken CSV,
   printing the problems, and the exit codes.
-- That the writer puts each feature in the collection once, as JSON, with `poor_fix` and the two
-  properties of an object on no other feature. Also that `--out` saves all of it or nothing, and
-  never over an input. It can't tell which file a pipe's points came from.
+- That the written map has just the features above, each once, as JSON, and that only poor fixes and
+  objects have their extra properties.
+- That `--out` saves the whole map or nothing, and never over an input. It can't tell which file a
+  pipe's points came from, so it can overwrite that one.
 - That a spec with no objects, or no `poor` line, gives the maps that it gave before there were any.
 
 The tests compare the whole output with a plain model's on generated surveys. Those have three sets
