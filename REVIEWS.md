@@ -76,3 +76,79 @@ Each of these gave exit 0 and no warning.
 - **The three limits that the owner has accepted** do what README.md says. `EL,LS` before a note
   column draws across the loss, and now `EL,PF` puts the poor fix on the line. Repeats with no id
   draw back over a gap. A last code of `EL12` that's cut to `EL1` joins the wrong cable.
+
+## 2027-01-06, again, at 9e36eff
+One bug, which is a wider and worse case of bug 1 above. The code hasn't changed since that review,
+so both of its bugs are still open. The inputs use examples/street.codes, unless they give a spec.
+
+### What I tried
+- Every way to put ditto marks in three rows of one, two and three columns of notes. All 70 with one
+  or two columns were refused, but 13 of the 511 with three were accepted.
+- NOTES.md's rules 12 and 14, against builds of 648bf48 and a4bb052, with 1,500 random surveys each.
+  All 1,477 maps were the same byte for byte, and the other surveys were refused at the same rows.
+- The JSON: 200,000 random positions and depths, and every Unicode character in an id, all read back
+  exactly. 6,000 copies of the street survey with damaged bytes gave no panic and no bad JSON.
+- `--out`: killed by four signals while writing, a limit on file size, four runs saving at once, and
+  an input replaced during a run. The file was always the old one or a whole map.
+- Standard input that's closed or partly read, odd file names and options, codes that end in a digit
+  or a point, terminal escapes in a code, ordinary notes, and overlapping exports that differ a little.
+- Size: a chain of a million branches, 333,333 gaps, a 50 MB note and numbers of ten million digits
+  each took under 3 s. A spec of 50,000 codes took 4 s. A million points took 400 MB.
+
+### Bugs
+**1. Ditto marks can put one row's code and depth at another row's position.** Every row here has all
+seven cells, and every quote is a ditto mark alone in its cell:
+
+    id,lon,lat,surface,duct,by,code
+    1,-1.258,51.752,road,PVC,AB,EL ST
+    2,-1.258,51.753,road,PE,AB,GAS ST
+    3,-1.257,51.753,",",",GAS
+    4,-1.257,51.752,verge,",CD,EL D0.6 END
+
+- Right: exit 1 and no map, with a problem at row 4. README.md says that a cell is refused if it seems
+  to hold another point's row, "as happens between two ditto marks". SPEC.md says that each point
+  joins only its own cable, and that a depth appears only where one was measured. The cell passes
+  NOTES.md's narrower test, but its rules 1, 4 and 6 are broken.
+- Seen: exit 0 and no message. The electric cable is drawn to the gas pipe's point 3, at
+  -1.257,51.753, and has a depth of 0.6 there. Point 4's position and the gas line aren't on the map.
+- With those columns after the code, the same marks hide a loss. This gives exit 0, no point 3, and
+  one unbroken line through points 1, 2 and 4, where row 3 should be refused:
+
+      id,lon,lat,code,surface,duct,by
+      1,-1.258,51.752,EL ST,road,PVC,AB
+      2,-1.257,51.752,EL,",","
+      3,-1.256,51.752,EL LS,verge,",CD
+      4,-1.255,51.752,EL END,path,clay,AB
+
+Unlike the inputs of bug 1 above, these have no short row, no unclosed note and no quote in the header.
+README.md warns that a line can cross a loss, but not of a wrong position or depth.
+
+### For the owner to decide
+These gave exit 0 and no warning:
+- **An overlap that's written a little differently is drawn across a gap.** Take `EL ST`, `EL LS` and
+  `EL`, and paste the last two again. If the copy has lost its ids' zeros (`002` to `2`) or been
+  rounded (`-1.25700004` to `-1.2570000`), as a spreadsheet may do, it isn't a repeat, and a line runs
+  from the third point back to the second. README.md's damage that isn't noticed leaves this out.
+- **Ids can be ignored,** and then exact repeats are drawn across the gap too. That happens with the
+  heading `Point ID`, and with a first heading of `id` after two byte-order marks.
+- **A shot that's stored again as a poor fix stays on the line.** After `2,2,5,EL` and `2,2,5,EL PF`,
+  with the same id and position, the line still has the spike.
+- **A depth code that ends in a point.** With `depth D. m`, the word `D.65` is a depth of 65 m.
+- **A line of no length.** `EL ST` and `EL END` at one position give a LineString with it twice.
+- **A piped spec can be overwritten.** `locator <(cat c) p.csv --out c` replaces the spec with the map.
+  README.md and NOTES.md give this limit only for the points.
+- **A run that's stopped while saving,** even by Ctrl-C, leaves a hidden `.NAME.….saving~` file beside
+  the map, until the next save to that name.
+
+These refuse a good survey, with a message that misleads:
+- **An ordinary note of two lines.** The owner has accepted that a note which looks like a row is
+  refused, but these hardly do. Under `id,lon,lat,code,note`, each "runs on into another point's row":
+
+      "Feeds nos. 2, 4, 6, 8, 10
+      High Street"
+
+      "Mr Jones, Flat 2, Rose House, 14 HIGH ST, Oxford
+      ring first"
+
+- **A no-break space after a utility in the spec,** as in padding before a comment, makes it another
+  utility. With one after `line SV electric`, `SV BR:EL` is refused for "another utility (electric)".
