@@ -284,6 +284,50 @@ fn refusal(problems: [Text]) -> CommandResult {
   CommandResult { exit_code: 1, stderr: "{listed}locator: {count}, so no map was written\n" }
 }
 
+fn line_break_at(row: Int, column: Int) -> Text {
+  "row {row}: column {column} has a line break, so a stray quote may be hiding other rows"
+}
+
+test "ditto marks don't move a cable and its depth to a pipe's point" with scenarios {
+  rows = [
+    "id,lon,lat,surface,duct,by,code",
+    "1,-1.258,51.752,road,PVC,AB,EL ST",
+    "2,-1.258,51.753,road,PE,AB,GAS ST",
+    `3,-1.257,51.753,",",",GAS`,
+    `4,-1.257,51.752,verge,",CD,EL D0.6 END`,
+  ]
+  with_tool(() => {
+    expect run_street(rows) == refusal([line_break_at(row: 4, column: 5)])
+  })
+}
+
+test "a note that's closed by a later inch mark doesn't hide a loss" with scenarios {
+  rows = [
+    "id,lon,lat,code,note",
+    "1,-1.258,51.752,EL ST,",
+    `2,-1.257,51.752,EL,"by wall, north`,
+    "3,-1.256,51.752,EL LS,",
+    `4,-1.255,51.752,EL,duct 4"`,
+    "5,-1.254,51.752,EL END,",
+  ]
+  with_tool(() => {
+    expect run_street(rows) == refusal([line_break_at(row: 3, column: 5)])
+  })
+}
+
+test "a quote in the header doesn't hide a pipe" with scenarios {
+  rows = [
+    `id,lon,lat,code,"note`,
+    "1,-1.258,51.753,GAS ST,",
+    `2,-1.257,51.753,GAS END,4"`,
+    "3,-1.256,51.752,EL ST,",
+    "4,-1.255,51.752,EL END,",
+  ]
+  with_tool(() => {
+    expect run_street(rows) == refusal([line_break_at(row: 1, column: 5)])
+  })
+}
+
 test "a loss that falls under a blank heading isn't drawn across" with scenarios {
   rows = [
     "id,lon,lat,code,",
