@@ -36,12 +36,15 @@ data Identity { id: Text, longitude: u64, latitude: u64, typed_code: Text }
 
 // Returns the points in the order that they were walked, or fails with the problems of every row.
 pub fn read(codes: CodeSpec, text: Str) -> List<Point> {
-  // No row is dropped, repeated, moved or mixed with another.
+  // No row is dropped, repeated, moved or mixed with another, and none hides a line of the file.
   claim if succeeds {
     any whole: Sheet, layout: Layout {
       whole.is_all_of(text)
         and layout.fits(whole.rows)
         and are_points_of(codes, layout, whole.rows, result)
+        and every row in whole.rows {
+          if row.is_filled() { row.is_one_line() }
+        }
     }
   }
 

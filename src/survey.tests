@@ -38,6 +38,62 @@ test "a note may have commas, numbers and several lines" {
   expect read_sample("lon,lat,code,note\n0,1,EL ST,\"{note}\"\n").size == 1
 }
 
+table Note | text: Str {
+  plain    | "verge"
+  ditto    | `"`
+  opening  | `"by wall, north`
+  inches   | `duct 4"`
+  quoted   | `"by wall, 4"" duct"`
+}
+
+// Three notes for the header, and for each of three rows.
+type Notes = [Note; 12]
+
+// Expects the survey to be accepted just when each line is a whole row by itself, with every point.
+fn expect_a_point_for_each_line(notes: Notes) {
+  rows: List<List<Str>> = [
+    ["lon", "lat", "code"],
+    ["1", "50", "EL1"],
+    ["2", "50", "EL2"],
+    ["3", "50", "EL3"],
+  ]
+  for column in 0..=3 {
+    var lines = List<Text>()
+    for at, cells in rows {
+      typed = notes[3 * at..3 * at + 3].map(note => note.text)
+      lines.push((cells[..column] + typed + cells[column..]).join(","))
+    }
+
+    widths = lines.map(line => csv.rows(line, ',')[0].size catch _ { 0 })
+    if widths.all(width => width > 0 and width == widths[0]) {
+      expect read_sample(lines.join("\n"))
+          .map(point => "{point.row}: {point.position.longitude} {point.typed_code}")
+        == ["2: 1 EL1", "3: 2 EL2", "4: 3 EL3"]
+    } else {
+      expect read_sample(lines.join("\n")) fails Rejected { .. }
+    }
+  }
+}
+
+test "wherever there are ditto marks, each line is a point or the survey is refused" {
+  for dittos in 0..1 << 12 {
+    var notes: Notes = [:plain; 12]
+    for at in 0..12 {
+      if ((dittos >> at) & 1) == 1 { notes[at] = :ditto }
+    }
+
+    expect_a_point_for_each_line(notes)
+  }
+}
+
+test "whatever quotes its notes have, each line is a point or the survey is refused" (
+  placed: List<(u8, Note)>,
+) {
+  var notes: Notes = [:plain; 12]
+  for (at, note) in placed { notes[at % 12] = note }
+  expect_a_point_for_each_line(notes)
+}
+
 test "a header needs each column once" {
   expect problems_in("") == ["row 1: there is no header row"]
   expect problems_in("lon,code") == ["row 1: there is no latitude column"]
