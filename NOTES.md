@@ -23,10 +23,12 @@
 11. Every object is on the map once, where it was shot, and a depth measured at one with no cable
     appears on no line.
 12. With a spec that defines no object, every survey gets the same map as it did before there were
-    objects, or is refused at the same rows.
+    objects, or is refused at the same rows. Rule 15 outranks this.
 13. A poor fix is on the map once, as a Point, and neither its position nor its depth is on a line.
 14. With a spec that has no `poor` line, every survey gets the same map as it did before there were
-    poor fixes, or is refused at the same rows.
+    poor fixes, or is refused at the same rows. What outranks rule 12 outranks this too.
+15. In an accepted survey, each point comes from one line of the file, and no line is hidden inside a
+    point's row or the header.
 
 ## Other rules that a user would notice
 - Codes, names and ids are matched exactly, so `el1` is unknown, and `EL01` isn't `EL1`.
@@ -59,15 +61,17 @@
 - A point with both an end and a loss ends its cable, and its line's `ends` is `signal_lost`.
 - A segment across longitude 180 is refused. End the cable on one side, and start it on the other.
 - Rows that can't be read are reported first. Starts and branches are checked once all rows read.
-- Below the header, a cell of several lines holds another row if its last line and its first, put
-  together, have a row's number of cells, with a position or a known code in its place.
+- A bad header, such as one with a line break, gets one message, and the rows below it aren't read.
+- A lone CR outside quotes isn't in any cell. It's broken CSV, and is reported by its line.
 - A heading or a cell is blank if it has only spaces of any kind, such as tabs and no-break spaces.
 - A row with text under several blank headings right of its code is reported once, at the first.
 - A row is checked for being a repeat once its position and code can be read. It can repeat, or be
   repeated by, a row that's refused for having no fix or text under a blank heading.
 - In finding repeats, `-0` is `0`. Spaces around an id or a code don't count, but the spaces and
   the order of the words inside a code do, so `LS EL` doesn't repeat `EL LS`.
-- A row with the wrong number of cells, or one that holds another row, is reported for that alone.
-- Headings may be in any case and order, and rows whose cells are all blank are skipped.
+- A row with a line break in a cell is reported for that alone, with the first such column. Failing
+  that, a row with the wrong number of cells is reported for that alone.
+- Headings may be in any case and order.
+- Rows whose cells are all blank are skipped, even if a cell has a line break.
 - `--out` replaces its file all at once, leaves it alone after a problem, and can't be an input.
   That isn't checked for points that come through a pipe.

@@ -50,8 +50,10 @@ The points are UTF-8 CSV in the order that they were walked, with the columns `l
 `latitude` (or `lat`), `code` and optionally `id`. Other columns are ignored, even one of depths. A
 code is a cable's name, an object's or both, and any other words, separated by spaces, as in
 `SV1 BR:103 D0.45 END`. A survey may have objects alone.
-A quoted cell may have several lines, but it's refused if it seems to hold another point's row, as
-happens between two ditto marks (`"`).
+
+No cell may have a line break (CR or LF), not even a heading or a note. Stray quotes, such as ditto
+marks (`"`), make one cell of all the rows between them, and that can't be told from a long note.
+A quoted cell of one line is fine, and blank rows are skipped.
 
 These signs of a damaged export are refused too:
 - Text under a blank heading anywhere to the right of the code column, as a comma in `EL,LS` or
@@ -96,13 +98,12 @@ Coordinates have no third value, so a viewer has no depth to interpolate.
 
 ## What's proved, and what's tested
 These are proved for every survey and every set of codes. They go by the rows and cells as CSV
-divides them, so they don't cover the damage above, or rows that stray quotes have made into part of
-one cell. The check for such quotes misses some, and a line can then cross a loss
-([REVIEWS.md](REVIEWS.md)).
+divides them, so they don't cover the damage above.
 
 **From rows to points**
 - In an accepted survey, each row below the header that isn't blank becomes one point, in order,
-  with its own row number, id, position and code.
+  with its own row number, id, position and code. None of those rows has a line break in a cell,
+  and nor does the header, so none hides another line of the file.
 - Each word of an accepted code fits exactly one code of the spec. The point's cable, utility,
   object, start, end, branch target, loss, poor fix and depth are just what its words say.
 - A point with no cable is an object, and has no start, end, loss or branch. A mark has no cable and
@@ -112,7 +113,7 @@ one cell. The check for such quotes misses some, and a line can then cross a los
 - At this stage, a survey is refused only if it isn't CSV, lacks a good header, or has a bad row.
   Each bad row is reported, up to any break in the CSV, and no good one is. A bad row has:
   - one of the three faults just above (of two rows with the same point, the later is the bad one);
-  - the wrong number of cells, or a cell that seems to hold another row;
+  - the wrong number of cells, or a line break in a cell;
   - a position that isn't on the globe;
   - an unknown or ambiguous word, or several cables, objects, branches or depths;
   - no cable, unless its code is just an object, or an asset and its depth;
@@ -149,10 +150,9 @@ a number is read. They cover runs that finish, and don't rule out a panic or run
 
 These are only tested:
 - Reading the input files, and turning the spec's text into its codes.
-- Telling a cell that holds another row from an ordinary note.
 - The problems' wording, including that a row's messages name each of its bad words, the column with
-  no heading and the first row that it repeats. Also the place given for a bad header or broken CSV,
-  printing the problems, and the exit codes.
+  no heading or a line break, and the first row that it repeats. Also the place given for a bad
+  header or broken CSV, printing the problems, and the exit codes.
 - That the written map has just the features above, each once, as JSON, and that only poor fixes and
   objects have their extra properties.
 - That `--out` saves the whole map or nothing, and never over an input. It can't tell which file a

@@ -3,7 +3,7 @@ import server/scenarios {
   CommandResult, check_all_or_nothing, read_file, run_command, start_command, write_file,
 }
 import ./model { Paste, Shot, Slip, Stray, Survey }
-import ./samples { sample_csv, sample_spec }
+import ./samples { line_break_at, sample_csv, sample_spec }
 
 fn with_tool(scene: fn()) {
   files = [("codes", sample_spec), ("points", "lon,lat,code\n1,2,EL ST\n")]
@@ -72,7 +72,7 @@ test "a file that's cut off inside a quote gives no map of the rows before it" w
 test "ditto marks in a note don't hide the row that marks a loss" with scenarios {
   input = "lon,lat,code,note\n0,50,EL ST,duct\n1,50,EL,\"\n2,50,EL LS,\"\n3,50,EL,\n"
   stderr = """
-    locator: row 3: a quote in column 4 runs on into another point's row
+    locator: row 3: column 4 has a line break, so a stray quote may be hiding other rows
     locator: 1 problem, so no map was written
 
     """
@@ -282,10 +282,6 @@ fn refusal(problems: [Text]) -> CommandResult {
   count: Text = if problems.size == 1 { "1 problem" } else { "{problems.size} problems" }
   listed = problems.map(problem => "locator: {problem}\n").join("")
   CommandResult { exit_code: 1, stderr: "{listed}locator: {count}, so no map was written\n" }
-}
-
-fn line_break_at(row: Int, column: Int) -> Text {
-  "row {row}: column {column} has a line break, so a stray quote may be hiding other rows"
 }
 
 test "ditto marks don't move a cable and its depth to a pipe's point" with scenarios {
@@ -663,7 +659,7 @@ test "the row of an object or a poor fix is checked for damage like any other" w
       "row 3: this repeats row 2",
       "row 4: the position is 0,0, so the receiver had no fix",
       "row 5: column 6 has no heading, so its text may be part of the code",
-      "row 6: a quote in column 5 runs on into another point's row",
+      line_break_at(row: 6, column: 5),
     ])
   })
 }

@@ -120,8 +120,7 @@ pub fn Paperwork.header(self) -> Text {
   @arrange(named + [@margin_heading?.text else "", @padding_heading?.text else ""])
 }
 
-// The column of depths isn't a code, so it must never reach the map. Its line break isn't a new
-// row.
+// The column of depths isn't a code, so it must never reach the map.
 pub fn Paperwork.row(
   self,
   id: Str,
@@ -131,7 +130,7 @@ pub fn Paperwork.row(
   jottings: Jottings,
   stray: StrayQuote?,
 ) -> Text {
-  usual: Str = if @is_from_excel { "\"1,5\nm\"" } else { "1.5" }
+  usual: Str = if @is_from_excel { "\"1,5 m\"" } else { "1.5" }
   @arrange([
     " {id}",
     longitude,
@@ -193,6 +192,7 @@ pub table StrayQuote | text: Str {
 pub table BlankRow | text: Str {
   empty            | ""
   spaces           | " \t"
+  line_break       | "\"\n\","
   commas           | ",\"\", ,"
 }
 

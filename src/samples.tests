@@ -26,3 +26,7 @@ pub fn sample_csv(codes: [Str]) -> Text {
 pub fn sample_points(codes: [Str]) -> List<Point> {
   survey.read(code_spec.parse(sample_spec), sample_csv(codes))
 }
+
+pub fn line_break_at(row: Int, column: Int) -> Text {
+  "row {row}: column {column} has a line break, so a stray quote may be hiding other rows"
+}

@@ -34,10 +34,6 @@ pub spec fn Row.is_filled(self) -> Bool {
   any cell in @cells { not cell.is_blank() }
 }
 
-pub spec fn Row.is_one_line(self) -> Bool {
-  every cell in @cells { not cell.has('\n') and not cell.has('\r') }
-}
-
 // The library can skip blank lines and number the rows, but it has no claim about that number. So
 // this has it return the blank lines too, and counts them all.
 pub type Reader {

@@ -43,7 +43,7 @@ pub fn read(codes: CodeSpec, text: Str) -> List<Point> {
         and layout.fits(whole.rows)
         and are_points_of(codes, layout, whole.rows, result)
         and every row in whole.rows {
-          if row.is_filled() { row.is_one_line() }
+          if row.is_filled() { is_one_line(row.cells) }
         }
     }
   }
@@ -152,6 +152,7 @@ fn find_columns(header: [Text], row: Int) -> Columns {
     rejected.problems.size > 0 and every columns: Columns { not columns.describes(header) }
   }
 
+  require_one_line(header, row)
   id = find_column(header, row, :id)
   longitude = require_column(header, row, :longitude)
   latitude = require_column(header, row, :latitude)
@@ -189,6 +190,15 @@ fn find_column(header: [Text], row: Int, heading: Heading) -> Size? {
   is_match.find(true)
 }
 
+// Stray quotes in two rows, such as ditto marks, make one cell of all that lies between them. That
+// can't be told from a note of several lines, so both are refused.
+fn require_one_line(cells: [Text], row: Int) {
+  if cells.find_where(cell => cell.has('\n') or cell.has('\r')) is some(at) {
+    message = "column {at + 1} has a line break, so a stray quote may be hiding other rows"
+    fail rejection(row, message)
+  }
+}
+
 fn rejection(row: Int, message: Str) -> Rejected {
   Rejected { problems: [problem.at_row(row, message)] }
 }
@@ -218,12 +228,9 @@ fn read_point(
     rejected.problems.size > 0 and every each in rejected.problems { each.place == :row(row) }
   }
 
+  require_one_line(cells, row)
   if cells.size != columns.count {
     fail rejection(row, "expected {columns.count} cells, but found {cells.size}")
-  }
-
-  if cells.find_where(cell => hides_row(codes, columns, cell)) is some(at) {
-    fail rejection(row, "a quote in column {at + 1} runs on into another point's row")
   }
 
   var problems = List<Problem>()
@@ -270,22 +277,6 @@ fn read_point(
 // Zero and minus zero are the only two floats that are equal and have different bits.
 fn bits_of(degrees: F64) -> u64 {
   if degrees == 0.0 { 0 } else { degrees.bits() }
-}
-
-// Stray quotes in two rows of a column, such as ditto marks, make one cell of all that lies between
-// them. That's valid CSV, but a row in there may mark a loss. Such a cell begins with the end of
-// one row and ends with the start of another, so those two pieces make up a row.
-fn hides_row(codes: CodeSpec, columns: Columns, cell: Str) -> Bool {
-  proved require columns.are_in_range()
-
-  (_, some(row_start)) = cell.cut_last('\n') else return false
-  rejoined = row_start + cell.cut('\n').0
-  cells = rejoined.split(',').list()
-  if cells.size != columns.count { return false }
-
-  has_position = read_degrees(cells[columns.longitude], 180.0) is not none
-    and read_degrees(cells[columns.latitude], 90.0) is not none
-  has_position or cells[columns.code].words().any(word => not codes.meanings(word).is_empty())
 }
 
 fn read_degrees(cell: Str, limit: F64) -> F64? {

@@ -1,3 +1,5 @@
+import ./samples { line_break_at }
+
 fn read_sample(text: Str) -> List<Point> {
   read(code_spec.parse("line EL electric\nstart ST"), text)
 }
@@ -22,20 +24,46 @@ test "an id is optional" {
   expect read_sample(text)[0].id is none
 }
 
-test "rows are numbered as in a spreadsheet" {
-  points = read_sample("lon,lat,code,note\n\n1,2,EL,\"two\nlines\"\n,,,\n3,4,EL,\n")
+test "rows are numbered as in a spreadsheet, and a blank one may have a line break" {
+  points = read_sample("lon,lat,code,note\n\n1,2,EL,\n,,,\" \r\n\"\n3,4,EL,\n")
   expect points.map(point => point.row) == [3, 5]
 }
 
-test "a row between stray quotes is noticed by its position or by its code" {
-  hidden = each("1,2,XX", ",,EL")
+test "a row between stray quotes is noticed, whatever is in it" {
+  hidden = each("1,2,XX", ",,EL", "")
   expect problems_in("lon,lat,code,note\n0,0,EL ST,\"\n{hidden},\"\n")
-    == ["row 2: a quote in column 4 runs on into another point's row"]
+    == [line_break_at(row: 2, column: 4)]
 }
 
-test "a note may have commas, numbers and several lines" {
-  note = each("1,2,EL,", "by the gate\nold, wet, deep, sandy", "depths:\n0.5, 0.6, 0.7", "\n")
+test "a note may have commas, numbers and quotes" {
+  note = each("1,2,EL,", `by wall, 4"" duct`, `""`, "by the gate\u{2028}old\u{85}wet")
   expect read_sample("lon,lat,code,note\n0,1,EL ST,\"{note}\"\n").size == 1
+}
+
+test "a note can't have several lines" {
+  note = each("by the wall\nring first", "depths:\r\n0.5, 0.6, 0.7", "old\rwet", "\n")
+  expect problems_in("lon,lat,code,note\n0,1,EL ST,\"{note}\"\n")
+    == [line_break_at(row: 2, column: 4)]
+}
+
+test "a row with a line break is reported for that alone, at the first, and isn't a point" {
+  rows = [
+    "id,lon,lat,code", "1,1,2,\"EL\n\"", "1,1,2,EL", "\"1\r\",1,2,EL", "2,\"0\n\",\"0\n\",XX",
+    "3,\"a\nb\"", "4,1,2,EL,,\"\n\"", "5,1,2,XX",
+  ]
+  expect problems_in(rows.join("\n")) == [
+    line_break_at(row: 2, column: 4),
+    line_break_at(row: 4, column: 1),
+    line_break_at(row: 5, column: 2),
+    line_break_at(row: 6, column: 2),
+    line_break_at(row: 7, column: 6),
+    `row 8: unknown code "XX"`,
+  ]
+}
+
+test "a header with a line break is reported for that alone" {
+  header = each("lon,\"lat\n\",code", "lon,\"lat,code\r1,2\"", "id,\"\n\",id")
+  expect problems_in("\n{header}\n1,2,EL\n") == [line_break_at(row: 2, column: 2)]
 }
 
 table Note | text: Str {

@@ -7,8 +7,13 @@ spec fn is_column(header: [Text], names: [Text], column: Size?) -> Bool {
     and every at, cell in header { names.has(cell.trim().lower_ascii()) == (column == at) }
 }
 
+spec fn is_one_line(cells: [Text]) -> Bool {
+  every cell in cells { not cell.has('\n') and not cell.has('\r') }
+}
+
 spec fn Columns.describes(self, header: [Text]) -> Bool {
   @count == header.size
+    and is_one_line(header)
     and is_column(header, ["id"], @id)
     and is_column(header, ["longitude", "lon"], @longitude)
     and is_column(header, ["latitude", "lat"], @latitude)
@@ -31,7 +36,7 @@ spec fn has_point(codes: CodeSpec, columns: Columns, cells: [Text]) -> Bool {
   opaque
   columns.are_in_range()
     and cells.size == columns.count
-    and not cells.any(cell => hides_row(codes, columns, cell))
+    and is_one_line(cells)
     and (number_in(cells[columns.longitude]) is some(east) and -180.0 <= east <= 180.0)
     and (number_in(cells[columns.latitude]) is some(north) and -90.0 <= north <= 90.0)
     and field_code.is_readable(codes, cells[columns.code].trim().words().list())
