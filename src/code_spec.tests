@@ -1,3 +1,5 @@
+import ./samples { spaces, zero_widths }
+
 fn refusal(text: Str) -> Text {
   _ = parse(text) catch e { return e.message() }
   "accepted"
@@ -14,6 +16,19 @@ test "a spec may have comments, blank lines, CR LF and a byte-order mark" {
 test "a comment straight after a utility isn't part of its name" {
   codes = parse("line EL electric# the mains\nstart ST")
   expect codes.definitions[0] == Definition { code: "EL", role: :line("electric") }
+}
+
+test "any space parts a line's words, and isn't kept in a utility" {
+  text = "~\n~line~SW~storm~~water~ #foul\n~#note\nstart~ST~#first"
+  expect parse(text.replace("~", "{each(spaces.char_list())}")).definitions == [
+    Definition { code: "SW", role: :line("storm water") },
+    Definition { code: "ST", role: :start },
+  ]
+}
+
+test "a zero-width character doesn't part a line's words" {
+  expect refusal("line EL{each(zero_widths.char_list())}electric")
+    == "line 1: expected line CODE UTILITY"
 }
 
 type Form = line | long_line | start | end | branch | lost | poor | depth | asset | mark

@@ -764,3 +764,49 @@ test "a poor fix may stray across longitude 180, or be on a branch" with scenari
     ])
   })
 }
+
+test "no-break spaces after the heading id and after an id don't hide a repeat" with scenarios {
+  rows = [
+    "id\u{a0},lon,lat,code",
+    "1,-1.258,51.752,EL ST",
+    "2,-1.257,51.752,EL LS",
+    "3,-1.256,51.752,EL",
+    "2\u{a0},-1.257,51.752,EL LS",
+  ]
+  with_tool(() => {
+    expect run_street(rows) == refusal(["row 5: this repeats row 3"])
+  })
+}
+
+test "other spaces give the same map as ordinary ones, except inside a code" with scenarios {
+  spec_lines = [
+    "#1 crew's codes",
+    "line EL electric # 11 kV",
+    "line SV\u{a0}electric\u{a0} #service",
+    "start ST #1",
+    "end END",
+    "branch BR:",
+    "depth D m",
+  ]
+  rows = [
+    "id,\u{a0}lon,lat,code\u{a0},note",
+    "1\u{a0},-1.258\u{a0},51.752,EL\u{a0}ST D0.6,\"by wall, 4\"\" duct\"",
+    "\u{a0},-1.257,51.752,EL\u{a0},",
+    "\u{a0},-1.257,51.752,EL,",
+    "4,-1.258,\u{202f}51.753,SV BR:1 END\u{3000},\"\"\"\"",
+  ]
+  mains = "[-1.258,51.752],[-1.257,51.752],[-1.257,51.752]"
+  service = "[-1.258,51.752],[-1.258,51.753]"
+  start = street_point(2, `"1"`, "-1.258,51.752", "EL ST D0.6", depth: "0.6")
+  with_tool(() => {
+    write_file("site.codes", spec_lines.join("\n") + "\n")
+    expect run_command("site.codes", input: rows.join("\r\n") + "\r\n") == street_map([
+      street_line("EL", mains, "open", "2,3,4", "0.6,null,null"),
+      street_line("SV", service, "end", "2,5", "null,null", "branch", `"EL"`),
+      start.replace("EL ST", "EL\u{a0}ST"),
+      street_point(3, "null", "-1.257,51.752", "EL"),
+      street_point(4, "null", "-1.257,51.752", "EL"),
+      street_point(5, `"4"`, "-1.258,51.753", "SV BR:1 END"),
+    ])
+  })
+}

@@ -1,4 +1,4 @@
-import ./samples { line_break_at }
+import ./samples { line_break_at, spaces, zero_widths }
 
 fn read_sample(text: Str) -> List<Point> {
   read(code_spec.parse("line EL electric\nstart ST"), text)
@@ -173,4 +173,26 @@ test "one kind of damage doesn't hide another, or an unknown code" {
     "row 4: the position is 0,0, so the receiver had no fix",
     `row 4: unknown code "XX"`,
   ]
+}
+
+test "any space may be around a heading, id, position or code, or between a code's words" {
+  space = "{each(spaces.char_list())}"
+  text = "~id~,~lon~,~lat~,~code~\n~P~1~,~1~,~2~,~EL~~ST~\n~,1,2,EL\n~,1,2,EL\n".replace("~", space)
+  points = read_sample(text)
+  expect points.map(point => point.id) == [some("P{space}1"), none, none]
+  expect points[0].position == Position { longitude: 1.0, latitude: 2.0 }
+  expect points[0].typed_code == "EL{space}{space}ST" and points[0].code.is_start
+  expect problems_in(text + "P~1,1,2,EL~~ST".replace("~", space)) == ["row 5: this repeats row 2"]
+}
+
+test "codes with different kinds of space inside aren't repeats" {
+  expect read_sample("id,lon,lat,code\n1,1,2,EL ST\n1,1,2,EL\u{a0}ST").size == 2
+}
+
+test "a zero-width character isn't a space, though an id of nothing else is blank" {
+  unseen = each(zero_widths.char_list())
+  code = each("EL{unseen}ST", "EL{unseen}")
+  expect problems_in("lon,lat,code\n1,2,{code}") == ["row 2: unknown code \"{code}\""]
+  expect read_sample("id,lon,lat,code\n1{unseen},1,2,EL\n {unseen},1,2,EL").map(point => point.id)
+    == [some("1{unseen}"), none]
 }
