@@ -23,12 +23,14 @@
 11. Every object is on the map once, where it was shot, and a depth measured at one with no cable
     appears on no line.
 12. With a spec that defines no object, every survey gets the same map as it did before there were
-    objects, or is refused at the same rows. Rule 15 outranks this.
+    objects, or is refused at the same rows. Rules 15 and 16 outrank this.
 13. A poor fix is on the map once, as a Point, and neither its position nor its depth is on a line.
 14. With a spec that has no `poor` line, every survey gets the same map as it did before there were
     poor fixes, or is refused at the same rows. What outranks rule 12 outranks this too.
 15. In an accepted survey, each point comes from one line of the file, and no line is hidden inside a
     point's row or the header.
+16. Every Unicode space counts as an ordinary one around a heading, id, position or code, and between
+    the words of a code or a spec's line.
 
 ## Other rules that a user would notice
 - Codes, names and ids are matched exactly, so `el1` is unknown, and `EL01` isn't `EL1`.
@@ -63,7 +65,9 @@
 - Rows that can't be read are reported first. Starts and branches are checked once all rows read.
 - A bad header, such as one with a line break, gets one message, and the rows below it aren't read.
 - A lone CR outside quotes isn't in any cell. It's broken CSV, and is reported by its line.
-- A heading or a cell is blank if it has only spaces of any kind, such as tabs and no-break spaces.
+- A space is any of Unicode's White_Space characters. Of those, only CR and LF are line breaks.
+- A heading or a cell, even an id, is blank if it has only spaces and zero-width characters (U+200B
+  to U+200D, U+2060 and U+FEFF). Beside other text, a zero-width character is part of that text.
 - A row with text under several blank headings right of its code is reported once, at the first.
 - A row is checked for being a repeat once its position and code can be read. It can repeat, or be
   repeated by, a row that's refused for having no fix or text under a blank heading.

@@ -51,6 +51,10 @@ The points are UTF-8 CSV in the order that they were walked, with the columns `l
 code is a cable's name, an object's or both, and any other words, separated by spaces, as in
 `SV1 BR:103 D0.45 END`. A survey may have objects alone.
 
+Any Unicode space, such as a no-break space, counts as an ordinary one around a heading, id, position
+or code, and between the words of a code or a spec's line. Zero-width characters don't part words. A
+blank id is no id. A Point's `code` keeps its inner spaces as typed, and they count in finding repeats.
+
 No cell may have a line break (CR or LF), not even a heading or a note. Stray quotes, such as ditto
 marks (`"`), make one cell of all the rows between them, and that can't be told from a long note.
 A quoted cell of one line is fine, and blank rows are skipped.

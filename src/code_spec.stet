@@ -1,4 +1,5 @@
 // The user's code spec, which says what each word of a field code means.
+import unicode
 
 const depth_units: List<Text> = ["m", "cm", "mm", "ft", "in"]
 
@@ -99,7 +100,7 @@ pub fn parse(text: Str) -> CodeSpec {
 // A # begins a comment, unless it's part of the code, which is the second word, as in `branch BR#`.
 fn words_before_comment(line: Str) -> List<Str> {
   var words = List<Str>()
-  for word in line.words() {
+  for word in unicode.words(line) {
     if word.starts_with("#") { break }
 
     is_code = words.size == 1

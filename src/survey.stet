@@ -2,6 +2,7 @@
 part survey_terms, proofs/survey
 
 import csv
+import unicode
 import ./code_spec { CodeSpec }
 import ./field_code { BadCode, FieldCode }
 import ./problem { Problem, Rejected }
@@ -182,7 +183,7 @@ fn find_column(header: [Text], row: Int, heading: Heading) -> Size? {
       and every column: Size? { not is_column(header, heading.names, column) }
   }
 
-  is_match = header.map(name => heading.names.has(name.trim().lower_ascii()))
+  is_match = header.map(name => heading.names.has(unicode.trim(name).lower_ascii()))
   if is_match.count(each => each) > 1 {
     fail rejection(row, "there is more than one {heading.name} column")
   }
@@ -253,8 +254,8 @@ fn read_point(
     problems.push(problem.at_row(row, "the position is 0,0, so the receiver had no fix"))
   }
 
-  typed_code = cells[columns.code].trim()
-  code = field_code.read(codes, typed_code.words().list()) catch BadCode(bad) {
+  typed_code = unicode.trim(cells[columns.code])
+  code = field_code.read(codes, unicode.words(typed_code)) catch BadCode(bad) {
     for each in bad.problems { problems.push(problem.at_row(row, each.message())) }
     fail Rejected { problems }
   }
@@ -280,11 +281,11 @@ fn bits_of(degrees: F64) -> u64 {
 }
 
 fn read_degrees(cell: Str, limit: F64) -> F64? {
-  degrees = try cell.trim().to_float()
+  degrees = try unicode.trim(cell).to_float()
   if -limit <= degrees <= limit { degrees } else { none }
 }
 
 fn read_id(columns: Columns, cells: [Text]) -> Text? {
-  id = cells[try columns.id].trim()
-  if id.is_empty() { none } else { id }
+  cell = cells[try columns.id]
+  if cell.is_blank() { none } else { unicode.trim(cell) }
 }

@@ -3,8 +3,9 @@ part of survey
 
 // Whether this column, and no other, has one of these names.
 spec fn is_column(header: [Text], names: [Text], column: Size?) -> Bool {
-  (if column is some(at) { at < header.size })
-    and every at, cell in header { names.has(cell.trim().lower_ascii()) == (column == at) }
+  (if column is some(at) { at < header.size }) and every at, cell in header {
+    names.has(unicode.trim(cell).lower_ascii()) == (column == at)
+  }
 }
 
 spec fn is_one_line(cells: [Text]) -> Bool {
@@ -39,10 +40,10 @@ spec fn has_point(codes: CodeSpec, columns: Columns, cells: [Text]) -> Bool {
     and is_one_line(cells)
     and (number_in(cells[columns.longitude]) is some(east) and -180.0 <= east <= 180.0)
     and (number_in(cells[columns.latitude]) is some(north) and -90.0 <= north <= 90.0)
-    and field_code.is_readable(codes, cells[columns.code].trim().words().list())
+    and field_code.is_readable(codes, unicode.words(unicode.trim(cells[columns.code])))
 }
 
-spec fn number_in(cell: Str) -> F64? { cell.trim().to_float() }
+spec fn number_in(cell: Str) -> F64? { unicode.trim(cell).to_float() }
 
 // Whether the row has a point, with a fix and with no text under a blank heading after its code.
 spec fn is_sound(codes: CodeSpec, columns: Columns, cells: [Text]) -> Bool {
@@ -58,10 +59,13 @@ spec fn are_same_point(codes: CodeSpec, columns: Columns, one: [Text], other: [T
   opaque
   has_point(codes, columns, one)
     and has_point(codes, columns, other)
-    and (columns.id is some(at) and one[at].trim() != "" and one[at].trim() == other[at].trim())
+    and (columns.id is some(at)
+      and not one[at].is_blank()
+      and not other[at].is_blank()
+      and unicode.trim(one[at]) == unicode.trim(other[at]))
     and number_in(one[columns.longitude]) == number_in(other[columns.longitude])
     and number_in(one[columns.latitude]) == number_in(other[columns.latitude])
-    and one[columns.code].trim() == other[columns.code].trim()
+    and unicode.trim(one[columns.code]) == unicode.trim(other[columns.code])
 }
 
 // The key that the row's point is kept under, if it has a point with an id.
@@ -73,7 +77,7 @@ spec fn identity_in(codes: CodeSpec, columns: Columns, cells: [Text]) -> Identit
     id: try read_id(columns, cells),
     longitude: bits_of(try number_in(cells[columns.longitude])),
     latitude: bits_of(try number_in(cells[columns.latitude])),
-    typed_code: cells[columns.code].trim(),
+    typed_code: unicode.trim(cells[columns.code]),
   }
 }
 
@@ -81,15 +85,15 @@ spec fn identity_in(codes: CodeSpec, columns: Columns, cells: [Text]) -> Identit
 spec fn is_point_of(codes: CodeSpec, columns: Columns, cells: [Text], point: Point) -> Bool {
   opaque
   is_sound(codes, columns, cells)
-    and identical(cells[columns.longitude].trim().to_float(), some(point.position.longitude))
-    and identical(cells[columns.latitude].trim().to_float(), some(point.position.latitude))
-    and (if columns.id is some(at) and cells[at].trim() != "" {
-      point.id == cells[at].trim()
+    and identical(unicode.trim(cells[columns.longitude]).to_float(), some(point.position.longitude))
+    and identical(unicode.trim(cells[columns.latitude]).to_float(), some(point.position.latitude))
+    and (if columns.id is some(at) and not cells[at].is_blank() {
+      point.id == unicode.trim(cells[at])
     } else {
       point.id is none
     })
-    and point.typed_code == cells[columns.code].trim()
-    and field_code.is_reading(codes, point.typed_code.words().list(), point.code)
+    and point.typed_code == unicode.trim(cells[columns.code])
+    and field_code.is_reading(codes, unicode.words(point.typed_code), point.code)
 }
 
 // Where a survey's cells are in its sheet.
