@@ -810,3 +810,13 @@ test "other spaces give the same map as ordinary ones, except inside a code" wit
     ])
   })
 }
+
+test "two fuel oils that differ by a # number aren't mapped as one" with scenarios {
+  input = "id,lon,lat,code\n1,-1.258,51.752,A ST\n2,-1.257,51.752,B BR:A\n"
+  stderr = "locator: code spec: line 1: a # before a digit could be part of the name or begin a "
+    + "comment, so leave it out of a name, or put a space after it for a comment\n"
+  with_tool(() => {
+    write_file("site.codes", "line A fuel oil #2\nline B fuel oil #6\nstart ST\nbranch BR:\n")
+    expect run_command("site.codes", input) == CommandResult { exit_code: 2, stderr }
+  })
+}
