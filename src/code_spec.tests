@@ -44,6 +44,9 @@ table Remark | text: Str {
   prose      | "# the mains"
   doubled    | "## see #2"
   old_code   | "#end X"
+  spaced     | "# 2"
+  two_hashes | "##2"
+  lettered   | "#B2"
 }
 
 data SpecLine { form: Form, code_has_hash: Bool, gap: Gap, remark: Remark? }
@@ -82,6 +85,23 @@ test "a spec defines just what its lines say, whatever their comments" (drawn: L
   }
 
   expect parse(text).definitions == expected
+}
+
+test "a # number is never dropped from a name, and is a comment anywhere else" (
+  above: List<SpecLine>,
+  last: SpecLine,
+  grade: u8,
+) {
+  var text = "#{grade} crew\nline EL electric\nstart ST\n"
+  for number, line in above { text.add("{line.written(number).0}\n") }
+  (typed, definition) = SpecLine { ..last, remark: :bare }.written(above.size)
+  text.add("{typed}{grade}{last.gap.text}{last.remark?.text else ""}")
+  if last.form is :line | :long_line | :asset | :mark {
+    message = refusal(text)
+    expect message.starts_with("line {above.size + 4}: ") and message.contains("comment")
+  } else {
+    expect parse(text).definitions.last() == definition
+  }
 }
 
 test "a mistake in a spec is reported with its line" {
