@@ -23,7 +23,7 @@
 11. Every object is on the map once, where it was shot, and a depth measured at one with no cable
     appears on no line.
 12. With a spec that defines no object, every survey gets the same map as it did before there were
-    objects, or is refused at the same rows. Rules 15 and 16 outrank this.
+    objects, or is refused at the same rows. Rules 15 to 17 outrank this.
 13. A poor fix is on the map once, as a Point, and neither its position nor its depth is on a line.
 14. With a spec that has no `poor` line, every survey gets the same map as it did before there were
     poor fixes, or is refused at the same rows. What outranks rule 12 outranks this too.
@@ -31,11 +31,13 @@
     point's row or the header.
 16. Every Unicode space counts as an ordinary one around a heading, id, position or code, and between
     the words of a code or a spec's line.
+17. A spec is refused if the comment after a utility or an object's type begins with `#` and a digit.
 
 ## Other rules that a user would notice
 - Codes, names and ids are matched exactly, so `el1` is unknown, and `EL01` isn't `EL1`.
 - No code takes precedence: with `line D drain` and `depth D1 m`, the word `D12` is ambiguous.
 - A spec can't define a code twice, or mix units of depth. Depths are never converted.
+- Only 0 to 9 are digits. `line A #2` has no utility, so it's reported for that, not for its comment.
 - A depth is digits with an optional point. `D0` is a measured depth of zero.
 - Every row names a cable or an object, and has at most one cable, object, depth and branch. So two
   cables in one trench need a row each.

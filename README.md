@@ -17,6 +17,10 @@ Each line defines one code. A `#` begins a comment, unless it's inside or at the
 in `branch BR#`. A spec needs a `line` code and a `start` code, and may have several codes of any
 kind. [examples/street.codes](examples/street.codes) has them all.
 
+After a `line`, `asset` or `mark` definition, a comment can't begin with `#` and then a digit, since
+that may be part of the name. So `line A fuel oil #2` is refused. Write `fuel oil no. 2` for the
+name, or `# 2` for a comment.
+
 | In the spec | The crew types | Meaning |
 |-|-|-|
 | `line EL electric` | `EL`, `EL1`, `EL2` | The point is on this cable. Each number is a separate cable. |

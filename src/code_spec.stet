@@ -73,10 +73,16 @@ pub fn parse(text: Str) -> CodeSpec {
 
   var definitions = List<Definition>(), depth_unit: Text? = none
   for index, line in text.trim_prefix("\u{feff}").lines() {
-    words = words_before_comment(line)
+    (words, after_hash) = cut_at_comment(line)
     if words.is_empty() { continue }
 
     definition = parse_definition(words, index + 1)
+    if definition.role is :line(_) | :asset(_) | :mark(_) and starts_with_digit(after_hash) {
+      reason = "a # before a digit could be part of the name or begin a comment, "
+        + "so leave it out of a name, or put a space after it for a comment"
+      fail SpecError.bad_line(index + 1, reason)
+    }
+
     if definitions.any(earlier => earlier.code == definition.code) {
       fail SpecError.bad_line(index + 1, "\"{definition.code}\" is already defined")
     }
@@ -98,22 +104,25 @@ pub fn parse(text: Str) -> CodeSpec {
 }
 
 // A # begins a comment, unless it's part of the code, which is the second word, as in `branch BR#`.
-fn words_before_comment(line: Str) -> List<Str> {
+// Returns the words before the comment, and the rest of the word that its # is in.
+fn cut_at_comment(line: Str) -> (List<Str>, Str) {
   var words = List<Str>()
   for word in unicode.words(line) {
-    if word.starts_with("#") { break }
+    if word.strip_prefix("#") is some(after) { return (words, after) }
 
     is_code = words.size == 1
-    if not is_code and word.cut('#') is (before, some(_)) {
+    if not is_code and word.cut('#') is (before, some(after)) {
       words.push(before)
-      break
+      return (words, after)
     }
 
     words.push(word)
   }
 
-  words
+  (words, "")
 }
+
+fn starts_with_digit(text: Str) -> Bool { text.get(0) is some(byte) and byte.is_digit() }
 
 fn parse_definition(words: [Str], line_number: Int) -> Definition {
   match words {

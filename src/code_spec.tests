@@ -105,7 +105,7 @@ test "a # number is never dropped from a name, and is a comment anywhere else" (
 }
 
 test "a mistake in a spec is reported with its line" {
-  expect refusal("line EL") == "line 1: expected line CODE UTILITY"
+  expect refusal(each("line EL", "line EL #2")) == "line 1: expected line CODE UTILITY"
   expect refusal("\nstart ST B") == "line 2: expected start CODE"
   expect refusal("asset MH # a manhole") == "line 1: expected asset CODE TYPE"
   expect refusal("mark CP") == "line 1: expected mark CODE TYPE"
