@@ -117,11 +117,24 @@ test "--out saves what would be printed, and a bad survey leaves it alone" with 
   })
 }
 
+fn overwrite_refusal() -> CommandResult {
+  CommandResult { exit_code: 2, stderr: "locator: --out would overwrite an input\n" }
+}
+
 test "--out can't be an input" with scenarios {
   input = each("codes", "./points")
   with_tool(() => {
-    expect run_command("codes points --out {input}")
-      == CommandResult { exit_code: 2, stderr: "locator: --out would overwrite an input\n" }
+    expect run_command("codes points --out {input}") == overwrite_refusal()
+  })
+}
+
+test "--out can't be the file that the points were piped from" with scenarios {
+  input = "id,lon,lat,code\n1,-1.258,51.752,EL ST\n2,-1.257,51.752,EL END\n"
+  with_tool(() => {
+    write_file("site.codes", site_spec)
+    write_file("p.csv", input)
+    expect run_command("site.codes --out p.csv", input) == overwrite_refusal()
+    expect read_file("p.csv") == input
   })
 }
 

@@ -27,6 +27,15 @@ expect_text out '"coordinates":[[-1.25,51.5],[-1.251,51.501]]'
 expect_exit 2 "$PROGRAM" codes -o points < points
 expect_text err 'would overwrite an input'
 
+cat codes points > inputs
+cat points | expect_exit 2 "$PROGRAM" codes -o points
+expect_text err 'would overwrite an input'
+cat points | expect_exit 2 "$PROGRAM" codes /dev/stdin -o points
+expect_text err 'would overwrite an input'
+cat codes | expect_exit 2 "$PROGRAM" /dev/stdin points -o codes
+expect_text err 'would overwrite an input'
+cat codes points | cmp - inputs
+
 echo '0,0,XX' >> points
 expect_exit 1 "$PROGRAM" codes < points
 expect_text err 'row 4: unknown code "XX"'
