@@ -40,6 +40,24 @@ claim before write_map(points, all_lines, depth_unit, _) {
     }
 }
 
+// However the spec and the points arrived, it's never saved over a file that has either of them.
+claim before write_map(_, _, _, out) {
+  if out is some(file) {
+    (every code_spec.parse(text) returned _ { was_seen_to_lack(file.path(), text) })
+      and every survey.read(_, text) returned _ { was_seen_to_lack(file.path(), text) }
+  }
+}
+
+// Whether the path was found not to be a regular file with these bytes, if there are any.
+spec fn was_seen_to_lack(path: Path, input: [u8]) -> Bool {
+  input.is_empty()
+    or (any io.stat(seen) returned found {
+      identical(seen, path)
+        and not (found is some(stat) and stat.kind is :file and stat.size == input.size)
+    })
+    or any io.read(seen, _) returned contents { identical(seen, path) and contents != input }
+}
+
 fn convert(options: Options) {
   claim if succeeds { write_map returned _ }
 
