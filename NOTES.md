@@ -23,7 +23,7 @@
 11. Every object is on the map once, where it was shot, and a depth measured at one with no cable
     appears on no line.
 12. With a spec that defines no object, every survey gets the same map as it did before there were
-    objects, or is refused at the same rows. Rules 15 to 17 outrank this.
+    objects, or is refused at the same rows. Rules 15 to 18 outrank this.
 13. A poor fix is on the map once, as a Point, and neither its position nor its depth is on a line.
 14. With a spec that has no `poor` line, every survey gets the same map as it did before there were
     poor fixes, or is refused at the same rows. What outranks rule 12 outranks this too.
@@ -32,6 +32,7 @@
 16. Every Unicode space counts as an ordinary one around a heading, id, position or code, and between
     the words of a code or a spec's line.
 17. A spec is refused if the comment after a utility or an object's type begins with `#` and a digit.
+18. `--out` never replaces the spec or the points that were read.
 
 ## Other rules that a user would notice
 - Codes, names and ids are matched exactly, so `el1` is unknown, and `EL01` isn't `EL1`.
@@ -79,5 +80,5 @@
   that, a row with the wrong number of cells is reported for that alone.
 - Headings may be in any case and order.
 - Rows whose cells are all blank are skipped, even if a cell has a line break.
-- `--out` replaces its file all at once, leaves it alone after a problem, and can't be an input.
-  That isn't checked for points that come through a pipe.
+- `--out` replaces its file all at once, and leaves it alone after a problem.
+- An `--out` of just an input's size that can't be read may be a copy, so it's left alone, with exit 2.

@@ -12,6 +12,10 @@ The command is `locator CODES [POINTS] [--out FILE]`. By default it reads the po
 input and prints the map. It exits with 1 for a survey with problems, 2 for a bad code spec, option
 or input file, and 3 if the map couldn't be written.
 
+`--out` is refused if it names an input, or a regular file that isn't empty and has exactly the bytes
+that were read as the spec or the points, even if it's only a copy. That protects a file that's piped
+in whole, but not one that's changed on the way or only partly read, as by `grep` or `tail`.
+
 ## The code spec
 Each line defines one code. A `#` begins a comment, unless it's inside or at the end of the code, as
 in `branch BR#`. A spec needs a `line` code and a `start` code, and may have several codes of any
@@ -152,6 +156,8 @@ divides them, so they don't cover the damage above.
 - A line's `begins` and `branches_from` match the code of its first point, not counting a junction.
 - `depth_unit` is the unit of every depth code in the spec.
 - A map is written only for an accepted survey, and the writer is given all its points and lines.
+- It's saved only after `--out` was found not to be a regular file with just the bytes of the spec or
+  the points, however those were read.
 
 The proofs take the claims of Stet's libraries as given, such as how CSV is split into cells and how
 a number is read. They cover runs that finish, and don't rule out a panic or running out of memory.
@@ -163,8 +169,7 @@ These are only tested:
   header or broken CSV, printing the problems, and the exit codes.
 - That the written map has just the features above, each once, as JSON, and that only poor fixes and
   objects have their extra properties.
-- That `--out` saves the whole map or nothing, and never over an input. It can't tell which file a
-  pipe's points came from, so it can overwrite that one.
+- That `--out` saves the whole map or nothing, and may replace a file that isn't an input or a copy.
 - That a spec with no objects, or no `poor` line, gives the maps that it gave before there were any.
 
 The tests compare the whole output with a plain model's on generated surveys. Those have three sets

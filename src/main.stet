@@ -61,8 +61,7 @@ spec fn was_seen_to_lack(path: Path, input: [u8]) -> Bool {
 fn convert(options: Options) {
   claim if succeeds { write_map returned _ }
 
-  refuse_to_overwrite(io.stat(options.codes.path()), options.out)
-  codes = code_spec.parse(io.read_text(options.codes.path()))
+  codes = code_spec.parse(read_spec(options))
   points = survey.read(codes, decode_points(read_points(options)))
   all_lines = lines.trace_cables(points)
   write_map(points, all_lines, codes.depth_unit, options.out)
@@ -83,20 +82,40 @@ fn write_map(points: [Point], all_lines: [Line], depth_unit: Text?, out: cli.Fil
   }
 }
 
+fn read_spec(options: Options) -> Text {
+  refuse_to_overwrite(io.stat(options.codes.path()), options.out)
+  text = io.read_text(options.codes.path())
+  refuse_to_overwrite_copy(text, options.out)
+  text
+}
+
 fn read_points(options: Options) -> List<u8> {
-  if options.points is some(named) {
+  bytes = if options.points is some(named) {
     refuse_to_overwrite(io.stat(named.path()), options.out)
-    return io.reader(named.path()).read_all()
+    io.reader(named.path()).read_all()
+  } else if io.open_stdin() is some(redirected) {
+    refuse_to_overwrite(redirected.stat(), options.out)
+    redirected.read_all()
+  } else {
+    io.read_stdin()
   }
 
-  redirected = io.open_stdin() else return io.read_stdin()
-  refuse_to_overwrite(redirected.stat(), options.out)
-  redirected.read_all()
+  refuse_to_overwrite_copy(bytes, options.out)
+  bytes
 }
 
 fn refuse_to_overwrite(input: io.Stat?, out: cli.File?) {
   (some(input_stat), some(out_file)) = (input, out) else return
   if io.stat(out_file.path()) is some(out_stat) and out_stat.is_same_file(input_stat) {
+    fail OutputIsInput {}
+  }
+}
+
+// A pipe doesn't say which file its bytes came from, so any file that has just those is kept.
+fn refuse_to_overwrite_copy(input: [u8], out: cli.File?) {
+  path = out?.path() else return
+  stat = io.stat(path) else return
+  if stat.kind is :file and 0 < stat.size and stat.size == input.size and io.read(path) == input {
     fail OutputIsInput {}
   }
 }

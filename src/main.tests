@@ -138,6 +138,32 @@ test "--out can't be the file that the points were piped from" with scenarios {
   })
 }
 
+test "--out can't be a copy of an input, but may differ from one by a byte" with scenarios {
+  (command, original) = (each("codes points -o out", "codes -o out"), each("codes", "points"))
+  with_tool(() => {
+    input = read_file("points") else panic("with_tool wrote it")
+    text = read_file(original) else panic("with_tool wrote it")
+    write_file("out", text)
+    expect run_command(command, input) == overwrite_refusal()
+    expect read_file("out") == text
+
+    map = run_command("codes points").stdout
+    others: List<Text> = ["", text[..text.size - 1], text[..text.size - 1] + "?", text + "\n"]
+    for other in others {
+      write_file("out", other)
+      expect run_command(command, input) == CommandResult {}
+      expect read_file("out") == map
+    }
+  })
+}
+
+test "an empty --out isn't a copy of an empty input" with scenarios {
+  with_tool(() => {
+    write_file("out", "")
+    expect run_command("codes -o out") == refusal(["row 1: there is no header row"])
+  })
+}
+
 test "a map that can't be saved exits with 3" with scenarios {
   with_tool(() => {
     expect run_command("codes points -o missing/map").exit_code == 3
