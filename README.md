@@ -87,8 +87,12 @@ map with no warning, so check the export for them:
 - A code that spills into a column with a heading. If a note column comes next, `EL,LS` can be read
   as `EL` with the note `LS`, and the line then crosses the loss.
 - Repeated rows with no id. They're drawn again, if their codes fit.
+- Repeated rows whose ids or positions were rewritten in the copy (`002` to `2`, or rounded), or whose
+  ids have another heading, such as `Point ID`. They're drawn again too, even across a gap.
 - A file that's cut short in its last code. `EL12` may be read as `EL1`, `D1.5` as `D1`, or `EL LS`
   as `EL`, since the last row needs no line ending.
+- A file that's cut short in a position (`51.752` to `5`), or a code that spills into one, as
+  `EL D0,65` can just before the longitude. Either draws the cable far off.
 
 ## The map
 The map is a FeatureCollection. It has a LineString for each unbroken stretch of two or more good

@@ -157,6 +157,19 @@ test "damage that can't be told from a good survey isn't guessed at" {
     == ["EL12 ST", "EL1"]
 }
 
+test "a position that's cut short, or that a code spills into, is read as it stands" {
+  expect read_sample("code,lon,lat\nEL,-1.257,5")[0].position
+    == Position { longitude: -1.257, latitude: 5.0 }
+  expect read_sample("code,lon,lat,height\nEL1,65,-1.257,51.752")[0].position
+    == Position { longitude: 65.0, latitude: -1.257 }
+}
+
+test "a copy that was rewritten, or whose ids have another heading, isn't a repeat" {
+  (heading, again) =
+    each(("id", "2,-1.25700004"), ("id", "002,-1.2570000"), ("Point ID", "002,-1.25700004"))
+  expect read_sample("{heading},lon,lat,code\n002,-1.25700004,51,EL\n{again},51,EL").size == 2
+}
+
 test "a repeat goes by the numbers in a position, and by the text of an id and a code" {
   rows = [
     "id,lon,lat,code", "1,0,2,EL ST", "01,0,2,EL ST", "1,0,2,EL  ST", "1,0,2,ST EL", "1,2,0,EL ST",
