@@ -1,10 +1,8 @@
 # Notes
 
 ## Open questions
-- What should `ends` be when the signal is lost at a poor fix, as in `EL PF LS`? The ticket on poor
-  fixes doesn't mention losses, and says `open` if no good point follows. Rules 3 and 7 outrank
-  that, so the row is accepted, and the line stops at the good point before it with `signal_lost`,
-  whether or not a good point follows. The poor fix's Point shows which shot had the loss.
+- Is it enough that rule 18 holds for a piped file only if it arrives whole and unchanged? The ticket's
+  check compares exact bytes, so `grep -v X p.csv | locator c --out p.csv` still replaces p.csv.
 
 ## Rules that must always hold
 1. A point is joined only to its own cable, however the crew hopped between cables.
@@ -30,9 +28,11 @@
 15. In an accepted survey, each point comes from one line of the file, and no line is hidden inside a
     point's row or the header.
 16. Every Unicode space counts as an ordinary one around a heading, id, position or code, and between
-    the words of a code or a spec's line.
+    the words of a code or a spec's line. A blank id is no id.
 17. A spec is refused if the comment after a utility or an object's type begins with `#` and a digit.
 18. `--out` never replaces the spec or the points that were read.
+19. A loss at a poor fix is accepted, and the line stops at the good point before it with
+    `signal_lost`, whether or not a good point follows. The poor fix's Point shows the loss.
 
 ## Other rules that a user would notice
 - Codes, names and ids are matched exactly, so `el1` is unknown, and `EL01` isn't `EL1`.
@@ -40,6 +40,7 @@
 - A spec can't define a code twice, or mix units of depth. Depths are never converted.
 - Only 0 to 9 are digits. `line A #2` has no utility, so it's reported for that, not for its comment.
 - A depth is digits with an optional point. `D0` is a measured depth of zero.
+- A point at the end of a depth's code is part of the code, so with `depth D. m`, `D.65` is 65 m.
 - Every row names a cable or an object, and has at most one cable, object, depth and branch. So two
   cables in one trench need a row each.
 - A code whose words don't go together gets one message. Two objects come first, then a mark that
@@ -51,6 +52,9 @@
   A poor fix counts as a point between them, so `EL LS`, `EL PF`, `EL ST` is refused.
 - A poor fix doesn't close a gap. After `EL LS` and `EL PF`, the next good point begins a line with
   `after_gap`, and the line before keeps its `signal_lost` even if no good point follows.
+- A shot that's stored again as a poor fix is another point, so the first stays on its line.
+- A branch may leave the good point before a loss at a poor fix.
+- Two points of a cable at one position make a segment of no length.
 - A branch from a cable needs a name other than its parent's and the same utility, and can't leave a
   point where the signal was lost. That goes for an asset on a cable too, even at the cable's end.
 - A cable that's still open can't branch from an asset, even after a loss.
@@ -82,3 +86,4 @@
 - Rows whose cells are all blank are skipped, even if a cell has a line break.
 - `--out` replaces its file all at once, and leaves it alone after a problem.
 - An `--out` of just an input's size that can't be read may be a copy, so it's left alone, with exit 2.
+- A run that's stopped while saving may leave a hidden file beside the map, until the next save.

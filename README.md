@@ -174,7 +174,8 @@ These are only tested:
 - That the written map has just the features above, each once, as JSON, and that only poor fixes and
   objects have their extra properties.
 - That `--out` saves the whole map or nothing, and may replace a file that isn't an input or a copy.
-- That a spec with no objects, or no `poor` line, gives the maps that it gave before there were any.
+- That a spec with no objects, or no `poor` line, gives the maps that it gave before there were any,
+  apart from the rules above on line breaks, spaces, comments and `--out`.
 
 The tests compare the whole output with a plain model's on generated surveys. Those have three sets
 of codes, columns and words in any order, objects on and off cables, poor fixes, blank rows, ids that
