@@ -75,3 +75,11 @@ expect_count 999994 '"poor_fix":true'
 expect_count 2 '"type":"LineString"'
 expect_count 1 '"ends":"open","branches_from":null,"rows":[2,4,1000000],"depths":[null,null,null]'
 expect_count 1 '"ends":"signal_lost","branches_from":null,"rows":[3,5],"depths":[null,null]'
+
+# Those million rows are still recognized in --out when they come through a pipe.
+before=$(cksum < points)
+code=0
+cat points | "$PROGRAM" codes --out points 2> errors || code=$?
+echo 'locator: --out would overwrite an input' | diff - errors
+test "$code" = 2
+test "$(cksum < points)" = "$before"
