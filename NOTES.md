@@ -1,8 +1,9 @@
 # Notes
 
 ## Open questions
-- Is it enough that rule 18 holds for a piped file only if it arrives whole and unchanged? The ticket's
-  check compares exact bytes, so `grep -v X p.csv | locator c --out p.csv` still replaces p.csv.
+- Is it enough that rule 18 holds for a piped file only if it arrives whole and unchanged? The
+  ticket's check compares exact bytes, so `grep -v X p.csv | locator c --out p.csv` still replaces
+  p.csv.
 
 ## Rules that must always hold
 1. A point is joined only to its own cable, however the crew hopped between cables.
@@ -25,11 +26,12 @@
 13. A poor fix is on the map once, as a Point, and neither its position nor its depth is on a line.
 14. With a spec that has no `poor` line, every survey gets the same map as it did before there were
     poor fixes, or is refused at the same rows. What outranks rule 12 outranks this too.
-15. In an accepted survey, each point comes from one line of the file, and no line is hidden inside a
-    point's row or the header.
-16. Every Unicode space counts as an ordinary one around a heading, id, position or code, and between
-    the words of a code or a spec's line. A blank id is no id.
-17. A spec is refused if the comment after a utility or an object's type begins with `#` and a digit.
+15. In an accepted survey, each point comes from one line of the file, and no line is hidden inside
+    a point's row or the header.
+16. Every Unicode space counts as an ordinary one around a heading, id, position or code, and
+    between the words of a code or a spec's line. A blank id is no id.
+17. A spec is refused if the comment after a utility or an object's type begins with `#` and a
+    digit.
 18. `--out` never replaces the spec or the points that were read.
 19. A loss at a poor fix is accepted, and the line stops at the good point before it with
     `signal_lost`, whether or not a good point follows. The poor fix's Point shows the loss.
@@ -38,7 +40,8 @@
 - Codes, names and ids are matched exactly, so `el1` is unknown, and `EL01` isn't `EL1`.
 - No code takes precedence: with `line D drain` and `depth D1 m`, the word `D12` is ambiguous.
 - A spec can't define a code twice, or mix units of depth. Depths are never converted.
-- Only 0 to 9 are digits. `line A #2` has no utility, so it's reported for that, not for its comment.
+- Only 0 to 9 are digits. `line A #2` has no utility, so it's reported for that, not for its
+  comment.
 - A depth is digits with an optional point. `D0` is a measured depth of zero.
 - A point at the end of a depth's code is part of the code, so with `depth D. m`, `D.65` is 65 m.
 - Every row names a cable or an object, and has at most one cable, object, depth and branch. So two
@@ -85,5 +88,6 @@
 - Headings may be in any case and order.
 - Rows whose cells are all blank are skipped, even if a cell has a line break.
 - `--out` replaces its file all at once, and leaves it alone after a problem.
-- An `--out` of just an input's size that can't be read may be a copy, so it's left alone, with exit 2.
+- An `--out` of just an input's size that can't be read may be a copy, so it's left alone, with exit
+  2.
 - A run that's stopped while saving may leave a hidden file beside the map, until the next save.

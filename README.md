@@ -12,9 +12,10 @@ The command is `locator CODES [POINTS] [--out FILE]`. By default it reads the po
 input and prints the map. It exits with 1 for a survey with problems, 2 for a bad code spec, option
 or input file, and 3 if the map couldn't be written.
 
-`--out` is refused if it names an input, or a regular file that isn't empty and has exactly the bytes
-that were read as the spec or the points, even if it's only a copy. That protects a file that's piped
-in whole, but not one that's changed on the way or only partly read, as by `grep` or `tail`.
+`--out` is refused if it names an input, or a regular file that isn't empty and has exactly the
+bytes that were read as the spec or the points, even if it's only a copy. That protects a file
+that's piped in whole, but not one that's changed on the way or only partly read, as by `grep` or
+`tail`.
 
 ## The code spec
 Each line defines one code. A `#` begins a comment, unless it's inside or at the end of the code, as
@@ -59,9 +60,10 @@ The points are UTF-8 CSV in the order that they were walked, with the columns `l
 code is a cable's name, an object's or both, and any other words, separated by spaces, as in
 `SV1 BR:103 D0.45 END`. A survey may have objects alone.
 
-Any Unicode space, such as a no-break space, counts as an ordinary one around a heading, id, position
-or code, and between the words of a code or a spec's line. Zero-width characters don't part words. A
-blank id is no id. A Point's `code` keeps its inner spaces as typed, and they count in finding repeats.
+Any Unicode space, such as a no-break space, counts as an ordinary one around a heading, id,
+position or code, and between the words of a code or a spec's line. Zero-width characters don't part
+words. A blank id is no id. A Point's `code` keeps its inner spaces as typed, and they count in
+finding repeats.
 
 No cell may have a line break (CR or LF), not even a heading or a note. Stray quotes, such as ditto
 marks (`"`), make one cell of all the rows between them, and that can't be told from a long note.
@@ -87,8 +89,8 @@ map with no warning, so check the export for them:
 - A code that spills into a column with a heading. If a note column comes next, `EL,LS` can be read
   as `EL` with the note `LS`, and the line then crosses the loss.
 - Repeated rows with no id. They're drawn again, if their codes fit.
-- Repeated rows whose ids or positions were rewritten in the copy (`002` to `2`, or rounded), or whose
-  ids have another heading, such as `Point ID`. They're drawn again too, even across a gap.
+- Repeated rows whose ids or positions were rewritten in the copy (`002` to `2`, or rounded), or
+  whose ids have another heading, such as `Point ID`. They're drawn again too, even across a gap.
 - A file that's cut short in its last code. `EL12` may be read as `EL1`, `D1.5` as `D1`, or `EL LS`
   as `EL`, since the last row needs no line ending.
 - A file that's cut short in a position (`51.752` to `5`), or a code that spills into one, as
@@ -160,14 +162,15 @@ divides them, so they don't cover the damage above.
 - A line's `begins` and `branches_from` match the code of its first point, not counting a junction.
 - `depth_unit` is the unit of every depth code in the spec.
 - A map is written only for an accepted survey, and the writer is given all its points and lines.
-- It's saved only after `--out` was found not to be a regular file with just the bytes of the spec or
-  the points, however those were read.
+- A map is saved only after `--out` was found not to be a regular file, not empty, with exactly the
+  bytes that were read as the spec or the points, however those arrived.
 
 The proofs take the claims of Stet's libraries as given, such as how CSV is split into cells and how
 a number is read. They cover runs that finish, and don't rule out a panic or running out of memory.
 
 These are only tested:
 - Reading the input files, and turning the spec's text into its codes.
+- Which characters count as spaces, around a cell and between words.
 - The problems' wording, including that a row's messages name each of its bad words, the column with
   no heading or a line break, and the first row that it repeats. Also the place given for a bad
   header or broken CSV, printing the problems, and the exit codes.
