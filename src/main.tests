@@ -2,6 +2,7 @@
 import server/scenarios {
   CommandResult, check_all_or_nothing, read_file, run_command, start_command, write_file,
 }
+import ./end_to_end/expected { Cable, electric, gas, line, map_of, point, refusal }
 import ./model { Paste, Shot, Slip, Stray, Survey }
 import ./samples { line_break_at, sample_csv, sample_spec }
 
@@ -216,7 +217,7 @@ test "poor fixes and losses along one cable match the model" (attempt: Survey) w
 
 // Returns the row that each problem is reported at.
 fn reported_rows(stderr: Str) -> List<Int> {
-  stderr.lines().filter_map(line => (try line.strip_prefix("locator: row ")).cut(':').0.to_int())
+  stderr.lines().filter_map(text => (try text.strip_prefix("locator: row ")).cut(':').0.to_int())
 }
 
 fn expect_modeled_answer(generated: Survey, slips: [Slip] = []) {
@@ -317,12 +318,6 @@ fn run_street(rows: [Str]) -> CommandResult {
   run_command("street.codes", input: rows.join("\n") + "\n")
 }
 
-fn refusal(problems: [Text]) -> CommandResult {
-  count: Text = if problems.size == 1 { "1 problem" } else { "{problems.size} problems" }
-  listed = problems.map(problem => "locator: {problem}\n").join("")
-  CommandResult { exit_code: 1, stderr: "{listed}locator: {count}, so no map was written\n" }
-}
-
 test "ditto marks don't move a cable and its depth to a pipe's point" with scenarios {
   rows = [
     "id,lon,lat,surface,duct,by,code",
@@ -384,43 +379,6 @@ test "a depth that's split by a comma isn't read as 0" with scenarios {
   })
 }
 
-fn street_map(features: [Text]) -> CommandResult {
-  stdout = `{"type":"FeatureCollection","features":[` + "\n{features.join(",\n")}\n]}\n"
-  CommandResult { stdout }
-}
-
-fn street_feature(kind: Str, cable: Str, coordinates: Str, properties: Str) -> Text {
-  utility: Str = match cable {
-    "GAS" | "GAS2" => "gas"
-    "TEL" => "telecom"
-    else => "electric"
-  }
-
-  "\{\"type\":\"Feature\",\"geometry\":\{\"type\":\"{kind}\",\"coordinates\":[{coordinates}]},"
-    + "\"properties\":\{\"cable\":\"{cable}\",\"utility\":\"{utility}\",{properties},"
-    + `"depth_unit":"m"}}`
-}
-
-fn street_line(
-  cable: Str,
-  coordinates: Str,
-  ends: Str,
-  rows: Str,
-  depths: Str,
-  begins: Str = "start",
-  parent: Str = "null",
-) -> Text {
-  properties = "\"begins\":\"{begins}\",\"ends\":\"{ends}\",\"branches_from\":{parent},"
-    + "\"rows\":[{rows}],\"depths\":[{depths}]"
-  street_feature("LineString", cable, coordinates, properties)
-}
-
-fn street_point(row: Int, id: Str, coordinates: Str, code: Str, depth: Str = "null") -> Text {
-  properties =
-    "\"row\":{row},\"id\":{id},\"code\":\"{code}\",\"signal_lost\":false,\"depth\":{depth}"
-  street_feature("Point", code.cut(' ').0, coordinates, properties)
-}
-
 test "row numbers with no heading, notes with one and blank padding are ignored" with scenarios {
   rows = [
     ",id,lon,lat,code,note,",
@@ -428,10 +386,10 @@ test "row numbers with no heading, notes with one and blank padding are ignored"
     "1,2,-1.257,51.752,EL END,, ",
   ]
   with_tool(() => {
-    expect run_street(rows) == street_map([
-      street_line("EL", "[-1.258,51.752],[-1.257,51.752]", "end", "2,3", "0.65,null"),
-      street_point(2, `"1"`, "-1.258,51.752", "EL ST D0.65", depth: "0.65"),
-      street_point(3, `"2"`, "-1.257,51.752", "EL END"),
+    expect run_street(rows) == map_of([
+      line(electric("EL"), "[-1.258,51.752],[-1.257,51.752]", "2,3", "0.65,null", ends: "end"),
+      point(2, "1", "-1.258,51.752", "EL ST D0.65", electric("EL"), depth: "0.65"),
+      point(3, "2", "-1.257,51.752", "EL END", electric("EL")),
     ])
   })
 }
@@ -446,11 +404,11 @@ test "a point with no fix doesn't draw its cable out to 0,0" with scenarios {
 test "a point may be on the prime meridian or the equator" with scenarios {
   rows = ["lon,lat,code", "0,51.477,EL ST", "0.001,51.477,EL END", "32.58,0,GAS ST END"]
   with_tool(() => {
-    expect run_street(rows) == street_map([
-      street_line("EL", "[0,51.477],[0.001,51.477]", "end", "2,3", "null,null"),
-      street_point(2, "null", "0,51.477", "EL ST"),
-      street_point(3, "null", "0.001,51.477", "EL END"),
-      street_point(4, "null", "32.58,0", "GAS ST END"),
+    expect run_street(rows) == map_of([
+      line(electric("EL"), "[0,51.477],[0.001,51.477]", "2,3", "null,null", ends: "end"),
+      point(2, none, "0,51.477", "EL ST", electric("EL")),
+      point(3, none, "0.001,51.477", "EL END", electric("EL")),
+      point(4, none, "32.58,0", "GAS ST END", gas("GAS")),
     ])
   })
 }
@@ -490,29 +448,18 @@ test "rows that differ in code or position, or have no id, aren't repeats" with 
     ",-1.256,51.753,GAS",
     ",-1.256,51.753,GAS",
   ]
-  unmeasured = "null,null,null"
+  mains = "[-1.258,51.752],[-1.257,51.752],[-1.256,51.752]"
+  pipe = "[-1.258,51.752],[-1.256,51.753],[-1.256,51.753]"
   with_tool(() => {
-    expect run_street(rows) == street_map([
-      street_line(
-        "EL",
-        "[-1.258,51.752],[-1.257,51.752],[-1.256,51.752]",
-        "open",
-        "2,4,5",
-        unmeasured,
-      ),
-      street_line(
-        "GAS",
-        "[-1.258,51.752],[-1.256,51.753],[-1.256,51.753]",
-        "open",
-        "3,6,7",
-        unmeasured,
-      ),
-      street_point(2, `"1"`, "-1.258,51.752", "EL ST"),
-      street_point(3, `"1"`, "-1.258,51.752", "GAS ST"),
-      street_point(4, `"2"`, "-1.257,51.752", "EL"),
-      street_point(5, `"2"`, "-1.256,51.752", "EL"),
-      street_point(6, "null", "-1.256,51.753", "GAS"),
-      street_point(7, "null", "-1.256,51.753", "GAS"),
+    expect run_street(rows) == map_of([
+      line(electric("EL"), mains, "2,4,5", "null,null,null", ends: "open"),
+      line(gas("GAS"), pipe, "3,6,7", "null,null,null", ends: "open"),
+      point(2, "1", "-1.258,51.752", "EL ST", electric("EL")),
+      point(3, "1", "-1.258,51.752", "GAS ST", gas("GAS")),
+      point(4, "2", "-1.257,51.752", "EL", electric("EL")),
+      point(5, "2", "-1.256,51.752", "EL", electric("EL")),
+      point(6, none, "-1.256,51.753", "GAS", gas("GAS")),
+      point(7, none, "-1.256,51.753", "GAS", gas("GAS")),
     ])
   })
 }
@@ -555,25 +502,6 @@ test "a loss at an asset with no cable isn't dropped" with scenarios {
   })
 }
 
-// Adds an object's properties to a Point.
-fn with_object(point: Str, name: Str, object_type: Str) -> Text {
-  point.trim_suffix("}}") + ",\"object\":\"{name}\",\"object_type\":\"{object_type}\"}}"
-}
-
-// The Point of an object with no cable, whose code begins with its name.
-fn lone_point(
-  row: Int,
-  coordinates: Str,
-  code: Str,
-  object_type: Str,
-  depth: Str = "null",
-) -> Text {
-  name = code.cut(' ').0
-  point = street_point(row, "\"{row - 1}\"", coordinates, code, depth)
-    .replace("\"cable\":\"{name}\",\"utility\":\"electric\"", `"cable":null,"utility":null`)
-  with_object(point, name, object_type)
-}
-
 test "cables of any utility leave a manhole, by its name or its id" with scenarios {
   rows = [
     "-1.258,51.752,MH D2",
@@ -583,20 +511,37 @@ test "cables of any utility leave a manhole, by its name or its id" with scenari
     "-1.258,51.753,TEL BR:1 D0.35 END",
     "-1.254,51.752,EL END",
   ]
+  telecom = Cable { name: "TEL", utility: "telecom" }
   mains = "[-1.256,51.752],[-1.255,51.752],[-1.254,51.752]"
   east = "[-1.256,51.752],[-1.256,51.753]"
   west = "[-1.258,51.752],[-1.258,51.753]"
   with_tool(() => {
-    expect run_site(rows) == street_map([
-      street_line("EL", mains, "end", "3,4,7", "null,0.6,null", "branch", `"MH"`),
-      street_line("TEL", east, "end", "3,5", "null,null", "branch", `"MH"`),
-      street_line("TEL", west, "end", "2,6", "null,0.35", "branch", `"MH"`),
-      lone_point(2, "-1.258,51.752", "MH D2", "manhole", depth: "2"),
-      lone_point(3, "-1.256,51.752", "MH D1.8", "manhole", depth: "1.8"),
-      street_point(4, `"3"`, "-1.255,51.752", "EL BR:MH D0.6", depth: "0.6"),
-      street_point(5, `"4"`, "-1.256,51.753", "TEL BR:2 END"),
-      street_point(6, `"5"`, "-1.258,51.753", "TEL BR:1 D0.35 END", depth: "0.35"),
-      street_point(7, `"6"`, "-1.254,51.752", "EL END"),
+    expect run_site(rows) == map_of([
+      line(
+        electric("EL"),
+        mains,
+        "3,4,7",
+        "null,0.6,null",
+        ends: "end",
+        begins: "branch",
+        from: "MH",
+      ),
+      line(telecom, east, "3,5", "null,null", ends: "end", begins: "branch", from: "MH"),
+      line(telecom, west, "2,6", "null,0.35", ends: "end", begins: "branch", from: "MH"),
+      point(2, "1", "-1.258,51.752", "MH D2", cable: none, depth: "2", object: ("MH", "manhole")),
+      point(
+        3,
+        "2",
+        "-1.256,51.752",
+        "MH D1.8",
+        cable: none,
+        depth: "1.8",
+        object: ("MH", "manhole"),
+      ),
+      point(4, "3", "-1.255,51.752", "EL BR:MH D0.6", electric("EL"), depth: "0.6"),
+      point(5, "4", "-1.256,51.753", "TEL BR:2 END", telecom),
+      point(6, "5", "-1.258,51.753", "TEL BR:1 D0.35 END", telecom, depth: "0.35"),
+      point(7, "6", "-1.254,51.752", "EL END", electric("EL")),
     ])
   })
 }
@@ -610,15 +555,15 @@ test "a branch from a valve on a pipe has the pipe as its parent" with scenarios
   ]
   pipe = "[-1.258,51.752],[-1.257,51.752],[-1.256,51.752]"
   service = "[-1.257,51.752],[-1.257,51.753]"
-  valve = street_point(3, `"2"`, "-1.257,51.752", "GAS VLV3 D0.9", depth: "0.9")
+  valve = ("VLV3", "stop valve")
   with_tool(() => {
-    expect run_site(rows) == street_map([
-      street_line("GAS", pipe, "end", "2,3,4", "null,0.9,null"),
-      street_line("GAS2", service, "end", "3,5", "null,null", "branch", `"GAS"`),
-      street_point(2, `"1"`, "-1.258,51.752", "GAS ST"),
-      with_object(valve, "VLV3", "stop valve"),
-      street_point(4, `"3"`, "-1.256,51.752", "GAS END"),
-      street_point(5, `"4"`, "-1.257,51.753", "GAS2 BR:VLV3 END"),
+    expect run_site(rows) == map_of([
+      line(gas("GAS"), pipe, "2,3,4", "null,0.9,null", ends: "end"),
+      line(gas("GAS2"), service, "3,5", "null,null", ends: "end", begins: "branch", from: "GAS"),
+      point(2, "1", "-1.258,51.752", "GAS ST", gas("GAS")),
+      point(3, "2", "-1.257,51.752", "GAS VLV3 D0.9", gas("GAS"), depth: "0.9", object: valve),
+      point(4, "3", "-1.256,51.752", "GAS END", gas("GAS")),
+      point(5, "4", "-1.257,51.753", "GAS2 BR:VLV3 END", gas("GAS2")),
     ])
   })
 }
@@ -643,31 +588,36 @@ test "objects are mapped where they were shot, and leave a pipe and its gap alon
     "-1.253,51.752,GAS END",
   ]
   before_gap = "[-1.258,51.752],[-1.257,51.752],[-1.256,51.752]"
-  valve = street_point(5, `"4"`, "-1.257,51.752", "GAS VLV3 D0.9", depth: "0.9")
-    .replace("GAS VLV3", "VLV3 GAS")
-  loss = street_point(6, `"5"`, "-1.256,51.752", "GAS LS")
-    .replace(`"signal_lost":false`, `"signal_lost":true`)
+  manhole = ("MH12", "manhole")
+  valve = ("VLV3", "stop valve")
   with_tool(() => {
-    expect run_site(rows) == street_map([
-      street_line("GAS", before_gap, "signal_lost", "3,5,6", "null,0.9,null"),
-      street_line("GAS", "[-1.254,51.752],[-1.253,51.752]", "end", "8,9", "null,null", "after_gap"),
-      lone_point(2, "-1.259,51.751", "CP1", "control point"),
-      street_point(3, `"2"`, "-1.258,51.752", "GAS ST"),
-      lone_point(4, "-1.2575,51.753", "MH12 D1.8", "manhole", depth: "1.8"),
-      with_object(valve, "VLV3", "stop valve"),
-      loss,
-      lone_point(7, "-1.255,51.752", "VLV", "stop valve"),
-      street_point(8, `"7"`, "-1.254,51.752", "GAS"),
-      street_point(9, `"8"`, "-1.253,51.752", "GAS END"),
+    expect run_site(rows) == map_of([
+      line(gas("GAS"), before_gap, "3,5,6", "null,0.9,null", ends: "signal_lost"),
+      line(
+        gas("GAS"),
+        "[-1.254,51.752],[-1.253,51.752]",
+        "8,9",
+        "null,null",
+        ends: "end",
+        begins: "after_gap",
+      ),
+      point(2, "1", "-1.259,51.751", "CP1", cable: none, object: ("CP1", "control point")),
+      point(3, "2", "-1.258,51.752", "GAS ST", gas("GAS")),
+      point(4, "3", "-1.2575,51.753", "MH12 D1.8", cable: none, depth: "1.8", object: manhole),
+      point(5, "4", "-1.257,51.752", "VLV3 GAS D0.9", gas("GAS"), depth: "0.9", object: valve),
+      point(6, "5", "-1.256,51.752", "GAS LS", gas("GAS"), signal_lost: true),
+      point(7, "6", "-1.255,51.752", "VLV", cable: none, object: ("VLV", "stop valve")),
+      point(8, "7", "-1.254,51.752", "GAS", gas("GAS")),
+      point(9, "8", "-1.253,51.752", "GAS END", gas("GAS")),
     ])
   })
 }
 
 test "a survey may have objects alone" with scenarios {
   with_tool(() => {
-    expect run_site(["1,2,CP", "1,2,MH"]) == street_map([
-      lone_point(2, "1,2", "CP", "control point"),
-      lone_point(3, "1,2", "MH", "manhole"),
+    expect run_site(["1,2,CP", "1,2,MH"]) == map_of([
+      point(2, "1", "1,2", "CP", cable: none, object: ("CP", "control point")),
+      point(3, "2", "1,2", "MH", cable: none, object: ("MH", "manhole")),
     ])
   })
 }
@@ -731,8 +681,6 @@ test "a branch can't leave a poor fix, by its cable's name or its id" with scena
   })
 }
 
-fn with_poor_fix(point: Str) -> Text { point.trim_suffix("}}") + `,"poor_fix":true}}` }
-
 test "a line runs straight past its poor fixes, without their depths" with scenarios {
   rows = [
     "-1.259,51.752,EL1 ST D0.6",
@@ -745,16 +693,16 @@ test "a line runs straight past its poor fixes, without their depths" with scena
   ]
   pipe = "[-1.259,51.753],[-1.258,51.753],[-1.256,51.753]"
   with_tool(() => {
-    expect run_site(rows) == street_map([
-      street_line("EL1", "[-1.259,51.752],[-1.256,51.752]", "end", "2,7", "0.6,0.65"),
-      street_line("GAS", pipe, "end", "3,5,8", "null,null,null"),
-      street_point(2, `"1"`, "-1.259,51.752", "EL1 ST D0.6", depth: "0.6"),
-      street_point(3, `"2"`, "-1.259,51.753", "GAS ST"),
-      with_poor_fix(street_point(4, `"3"`, "-1.258,51.7529", "EL1 PF D0.7", depth: "0.7")),
-      street_point(5, `"4"`, "-1.258,51.753", "GAS"),
-      with_poor_fix(street_point(6, `"5"`, "-1.257,51.7511", "EL1 PF").replace("EL1 PF", "PF EL1")),
-      street_point(7, `"6"`, "-1.256,51.752", "EL1 D0.65 END", depth: "0.65"),
-      street_point(8, `"7"`, "-1.256,51.753", "GAS END"),
+    expect run_site(rows) == map_of([
+      line(electric("EL1"), "[-1.259,51.752],[-1.256,51.752]", "2,7", "0.6,0.65", ends: "end"),
+      line(gas("GAS"), pipe, "3,5,8", "null,null,null", ends: "end"),
+      point(2, "1", "-1.259,51.752", "EL1 ST D0.6", electric("EL1"), depth: "0.6"),
+      point(3, "2", "-1.259,51.753", "GAS ST", gas("GAS")),
+      point(4, "3", "-1.258,51.7529", "EL1 PF D0.7", electric("EL1"), depth: "0.7", poor_fix: true),
+      point(5, "4", "-1.258,51.753", "GAS", gas("GAS")),
+      point(6, "5", "-1.257,51.7511", "PF EL1", electric("EL1"), poor_fix: true),
+      point(7, "6", "-1.256,51.752", "EL1 D0.65 END", electric("EL1"), depth: "0.65"),
+      point(8, "7", "-1.256,51.753", "GAS END", gas("GAS")),
     ])
   })
 }
@@ -767,15 +715,23 @@ test "a line is left open at its last good point, and needs two of them" with sc
     "-1.259,51.754,EL ST",
     "-1.258,51.7549,EL PF",
   ]
-  valve = street_point(4, `"3"`, "-1.257,51.7529", "GAS VLV3 D0.9 PF", depth: "0.9")
   with_tool(() => {
-    expect run_site(rows) == street_map([
-      street_line("GAS", "[-1.259,51.752],[-1.258,51.752]", "open", "2,3", "null,1"),
-      street_point(2, `"1"`, "-1.259,51.752", "GAS ST"),
-      street_point(3, `"2"`, "-1.258,51.752", "GAS D1", depth: "1"),
-      with_poor_fix(with_object(valve, "VLV3", "stop valve")),
-      street_point(5, `"4"`, "-1.259,51.754", "EL ST"),
-      with_poor_fix(street_point(6, `"5"`, "-1.258,51.7549", "EL PF")),
+    expect run_site(rows) == map_of([
+      line(gas("GAS"), "[-1.259,51.752],[-1.258,51.752]", "2,3", "null,1", ends: "open"),
+      point(2, "1", "-1.259,51.752", "GAS ST", gas("GAS")),
+      point(3, "2", "-1.258,51.752", "GAS D1", gas("GAS"), depth: "1"),
+      point(
+        4,
+        "3",
+        "-1.257,51.7529",
+        "GAS VLV3 D0.9 PF",
+        gas("GAS"),
+        depth: "0.9",
+        object: ("VLV3", "stop valve"),
+        poor_fix: true,
+      ),
+      point(5, "4", "-1.259,51.754", "EL ST", electric("EL")),
+      point(6, "5", "-1.258,51.7549", "EL PF", electric("EL"), poor_fix: true),
     ])
   })
 }
@@ -791,15 +747,23 @@ test "a poor fix may stray across longitude 180, or be on a branch" with scenari
   ]
   service = "[179.9999,-16.8],[179.9999,-16.801],[179.9999,-16.803]"
   with_tool(() => {
-    expect run_site(rows) == street_map([
-      street_line("EL", "[179.9997,-16.8],[179.9999,-16.8]", "open", "2,4", "null,null"),
-      street_line("SV", service, "end", "4,5,7", "null,null,null", "branch", `"EL"`),
-      street_point(2, `"1"`, "179.9997,-16.8", "EL ST"),
-      with_poor_fix(street_point(3, `"2"`, "-179.9999,-16.8", "EL PF")),
-      street_point(4, `"3"`, "179.9999,-16.8", "EL"),
-      street_point(5, `"4"`, "179.9999,-16.801", "SV BR:EL"),
-      with_poor_fix(street_point(6, `"5"`, "179.9998,-16.802", "SV PF D0.4", depth: "0.4")),
-      street_point(7, `"6"`, "179.9999,-16.803", "SV END"),
+    expect run_site(rows) == map_of([
+      line(electric("EL"), "[179.9997,-16.8],[179.9999,-16.8]", "2,4", "null,null", ends: "open"),
+      line(
+        electric("SV"),
+        service,
+        "4,5,7",
+        "null,null,null",
+        ends: "end",
+        begins: "branch",
+        from: "EL",
+      ),
+      point(2, "1", "179.9997,-16.8", "EL ST", electric("EL")),
+      point(3, "2", "-179.9999,-16.8", "EL PF", electric("EL"), poor_fix: true),
+      point(4, "3", "179.9999,-16.8", "EL", electric("EL")),
+      point(5, "4", "179.9999,-16.801", "SV BR:EL", electric("SV")),
+      point(6, "5", "179.9998,-16.802", "SV PF D0.4", electric("SV"), depth: "0.4", poor_fix: true),
+      point(7, "6", "179.9999,-16.803", "SV END", electric("SV")),
     ])
   })
 }
@@ -836,16 +800,15 @@ test "other spaces give the same map as ordinary ones, except inside a code" wit
   ]
   mains = "[-1.258,51.752],[-1.257,51.752],[-1.257,51.752]"
   service = "[-1.258,51.752],[-1.258,51.753]"
-  start = street_point(2, `"1"`, "-1.258,51.752", "EL ST D0.6", depth: "0.6")
   with_tool(() => {
     write_file("site.codes", spec_lines.join("\n") + "\n")
-    expect run_command("site.codes", input: rows.join("\r\n") + "\r\n") == street_map([
-      street_line("EL", mains, "open", "2,3,4", "0.6,null,null"),
-      street_line("SV", service, "end", "2,5", "null,null", "branch", `"EL"`),
-      start.replace("EL ST", "EL\u{a0}ST"),
-      street_point(3, "null", "-1.257,51.752", "EL"),
-      street_point(4, "null", "-1.257,51.752", "EL"),
-      street_point(5, `"4"`, "-1.258,51.753", "SV BR:1 END"),
+    expect run_command("site.codes", input: rows.join("\r\n") + "\r\n") == map_of([
+      line(electric("EL"), mains, "2,3,4", "0.6,null,null", ends: "open"),
+      line(electric("SV"), service, "2,5", "null,null", ends: "end", begins: "branch", from: "EL"),
+      point(2, "1", "-1.258,51.752", "EL\u{a0}ST D0.6", electric("EL"), depth: "0.6"),
+      point(3, none, "-1.257,51.752", "EL", electric("EL")),
+      point(4, none, "-1.257,51.752", "EL", electric("EL")),
+      point(5, "4", "-1.258,51.753", "SV BR:1 END", electric("SV")),
     ])
   })
 }
