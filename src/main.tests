@@ -28,17 +28,13 @@ test "lines come first, and a lone point has none" with scenarios {
       + `"signal_lost":false,"depth":0.75,"depth_unit":"m"}}`,
     "]}\n",
   ]
-  with_tool(() => {
-    expect run_command("codes", input: sample_csv(["EL ST", "W ST", "EL END D0.75"]))
-      == CommandResult { stdout: expected.join("\n") }
-  })
+  expect run_text(sample_csv(["EL ST", "W ST", "EL END D0.75"]), sample_spec)
+    == CommandResult { stdout: expected.join("\n") }
 }
 
 test "a survey with no points gives an empty collection" with scenarios {
-  with_tool(() => {
-    expect run_command("codes", input: sample_csv([]))
-      == CommandResult { stdout: `{"type":"FeatureCollection","features":[` + "\n]}\n" }
-  })
+  expect run_text(sample_csv([]), sample_spec)
+    == CommandResult { stdout: `{"type":"FeatureCollection","features":[` + "\n]}\n" }
 }
 
 test "a survey with problems gives no map" with scenarios {
@@ -48,26 +44,20 @@ test "a survey with problems gives no map" with scenarios {
     locator: 2 problems, so no map was written
 
     """
-  with_tool(() => {
-    expect run_command("codes", input: sample_csv(["EL ST", "LE", "EL FIN"]))
-      == CommandResult { exit_code: 1, stderr }
-  })
+  expect run_text(sample_csv(["EL ST", "LE", "EL FIN"]), sample_spec)
+    == CommandResult { exit_code: 1, stderr }
 }
 
 test "an unreadable start isn't also reported at the rows that follow it" with scenarios {
   stderr = "locator: row 2: unknown code \"TS\"\nlocator: 1 problem, so no map was written\n"
-  with_tool(() => {
-    expect run_command("codes", input: sample_csv(["EL TS", "EL", "SV BR:EL"]))
-      == CommandResult { exit_code: 1, stderr }
-  })
+  expect run_text(sample_csv(["EL TS", "EL", "SV BR:EL"]), sample_spec)
+    == CommandResult { exit_code: 1, stderr }
 }
 
 test "a file that's cut off inside a quote gives no map of the rows before it" with scenarios {
   stderr = "locator: line 4: a quote isn't closed\nlocator: 1 problem, so no map was written\n"
-  with_tool(() => {
-    expect run_command("codes", input: sample_csv(["EL ST", "EL", "\"EL L"]))
-      == CommandResult { exit_code: 1, stderr }
-  })
+  expect run_text(sample_csv(["EL ST", "EL", "\"EL L"]), sample_spec)
+    == CommandResult { exit_code: 1, stderr }
 }
 
 test "ditto marks in a note don't hide the row that marks a loss" with scenarios {
@@ -77,9 +67,7 @@ test "ditto marks in a note don't hide the row that marks a loss" with scenarios
     locator: 1 problem, so no map was written
 
     """
-  with_tool(() => {
-    expect run_command("codes", input) == CommandResult { exit_code: 1, stderr }
-  })
+  expect run_text(input, sample_spec) == CommandResult { exit_code: 1, stderr }
 }
 
 test "text that isn't UTF-8 is reported with its line" with scenarios {
@@ -179,40 +167,29 @@ test "whatever fails, the saved map is the old one or the whole new one" with sc
 }
 
 fn run_on(generated: Survey, slips: [Slip] = [], strays: [Stray] = []) -> CommandResult {
-  write_file("generated", generated.paperwork.spec_text())
-  run_command("generated", input: generated.csv(slips, strays))
+  run_text(generated.csv(slips, strays), generated.paperwork.spec_text())
 }
 
 test "the map of a generated walk matches the model" (attempt: Survey) with scenarios {
   valid = attempt.mended()
-  with_tool(() => {
-    expect run_on(valid) == CommandResult { stdout: valid.expected_map() }
-  })
+  expect run_on(valid) == CommandResult { stdout: valid.expected_map() }
 }
 
 test "a spec needn't define any object" (attempt: Survey) with scenarios {
   valid = attempt.without_objects().mended()
-  with_tool(() => {
-    write_file("generated", valid.paperwork.spec_text(defines_objects: false))
-    expect run_command("generated", input: valid.csv([]))
-      == CommandResult { stdout: valid.expected_map() }
-  })
+  codes = valid.paperwork.spec_text(defines_objects: false)
+  expect run_text(valid.csv([]), codes) == CommandResult { stdout: valid.expected_map() }
 }
 
 test "a spec needn't define a poor fix" (attempt: Survey) with scenarios {
   valid = attempt.without_poor_fixes().mended()
-  with_tool(() => {
-    write_file("generated", valid.paperwork.spec_text(defines_poor: false))
-    expect run_command("generated", input: valid.csv([]))
-      == CommandResult { stdout: valid.expected_map() }
-  })
+  codes = valid.paperwork.spec_text(defines_poor: false)
+  expect run_text(valid.csv([]), codes) == CommandResult { stdout: valid.expected_map() }
 }
 
 test "poor fixes and losses along one cable match the model" (attempt: Survey) with scenarios {
   valid = attempt.along_one_cable().mended()
-  with_tool(() => {
-    expect run_on(valid) == CommandResult { stdout: valid.expected_map() }
-  })
+  expect run_on(valid) == CommandResult { stdout: valid.expected_map() }
 }
 
 // Returns the row that each problem is reported at.
@@ -241,7 +218,7 @@ test "just the rows that the model refuses are reported, and give no map" (
 ) with scenarios {
   var generated = attempt.mended()
   generated.walk.extend(unchecked)
-  with_tool(() => expect_modeled_answer(generated.undamaged()))
+  expect_modeled_answer(generated.undamaged())
 }
 
 test "each unknown or ambiguous word is reported with its row, and gives no map" (
@@ -252,9 +229,7 @@ test "each unknown or ambiguous word is reported with its row, and gives no map"
 ) with scenarios {
   generated = Survey { ..attempt, walk: attempt.walk + [last] }.mended()
   slips = [slip] + more
-  with_tool(() => {
-    expect run_on(generated, slips) == refusal(generated.expected_complaints(slips))
-  })
+  expect run_on(generated, slips) == refusal(generated.expected_complaints(slips))
 }
 
 test "each damaged row is reported, along with bad words and before starts and branches" (
@@ -263,7 +238,7 @@ test "each damaged row is reported, along with bad words and before starts and b
   slips: List<Slip>,
 ) with scenarios {
   generated = Survey { ..attempt, walk: attempt.walk + [last] }
-  with_tool(() => expect_modeled_answer(generated, slips))
+  expect_modeled_answer(generated, slips)
 }
 
 test "a row that's pasted again is refused just when it's the same point" (
@@ -275,7 +250,7 @@ test "a row that's pasted again is refused just when it's the same point" (
   var generated = Survey { ..attempt, walk: attempt.walk + [last] }.mended()
   for paste in pastes { generated.paste(paste) }
   slips: List<Slip> = if slip is some(typed) { [typed] } else { [] }
-  with_tool(() => expect_modeled_answer(generated, slips))
+  expect_modeled_answer(generated, slips)
 }
 
 test "stray quotes give no map, even where they pair up around other rows" (
@@ -285,10 +260,8 @@ test "stray quotes give no map, even where they pair up around other rows" (
   more: List<Stray>,
 ) with scenarios {
   generated = Survey { ..attempt, walk: attempt.walk + [last] }.mended()
-  with_tool(() => {
-    run = run_on(generated, strays: more + [pair[0], pair[1]])
-    expect run.exit_code == 1 and run.stdout == ""
-  })
+  run = run_on(generated, strays: more + [pair[0], pair[1]])
+  expect run.exit_code == 1 and run.stdout == ""
 }
 
 const street_codes: [u8] = embed "../examples/street.codes"
@@ -313,11 +286,6 @@ test "the README's example has branches, a gap, missing depths, objects and a po
   })
 }
 
-fn run_street(rows: [Str]) -> CommandResult {
-  write_file("street.codes", street_codes)
-  run_command("street.codes", input: rows.join("\n") + "\n")
-}
-
 test "ditto marks don't move a cable and its depth to a pipe's point" with scenarios {
   rows = [
     "id,lon,lat,surface,duct,by,code",
@@ -326,9 +294,7 @@ test "ditto marks don't move a cable and its depth to a pipe's point" with scena
     `3,-1.257,51.753,",",",GAS`,
     `4,-1.257,51.752,verge,",CD,EL D0.6 END`,
   ]
-  with_tool(() => {
-    expect run_street(rows) == refusal([line_break_at(row: 4, column: 5)])
-  })
+  expect run_rows(rows) == refusal([line_break_at(row: 4, column: 5)])
 }
 
 test "a note that's closed by a later inch mark doesn't hide a loss" with scenarios {
@@ -340,9 +306,7 @@ test "a note that's closed by a later inch mark doesn't hide a loss" with scenar
     `4,-1.255,51.752,EL,duct 4"`,
     "5,-1.254,51.752,EL END,",
   ]
-  with_tool(() => {
-    expect run_street(rows) == refusal([line_break_at(row: 3, column: 5)])
-  })
+  expect run_rows(rows) == refusal([line_break_at(row: 3, column: 5)])
 }
 
 test "a quote in the header doesn't hide a pipe" with scenarios {
@@ -353,9 +317,7 @@ test "a quote in the header doesn't hide a pipe" with scenarios {
     "3,-1.256,51.752,EL ST,",
     "4,-1.255,51.752,EL END,",
   ]
-  with_tool(() => {
-    expect run_street(rows) == refusal([line_break_at(row: 1, column: 5)])
-  })
+  expect run_rows(rows) == refusal([line_break_at(row: 1, column: 5)])
 }
 
 test "a loss that falls under a blank heading isn't drawn across" with scenarios {
@@ -365,18 +327,14 @@ test "a loss that falls under a blank heading isn't drawn across" with scenarios
     "2,-1.257,51.752,EL,LS",
     "3,-1.256,51.752,EL END,",
   ]
-  with_tool(() => {
-    expect run_street(rows)
-      == refusal(["row 3: column 5 has no heading, so its text may be part of the code"])
-  })
+  expect run_rows(rows)
+    == refusal(["row 3: column 5 has no heading, so its text may be part of the code"])
 }
 
 test "a depth that's split by a comma isn't read as 0" with scenarios {
   rows = ["code,lon,lat, ", "EL ST D0,65,-1.258,51.752", "EL END,-1.257,51.752,"]
-  with_tool(() => {
-    expect run_street(rows)
-      == refusal(["row 2: column 4 has no heading, so its text may be part of the code"])
-  })
+  expect run_rows(rows)
+    == refusal(["row 2: column 4 has no heading, so its text may be part of the code"])
 }
 
 test "row numbers with no heading, notes with one and blank padding are ignored" with scenarios {
@@ -385,44 +343,36 @@ test "row numbers with no heading, notes with one and blank padding are ignored"
     "0,1,-1.258,51.752,EL ST D0.65,by the gate,",
     "1,2,-1.257,51.752,EL END,, ",
   ]
-  with_tool(() => {
-    expect run_street(rows) == map_of([
-      line(electric("EL"), "[-1.258,51.752],[-1.257,51.752]", "2,3", "0.65,null", ends: "end"),
-      point(2, "1", "-1.258,51.752", "EL ST D0.65", electric("EL"), depth: "0.65"),
-      point(3, "2", "-1.257,51.752", "EL END", electric("EL")),
-    ])
-  })
+  expect run_rows(rows) == map_of([
+    line(electric("EL"), "[-1.258,51.752],[-1.257,51.752]", "2,3", "0.65,null", ends: "end"),
+    point(2, "1", "-1.258,51.752", "EL ST D0.65", electric("EL"), depth: "0.65"),
+    point(3, "2", "-1.257,51.752", "EL END", electric("EL")),
+  ])
 }
 
 test "a point with no fix doesn't draw its cable out to 0,0" with scenarios {
   rows = ["id,lon,lat,code", "1,-1.258,51.752,EL ST", "2,-0.0,0.000,EL", "3,-1.256,51.752,EL END"]
-  with_tool(() => {
-    expect run_street(rows) == refusal(["row 3: the position is 0,0, so the receiver had no fix"])
-  })
+  expect run_rows(rows) == refusal(["row 3: the position is 0,0, so the receiver had no fix"])
 }
 
 test "a point may be on the prime meridian or the equator" with scenarios {
   rows = ["lon,lat,code", "0,51.477,EL ST", "0.001,51.477,EL END", "32.58,0,GAS ST END"]
-  with_tool(() => {
-    expect run_street(rows) == map_of([
-      line(electric("EL"), "[0,51.477],[0.001,51.477]", "2,3", "null,null", ends: "end"),
-      point(2, none, "0,51.477", "EL ST", electric("EL")),
-      point(3, none, "0.001,51.477", "EL END", electric("EL")),
-      point(4, none, "32.58,0", "GAS ST END", gas("GAS")),
-    ])
-  })
+  expect run_rows(rows) == map_of([
+    line(electric("EL"), "[0,51.477],[0.001,51.477]", "2,3", "null,null", ends: "end"),
+    point(2, none, "0,51.477", "EL ST", electric("EL")),
+    point(3, none, "0.001,51.477", "EL END", electric("EL")),
+    point(4, none, "32.58,0", "GAS ST END", gas("GAS")),
+  ])
 }
 
 test "exports that overlap don't draw a line back across a gap" with scenarios {
   overlap: List<Str> = ["2,-1.257,51.752,EL LS", "3,-1.256,51.752,EL", "4,-1.255,51.752,EL"]
   first: List<Str> = ["id,lon,lat,code", "1,-1.258,51.752,EL ST"]
-  with_tool(() => {
-    expect run_street(first + overlap + overlap + ["5,-1.254,51.752,EL END"]) == refusal([
-      "row 6: this repeats row 3",
-      "row 7: this repeats row 4",
-      "row 8: this repeats row 5",
-    ])
-  })
+  expect run_rows(first + overlap + overlap + ["5,-1.254,51.752,EL END"]) == refusal([
+    "row 6: this repeats row 3",
+    "row 7: this repeats row 4",
+    "row 8: this repeats row 5",
+  ])
 }
 
 test "a repeat may be written differently, and have another note" with scenarios {
@@ -433,9 +383,7 @@ test "a repeat may be written differently, and have another note" with scenarios
     "3,-1.256,51.752,EL,",
     "2,-1.2570,51.75200, EL ,verge",
   ]
-  with_tool(() => {
-    expect run_street(rows) == refusal(["row 5: this repeats row 3"])
-  })
+  expect run_rows(rows) == refusal(["row 5: this repeats row 3"])
 }
 
 test "rows that differ in code or position, or have no id, aren't repeats" with scenarios {
@@ -450,18 +398,16 @@ test "rows that differ in code or position, or have no id, aren't repeats" with 
   ]
   mains = "[-1.258,51.752],[-1.257,51.752],[-1.256,51.752]"
   pipe = "[-1.258,51.752],[-1.256,51.753],[-1.256,51.753]"
-  with_tool(() => {
-    expect run_street(rows) == map_of([
-      line(electric("EL"), mains, "2,4,5", "null,null,null", ends: "open"),
-      line(gas("GAS"), pipe, "3,6,7", "null,null,null", ends: "open"),
-      point(2, "1", "-1.258,51.752", "EL ST", electric("EL")),
-      point(3, "1", "-1.258,51.752", "GAS ST", gas("GAS")),
-      point(4, "2", "-1.257,51.752", "EL", electric("EL")),
-      point(5, "2", "-1.256,51.752", "EL", electric("EL")),
-      point(6, none, "-1.256,51.753", "GAS", gas("GAS")),
-      point(7, none, "-1.256,51.753", "GAS", gas("GAS")),
-    ])
-  })
+  expect run_rows(rows) == map_of([
+    line(electric("EL"), mains, "2,4,5", "null,null,null", ends: "open"),
+    line(gas("GAS"), pipe, "3,6,7", "null,null,null", ends: "open"),
+    point(2, "1", "-1.258,51.752", "EL ST", electric("EL")),
+    point(3, "1", "-1.258,51.752", "GAS ST", gas("GAS")),
+    point(4, "2", "-1.257,51.752", "EL", electric("EL")),
+    point(5, "2", "-1.256,51.752", "EL", electric("EL")),
+    point(6, none, "-1.256,51.753", "GAS", gas("GAS")),
+    point(7, none, "-1.256,51.753", "GAS", gas("GAS")),
+  ])
 }
 
 const site_spec = """
@@ -480,155 +426,156 @@ const site_spec = """
   poor PF
   """
 
-// The rows are given without their ids, which count from 1.
-fn run_site(rows: [Str]) -> CommandResult {
-  var input = "id,lon,lat,code\n"
-  for at, row in rows { input.add("{at + 1},{row}\n") }
-  write_file("site.codes", site_spec)
-  run_command("site.codes", input)
+// Runs the command on a new machine, with the points on its standard input.
+fn run_text(input: Str, codes: Str = site_spec) -> CommandResult {
+  var run = CommandResult {}
+  with_tool(() => {
+    write_file("codes", codes)
+    run = run_command("codes", input)
+  })
+
+  run
+}
+
+fn run_rows(rows: [Str], codes: Str = site_spec) -> CommandResult {
+  run_text(rows.join("\n") + "\n", codes)
 }
 
 test "a row can't have two objects" with scenarios {
-  with_tool(() => {
-    expect run_site(["-1.258,51.752,GAS ST", "-1.257,51.752,GAS MH1 VLV2"])
-      == refusal(["row 3: ambiguous code: it has more than one object"])
-  })
+  rows = ["id,lon,lat,code", "1,-1.258,51.752,GAS ST", "2,-1.257,51.752,GAS MH1 VLV2"]
+  expect run_rows(rows) == refusal(["row 3: ambiguous code: it has more than one object"])
 }
 
 test "a loss at an asset with no cable isn't dropped" with scenarios {
-  with_tool(() => {
-    expect run_site(["-1.258,51.752,EL ST", "-1.257,51.752,MH1 LS", "-1.256,51.752,EL END"])
-      == refusal(["row 3: the code has a start, end, loss or branch, but names no cable"])
-  })
+  rows = [
+    "id,lon,lat,code",
+    "1,-1.258,51.752,EL ST",
+    "2,-1.257,51.752,MH1 LS",
+    "3,-1.256,51.752,EL END",
+  ]
+  expect run_rows(rows)
+    == refusal(["row 3: the code has a start, end, loss or branch, but names no cable"])
 }
 
 test "cables of any utility leave a manhole, by its name or its id" with scenarios {
   rows = [
-    "-1.258,51.752,MH D2",
-    "-1.256,51.752,MH D1.8",
-    "-1.255,51.752,EL BR:MH D0.6",
-    "-1.256,51.753,TEL BR:2 END",
-    "-1.258,51.753,TEL BR:1 D0.35 END",
-    "-1.254,51.752,EL END",
+    "id,lon,lat,code",
+    "1,-1.258,51.752,MH D2",
+    "2,-1.256,51.752,MH D1.8",
+    "3,-1.255,51.752,EL BR:MH D0.6",
+    "4,-1.256,51.753,TEL BR:2 END",
+    "5,-1.258,51.753,TEL BR:1 D0.35 END",
+    "6,-1.254,51.752,EL END",
   ]
   telecom = Cable { name: "TEL", utility: "telecom" }
   mains = "[-1.256,51.752],[-1.255,51.752],[-1.254,51.752]"
   east = "[-1.256,51.752],[-1.256,51.753]"
   west = "[-1.258,51.752],[-1.258,51.753]"
-  with_tool(() => {
-    expect run_site(rows) == map_of([
-      line(
-        electric("EL"),
-        mains,
-        "3,4,7",
-        "null,0.6,null",
-        ends: "end",
-        begins: "branch",
-        from: "MH",
-      ),
-      line(telecom, east, "3,5", "null,null", ends: "end", begins: "branch", from: "MH"),
-      line(telecom, west, "2,6", "null,0.35", ends: "end", begins: "branch", from: "MH"),
-      point(2, "1", "-1.258,51.752", "MH D2", cable: none, depth: "2", object: ("MH", "manhole")),
-      point(
-        3,
-        "2",
-        "-1.256,51.752",
-        "MH D1.8",
-        cable: none,
-        depth: "1.8",
-        object: ("MH", "manhole"),
-      ),
-      point(4, "3", "-1.255,51.752", "EL BR:MH D0.6", electric("EL"), depth: "0.6"),
-      point(5, "4", "-1.256,51.753", "TEL BR:2 END", telecom),
-      point(6, "5", "-1.258,51.753", "TEL BR:1 D0.35 END", telecom, depth: "0.35"),
-      point(7, "6", "-1.254,51.752", "EL END", electric("EL")),
-    ])
-  })
+  expect run_rows(rows) == map_of([
+    line(
+      electric("EL"),
+      mains,
+      "3,4,7",
+      "null,0.6,null",
+      ends: "end",
+      begins: "branch",
+      from: "MH",
+    ),
+    line(telecom, east, "3,5", "null,null", ends: "end", begins: "branch", from: "MH"),
+    line(telecom, west, "2,6", "null,0.35", ends: "end", begins: "branch", from: "MH"),
+    point(2, "1", "-1.258,51.752", "MH D2", cable: none, depth: "2", object: ("MH", "manhole")),
+    point(3, "2", "-1.256,51.752", "MH D1.8", cable: none, depth: "1.8", object: ("MH", "manhole")),
+    point(4, "3", "-1.255,51.752", "EL BR:MH D0.6", electric("EL"), depth: "0.6"),
+    point(5, "4", "-1.256,51.753", "TEL BR:2 END", telecom),
+    point(6, "5", "-1.258,51.753", "TEL BR:1 D0.35 END", telecom, depth: "0.35"),
+    point(7, "6", "-1.254,51.752", "EL END", electric("EL")),
+  ])
 }
 
 test "a branch from a valve on a pipe has the pipe as its parent" with scenarios {
   rows = [
-    "-1.258,51.752,GAS ST",
-    "-1.257,51.752,GAS VLV3 D0.9",
-    "-1.256,51.752,GAS END",
-    "-1.257,51.753,GAS2 BR:VLV3 END",
+    "id,lon,lat,code",
+    "1,-1.258,51.752,GAS ST",
+    "2,-1.257,51.752,GAS VLV3 D0.9",
+    "3,-1.256,51.752,GAS END",
+    "4,-1.257,51.753,GAS2 BR:VLV3 END",
   ]
   pipe = "[-1.258,51.752],[-1.257,51.752],[-1.256,51.752]"
   service = "[-1.257,51.752],[-1.257,51.753]"
   valve = ("VLV3", "stop valve")
-  with_tool(() => {
-    expect run_site(rows) == map_of([
-      line(gas("GAS"), pipe, "2,3,4", "null,0.9,null", ends: "end"),
-      line(gas("GAS2"), service, "3,5", "null,null", ends: "end", begins: "branch", from: "GAS"),
-      point(2, "1", "-1.258,51.752", "GAS ST", gas("GAS")),
-      point(3, "2", "-1.257,51.752", "GAS VLV3 D0.9", gas("GAS"), depth: "0.9", object: valve),
-      point(4, "3", "-1.256,51.752", "GAS END", gas("GAS")),
-      point(5, "4", "-1.257,51.753", "GAS2 BR:VLV3 END", gas("GAS2")),
-    ])
-  })
+  expect run_rows(rows) == map_of([
+    line(gas("GAS"), pipe, "2,3,4", "null,0.9,null", ends: "end"),
+    line(gas("GAS2"), service, "3,5", "null,null", ends: "end", begins: "branch", from: "GAS"),
+    point(2, "1", "-1.258,51.752", "GAS ST", gas("GAS")),
+    point(3, "2", "-1.257,51.752", "GAS VLV3 D0.9", gas("GAS"), depth: "0.9", object: valve),
+    point(4, "3", "-1.256,51.752", "GAS END", gas("GAS")),
+    point(5, "4", "-1.257,51.753", "GAS2 BR:VLV3 END", gas("GAS2")),
+  ])
 }
 
 test "a branch can't leave a manhole where its cable's signal was lost" with scenarios {
-  rows = ["-1.258,51.752,EL ST", "-1.257,51.752,EL MH1 LS", "-1.257,51.753,SV BR:MH1 END"]
-  with_tool(() => {
-    expect run_site(rows)
-      == refusal(["row 4: SV can't branch from row 3, where the signal was lost"])
-  })
+  rows = [
+    "id,lon,lat,code",
+    "1,-1.258,51.752,EL ST",
+    "2,-1.257,51.752,EL MH1 LS",
+    "3,-1.257,51.753,SV BR:MH1 END",
+  ]
+  expect run_rows(rows) == refusal(["row 4: SV can't branch from row 3, where the signal was lost"])
 }
 
 test "objects are mapped where they were shot, and leave a pipe and its gap alone" with scenarios {
   rows = [
-    "-1.259,51.751,CP1",
-    "-1.258,51.752,GAS ST",
-    "-1.2575,51.753,MH12 D1.8",
-    "-1.257,51.752,VLV3 GAS D0.9",
-    "-1.256,51.752,GAS LS",
-    "-1.255,51.752,VLV",
-    "-1.254,51.752,GAS",
-    "-1.253,51.752,GAS END",
+    "id,lon,lat,code",
+    "1,-1.259,51.751,CP1",
+    "2,-1.258,51.752,GAS ST",
+    "3,-1.2575,51.753,MH12 D1.8",
+    "4,-1.257,51.752,VLV3 GAS D0.9",
+    "5,-1.256,51.752,GAS LS",
+    "6,-1.255,51.752,VLV",
+    "7,-1.254,51.752,GAS",
+    "8,-1.253,51.752,GAS END",
   ]
   before_gap = "[-1.258,51.752],[-1.257,51.752],[-1.256,51.752]"
+  after_gap = "[-1.254,51.752],[-1.253,51.752]"
   manhole = ("MH12", "manhole")
   valve = ("VLV3", "stop valve")
-  with_tool(() => {
-    expect run_site(rows) == map_of([
-      line(gas("GAS"), before_gap, "3,5,6", "null,0.9,null", ends: "signal_lost"),
-      line(
-        gas("GAS"),
-        "[-1.254,51.752],[-1.253,51.752]",
-        "8,9",
-        "null,null",
-        ends: "end",
-        begins: "after_gap",
-      ),
-      point(2, "1", "-1.259,51.751", "CP1", cable: none, object: ("CP1", "control point")),
-      point(3, "2", "-1.258,51.752", "GAS ST", gas("GAS")),
-      point(4, "3", "-1.2575,51.753", "MH12 D1.8", cable: none, depth: "1.8", object: manhole),
-      point(5, "4", "-1.257,51.752", "VLV3 GAS D0.9", gas("GAS"), depth: "0.9", object: valve),
-      point(6, "5", "-1.256,51.752", "GAS LS", gas("GAS"), signal_lost: true),
-      point(7, "6", "-1.255,51.752", "VLV", cable: none, object: ("VLV", "stop valve")),
-      point(8, "7", "-1.254,51.752", "GAS", gas("GAS")),
-      point(9, "8", "-1.253,51.752", "GAS END", gas("GAS")),
-    ])
-  })
+  expect run_rows(rows) == map_of([
+    line(gas("GAS"), before_gap, "3,5,6", "null,0.9,null", ends: "signal_lost"),
+    line(gas("GAS"), after_gap, "8,9", "null,null", ends: "end", begins: "after_gap"),
+    point(2, "1", "-1.259,51.751", "CP1", cable: none, object: ("CP1", "control point")),
+    point(3, "2", "-1.258,51.752", "GAS ST", gas("GAS")),
+    point(4, "3", "-1.2575,51.753", "MH12 D1.8", cable: none, depth: "1.8", object: manhole),
+    point(5, "4", "-1.257,51.752", "VLV3 GAS D0.9", gas("GAS"), depth: "0.9", object: valve),
+    point(6, "5", "-1.256,51.752", "GAS LS", gas("GAS"), signal_lost: true),
+    point(7, "6", "-1.255,51.752", "VLV", cable: none, object: ("VLV", "stop valve")),
+    point(8, "7", "-1.254,51.752", "GAS", gas("GAS")),
+    point(9, "8", "-1.253,51.752", "GAS END", gas("GAS")),
+  ])
 }
 
 test "a survey may have objects alone" with scenarios {
-  with_tool(() => {
-    expect run_site(["1,2,CP", "1,2,MH"]) == map_of([
-      point(2, "1", "1,2", "CP", cable: none, object: ("CP", "control point")),
-      point(3, "2", "1,2", "MH", cable: none, object: ("MH", "manhole")),
-    ])
-  })
+  expect run_rows(["id,lon,lat,code", "1,1,2,CP", "2,1,2,MH"]) == map_of([
+    point(2, "1", "1,2", "CP", cable: none, object: ("CP", "control point")),
+    point(3, "2", "1,2", "MH", cable: none, object: ("MH", "manhole")),
+  ])
 }
 
 test "a mark is never on a line" with scenarios {
-  with_tool(() => {
-    expect run_site(["-1.259,51.751,CP1", "-1.258,51.752,EL BR:1", "-1.257,51.752,EL END"])
-      == refusal(["row 3: EL can't branch from row 2, which is a mark"])
-    expect run_site(["-1.258,51.752,EL ST", "-1.257,51.752,EL CP1", "-1.256,51.752,EL END"])
-      == refusal(["row 3: a mark has to be the only word in its code"])
-  })
+  as_junction = [
+    "id,lon,lat,code",
+    "1,-1.259,51.751,CP1",
+    "2,-1.258,51.752,EL BR:1",
+    "3,-1.257,51.752,EL END",
+  ]
+  expect run_rows(as_junction) == refusal(["row 3: EL can't branch from row 2, which is a mark"])
+
+  on_cable = [
+    "id,lon,lat,code",
+    "1,-1.258,51.752,EL ST",
+    "2,-1.257,51.752,EL CP1",
+    "3,-1.256,51.752,EL END",
+  ]
+  expect run_rows(on_cable) == refusal(["row 3: a mark has to be the only word in its code"])
 }
 
 test "the row of an object or a poor fix is checked for damage like any other" with scenarios {
@@ -642,130 +589,128 @@ test "the row of an object or a poor fix is checked for damage like any other" w
     "4,1,2,{code},\",",
     "5,,,{code},\",",
   ]
-  with_tool(() => {
-    write_file("site.codes", site_spec)
-    expect run_command("site.codes", input: rows.join("\n")) == refusal([
-      "row 3: this repeats row 2",
-      "row 4: the position is 0,0, so the receiver had no fix",
-      "row 5: column 6 has no heading, so its text may be part of the code",
-      line_break_at(row: 6, column: 5),
-    ])
-  })
+  expect run_text(rows.join("\n")) == refusal([
+    "row 3: this repeats row 2",
+    "row 4: the position is 0,0, so the receiver had no fix",
+    "row 5: column 6 has no heading, so its text may be part of the code",
+    line_break_at(row: 6, column: 5),
+  ])
 }
 
 test "a poor fix can't end a cable" with scenarios {
-  with_tool(() => {
-    expect run_site(["-1.259,51.752,EL ST", "-1.258,51.752,EL", "-1.257,51.7529,EL END PF"])
-      == refusal([
-        "row 4: a poor fix can't have a start, end or branch, which need a good position",
-      ])
-  })
+  rows = [
+    "id,lon,lat,code",
+    "1,-1.259,51.752,EL ST",
+    "2,-1.258,51.752,EL",
+    "3,-1.257,51.7529,EL END PF",
+  ]
+  expect run_rows(rows)
+    == refusal(["row 4: a poor fix can't have a start, end or branch, which need a good position"])
 }
 
 test "a poor fix needs a cable that's open" with scenarios {
-  with_tool(() => {
-    expect run_site(["-1.259,51.752,EL ST", "-1.258,51.7529,MH1 PF"])
-      == refusal(["row 3: the code has a poor fix, but names no cable"])
-    expect run_site(["-1.259,51.752,EL ST", "-1.258,51.752,EL END", "-1.257,51.7529,EL PF"])
-      == refusal(["row 4: EL hasn't been started, or has already ended"])
-  })
+  no_cable = ["id,lon,lat,code", "1,-1.259,51.752,EL ST", "2,-1.258,51.7529,MH1 PF"]
+  expect run_rows(no_cable) == refusal(["row 3: the code has a poor fix, but names no cable"])
+
+  after_end = [
+    "id,lon,lat,code",
+    "1,-1.259,51.752,EL ST",
+    "2,-1.258,51.752,EL END",
+    "3,-1.257,51.7529,EL PF",
+  ]
+  expect run_rows(after_end) == refusal(["row 4: EL hasn't been started, or has already ended"])
 }
 
 test "a branch can't leave a poor fix, by its cable's name or its id" with scenarios {
-  first: List<Str> = ["-1.259,51.752,EL1 ST", "-1.258,51.7529,EL1 PF"]
-  with_tool(() => {
-    expect run_site(first + ["-1.258,51.751,SV BR:EL1 END"])
-      == refusal(["row 4: SV can't branch from row 3, which is a poor fix"])
-    expect run_site(first + ["-1.257,51.752,EL1 END", "-1.258,51.751,SV BR:2 END"])
-      == refusal(["row 5: SV can't branch from row 3, which is a poor fix"])
-  })
+  first: List<Str> = ["id,lon,lat,code", "1,-1.259,51.752,EL1 ST", "2,-1.258,51.7529,EL1 PF"]
+  expect run_rows(first + ["3,-1.258,51.751,SV BR:EL1 END"])
+    == refusal(["row 4: SV can't branch from row 3, which is a poor fix"])
+  expect run_rows(first + ["3,-1.257,51.752,EL1 END", "4,-1.258,51.751,SV BR:2 END"])
+    == refusal(["row 5: SV can't branch from row 3, which is a poor fix"])
 }
 
 test "a line runs straight past its poor fixes, without their depths" with scenarios {
   rows = [
-    "-1.259,51.752,EL1 ST D0.6",
-    "-1.259,51.753,GAS ST",
-    "-1.258,51.7529,EL1 PF D0.7",
-    "-1.258,51.753,GAS",
-    "-1.257,51.7511,PF EL1",
-    "-1.256,51.752,EL1 D0.65 END",
-    "-1.256,51.753,GAS END",
+    "id,lon,lat,code",
+    "1,-1.259,51.752,EL1 ST D0.6",
+    "2,-1.259,51.753,GAS ST",
+    "3,-1.258,51.7529,EL1 PF D0.7",
+    "4,-1.258,51.753,GAS",
+    "5,-1.257,51.7511,PF EL1",
+    "6,-1.256,51.752,EL1 D0.65 END",
+    "7,-1.256,51.753,GAS END",
   ]
   pipe = "[-1.259,51.753],[-1.258,51.753],[-1.256,51.753]"
-  with_tool(() => {
-    expect run_site(rows) == map_of([
-      line(electric("EL1"), "[-1.259,51.752],[-1.256,51.752]", "2,7", "0.6,0.65", ends: "end"),
-      line(gas("GAS"), pipe, "3,5,8", "null,null,null", ends: "end"),
-      point(2, "1", "-1.259,51.752", "EL1 ST D0.6", electric("EL1"), depth: "0.6"),
-      point(3, "2", "-1.259,51.753", "GAS ST", gas("GAS")),
-      point(4, "3", "-1.258,51.7529", "EL1 PF D0.7", electric("EL1"), depth: "0.7", poor_fix: true),
-      point(5, "4", "-1.258,51.753", "GAS", gas("GAS")),
-      point(6, "5", "-1.257,51.7511", "PF EL1", electric("EL1"), poor_fix: true),
-      point(7, "6", "-1.256,51.752", "EL1 D0.65 END", electric("EL1"), depth: "0.65"),
-      point(8, "7", "-1.256,51.753", "GAS END", gas("GAS")),
-    ])
-  })
+  expect run_rows(rows) == map_of([
+    line(electric("EL1"), "[-1.259,51.752],[-1.256,51.752]", "2,7", "0.6,0.65", ends: "end"),
+    line(gas("GAS"), pipe, "3,5,8", "null,null,null", ends: "end"),
+    point(2, "1", "-1.259,51.752", "EL1 ST D0.6", electric("EL1"), depth: "0.6"),
+    point(3, "2", "-1.259,51.753", "GAS ST", gas("GAS")),
+    point(4, "3", "-1.258,51.7529", "EL1 PF D0.7", electric("EL1"), depth: "0.7", poor_fix: true),
+    point(5, "4", "-1.258,51.753", "GAS", gas("GAS")),
+    point(6, "5", "-1.257,51.7511", "PF EL1", electric("EL1"), poor_fix: true),
+    point(7, "6", "-1.256,51.752", "EL1 D0.65 END", electric("EL1"), depth: "0.65"),
+    point(8, "7", "-1.256,51.753", "GAS END", gas("GAS")),
+  ])
 }
 
 test "a line is left open at its last good point, and needs two of them" with scenarios {
   rows = [
-    "-1.259,51.752,GAS ST",
-    "-1.258,51.752,GAS D1",
-    "-1.257,51.7529,GAS VLV3 D0.9 PF",
-    "-1.259,51.754,EL ST",
-    "-1.258,51.7549,EL PF",
+    "id,lon,lat,code",
+    "1,-1.259,51.752,GAS ST",
+    "2,-1.258,51.752,GAS D1",
+    "3,-1.257,51.7529,GAS VLV3 D0.9 PF",
+    "4,-1.259,51.754,EL ST",
+    "5,-1.258,51.7549,EL PF",
   ]
-  with_tool(() => {
-    expect run_site(rows) == map_of([
-      line(gas("GAS"), "[-1.259,51.752],[-1.258,51.752]", "2,3", "null,1", ends: "open"),
-      point(2, "1", "-1.259,51.752", "GAS ST", gas("GAS")),
-      point(3, "2", "-1.258,51.752", "GAS D1", gas("GAS"), depth: "1"),
-      point(
-        4,
-        "3",
-        "-1.257,51.7529",
-        "GAS VLV3 D0.9 PF",
-        gas("GAS"),
-        depth: "0.9",
-        object: ("VLV3", "stop valve"),
-        poor_fix: true,
-      ),
-      point(5, "4", "-1.259,51.754", "EL ST", electric("EL")),
-      point(6, "5", "-1.258,51.7549", "EL PF", electric("EL"), poor_fix: true),
-    ])
-  })
+  expect run_rows(rows) == map_of([
+    line(gas("GAS"), "[-1.259,51.752],[-1.258,51.752]", "2,3", "null,1", ends: "open"),
+    point(2, "1", "-1.259,51.752", "GAS ST", gas("GAS")),
+    point(3, "2", "-1.258,51.752", "GAS D1", gas("GAS"), depth: "1"),
+    point(
+      4,
+      "3",
+      "-1.257,51.7529",
+      "GAS VLV3 D0.9 PF",
+      gas("GAS"),
+      depth: "0.9",
+      object: ("VLV3", "stop valve"),
+      poor_fix: true,
+    ),
+    point(5, "4", "-1.259,51.754", "EL ST", electric("EL")),
+    point(6, "5", "-1.258,51.7549", "EL PF", electric("EL"), poor_fix: true),
+  ])
 }
 
 test "a poor fix may stray across longitude 180, or be on a branch" with scenarios {
   rows = [
-    "179.9997,-16.8,EL ST",
-    "-179.9999,-16.8,EL PF",
-    "179.9999,-16.8,EL",
-    "179.9999,-16.801,SV BR:EL",
-    "179.9998,-16.802,SV PF D0.4",
-    "179.9999,-16.803,SV END",
+    "id,lon,lat,code",
+    "1,179.9997,-16.8,EL ST",
+    "2,-179.9999,-16.8,EL PF",
+    "3,179.9999,-16.8,EL",
+    "4,179.9999,-16.801,SV BR:EL",
+    "5,179.9998,-16.802,SV PF D0.4",
+    "6,179.9999,-16.803,SV END",
   ]
   service = "[179.9999,-16.8],[179.9999,-16.801],[179.9999,-16.803]"
-  with_tool(() => {
-    expect run_site(rows) == map_of([
-      line(electric("EL"), "[179.9997,-16.8],[179.9999,-16.8]", "2,4", "null,null", ends: "open"),
-      line(
-        electric("SV"),
-        service,
-        "4,5,7",
-        "null,null,null",
-        ends: "end",
-        begins: "branch",
-        from: "EL",
-      ),
-      point(2, "1", "179.9997,-16.8", "EL ST", electric("EL")),
-      point(3, "2", "-179.9999,-16.8", "EL PF", electric("EL"), poor_fix: true),
-      point(4, "3", "179.9999,-16.8", "EL", electric("EL")),
-      point(5, "4", "179.9999,-16.801", "SV BR:EL", electric("SV")),
-      point(6, "5", "179.9998,-16.802", "SV PF D0.4", electric("SV"), depth: "0.4", poor_fix: true),
-      point(7, "6", "179.9999,-16.803", "SV END", electric("SV")),
-    ])
-  })
+  expect run_rows(rows) == map_of([
+    line(electric("EL"), "[179.9997,-16.8],[179.9999,-16.8]", "2,4", "null,null", ends: "open"),
+    line(
+      electric("SV"),
+      service,
+      "4,5,7",
+      "null,null,null",
+      ends: "end",
+      begins: "branch",
+      from: "EL",
+    ),
+    point(2, "1", "179.9997,-16.8", "EL ST", electric("EL")),
+    point(3, "2", "-179.9999,-16.8", "EL PF", electric("EL"), poor_fix: true),
+    point(4, "3", "179.9999,-16.8", "EL", electric("EL")),
+    point(5, "4", "179.9999,-16.801", "SV BR:EL", electric("SV")),
+    point(6, "5", "179.9998,-16.802", "SV PF D0.4", electric("SV"), depth: "0.4", poor_fix: true),
+    point(7, "6", "179.9999,-16.803", "SV END", electric("SV")),
+  ])
 }
 
 test "no-break spaces after the heading id and after an id don't hide a repeat" with scenarios {
@@ -776,9 +721,7 @@ test "no-break spaces after the heading id and after an id don't hide a repeat" 
     "3,-1.256,51.752,EL",
     "2\u{a0},-1.257,51.752,EL LS",
   ]
-  with_tool(() => {
-    expect run_street(rows) == refusal(["row 5: this repeats row 3"])
-  })
+  expect run_rows(rows) == refusal(["row 5: this repeats row 3"])
 }
 
 test "other spaces give the same map as ordinary ones, except inside a code" with scenarios {
@@ -800,25 +743,20 @@ test "other spaces give the same map as ordinary ones, except inside a code" wit
   ]
   mains = "[-1.258,51.752],[-1.257,51.752],[-1.257,51.752]"
   service = "[-1.258,51.752],[-1.258,51.753]"
-  with_tool(() => {
-    write_file("site.codes", spec_lines.join("\n") + "\n")
-    expect run_command("site.codes", input: rows.join("\r\n") + "\r\n") == map_of([
-      line(electric("EL"), mains, "2,3,4", "0.6,null,null", ends: "open"),
-      line(electric("SV"), service, "2,5", "null,null", ends: "end", begins: "branch", from: "EL"),
-      point(2, "1", "-1.258,51.752", "EL\u{a0}ST D0.6", electric("EL"), depth: "0.6"),
-      point(3, none, "-1.257,51.752", "EL", electric("EL")),
-      point(4, none, "-1.257,51.752", "EL", electric("EL")),
-      point(5, "4", "-1.258,51.753", "SV BR:1 END", electric("SV")),
-    ])
-  })
+  expect run_text(rows.join("\r\n") + "\r\n", codes: spec_lines.join("\n") + "\n") == map_of([
+    line(electric("EL"), mains, "2,3,4", "0.6,null,null", ends: "open"),
+    line(electric("SV"), service, "2,5", "null,null", ends: "end", begins: "branch", from: "EL"),
+    point(2, "1", "-1.258,51.752", "EL\u{a0}ST D0.6", electric("EL"), depth: "0.6"),
+    point(3, none, "-1.257,51.752", "EL", electric("EL")),
+    point(4, none, "-1.257,51.752", "EL", electric("EL")),
+    point(5, "4", "-1.258,51.753", "SV BR:1 END", electric("SV")),
+  ])
 }
 
 test "two fuel oils that differ by a # number aren't mapped as one" with scenarios {
+  codes = "line A fuel oil #2\nline B fuel oil #6\nstart ST\nbranch BR:\n"
   input = "id,lon,lat,code\n1,-1.258,51.752,A ST\n2,-1.257,51.752,B BR:A\n"
   stderr = "locator: code spec: line 1: a # before a digit could be part of the name or begin a "
     + "comment, so leave it out of a name, or put a space after it for a comment\n"
-  with_tool(() => {
-    write_file("site.codes", "line A fuel oil #2\nline B fuel oil #6\nstart ST\nbranch BR:\n")
-    expect run_command("site.codes", input) == CommandResult { exit_code: 2, stderr }
-  })
+  expect run_text(input, codes) == CommandResult { exit_code: 2, stderr }
 }
