@@ -3,12 +3,42 @@ import server/scenarios {
   CommandResult, check_all_or_nothing, read_file, run_command, start_command, write_file,
 }
 import ./end_to_end/expected { Cable, electric, gas, line, map_of, point, refusal }
-import ./model { Paste, Shot, Slip, Stray, Survey }
 import ./samples { line_break_at, sample_csv, sample_spec }
 
-fn with_tool(scene: fn()) {
+pub const site_spec = """
+  line EL electric
+  line SV electric
+  line GAS gas
+  line TEL telecom
+  start ST
+  end END
+  branch BR:
+  lost LS
+  depth D m
+  asset MH manhole
+  asset VLV stop valve # on a pipe
+  mark CP control point
+  poor PF
+  """
+
+pub fn with_tool(scene: fn()) {
   files = [("codes", sample_spec), ("points", "lon,lat,code\n1,2,EL ST\n")]
   scenarios.run(main, autostart: false, files: files.map(x => (x.0, x.1.bytes)), scene)
+}
+
+// Runs the command on a new machine, with the points on its standard input.
+pub fn run_text(input: Str, codes: Str = site_spec) -> CommandResult {
+  var run = CommandResult {}
+  with_tool(() => {
+    write_file("codes", codes)
+    run = run_command("codes", input)
+  })
+
+  run
+}
+
+pub fn run_rows(rows: [Str], codes: Str = site_spec) -> CommandResult {
+  run_text(rows.join("\n") + "\n", codes)
 }
 
 test "lines come first, and a lone point has none" with scenarios {
@@ -166,104 +196,6 @@ test "whatever fails, the saved map is the old one or the whole new one" with sc
   })
 }
 
-fn run_on(generated: Survey, slips: [Slip] = [], strays: [Stray] = []) -> CommandResult {
-  run_text(generated.csv(slips, strays), generated.paperwork.spec_text())
-}
-
-test "the map of a generated walk matches the model" (attempt: Survey) with scenarios {
-  valid = attempt.mended()
-  expect run_on(valid) == CommandResult { stdout: valid.expected_map() }
-}
-
-test "a spec needn't define any object" (attempt: Survey) with scenarios {
-  valid = attempt.without_objects().mended()
-  codes = valid.paperwork.spec_text(defines_objects: false)
-  expect run_text(valid.csv([]), codes) == CommandResult { stdout: valid.expected_map() }
-}
-
-test "a spec needn't define a poor fix" (attempt: Survey) with scenarios {
-  valid = attempt.without_poor_fixes().mended()
-  codes = valid.paperwork.spec_text(defines_poor: false)
-  expect run_text(valid.csv([]), codes) == CommandResult { stdout: valid.expected_map() }
-}
-
-test "poor fixes and losses along one cable match the model" (attempt: Survey) with scenarios {
-  valid = attempt.along_one_cable().mended()
-  expect run_on(valid) == CommandResult { stdout: valid.expected_map() }
-}
-
-// Returns the row that each problem is reported at.
-fn reported_rows(stderr: Str) -> List<Int> {
-  stderr.lines().filter_map(text => (try text.strip_prefix("locator: row ")).cut(':').0.to_int())
-}
-
-fn expect_modeled_answer(generated: Survey, slips: [Slip] = []) {
-  run = run_on(generated, slips)
-  complaints = generated.expected_complaints(slips)
-  refused = generated.refused_rows()
-  if not complaints.is_empty() {
-    expect run == refusal(complaints)
-  } else if refused.is_empty() {
-    expect run == CommandResult { stdout: generated.expected_map() }
-  } else {
-    expect run.exit_code == 1 and run.stdout == ""
-    expect reported_rows(run.stderr) == refused
-    expect run.stderr.lines().size == refused.size + 1
-  }
-}
-
-test "just the rows that the model refuses are reported, and give no map" (
-  attempt: Survey,
-  unchecked: List<Shot>,
-) with scenarios {
-  var generated = attempt.mended()
-  generated.walk.extend(unchecked)
-  expect_modeled_answer(generated.undamaged())
-}
-
-test "each unknown or ambiguous word is reported with its row, and gives no map" (
-  attempt: Survey,
-  last: Shot,
-  slip: Slip,
-  more: List<Slip>,
-) with scenarios {
-  generated = Survey { ..attempt, walk: attempt.walk + [last] }.mended()
-  slips = [slip] + more
-  expect run_on(generated, slips) == refusal(generated.expected_complaints(slips))
-}
-
-test "each damaged row is reported, along with bad words and before starts and branches" (
-  attempt: Survey,
-  last: Shot,
-  slips: List<Slip>,
-) with scenarios {
-  generated = Survey { ..attempt, walk: attempt.walk + [last] }
-  expect_modeled_answer(generated, slips)
-}
-
-test "a row that's pasted again is refused just when it's the same point" (
-  attempt: Survey,
-  last: Shot,
-  pastes: List<Paste>,
-  slip: Slip?,
-) with scenarios {
-  var generated = Survey { ..attempt, walk: attempt.walk + [last] }.mended()
-  for paste in pastes { generated.paste(paste) }
-  slips: List<Slip> = if slip is some(typed) { [typed] } else { [] }
-  expect_modeled_answer(generated, slips)
-}
-
-test "stray quotes give no map, even where they pair up around other rows" (
-  attempt: Survey,
-  last: Shot,
-  pair: [Stray; 2],
-  more: List<Stray>,
-) with scenarios {
-  generated = Survey { ..attempt, walk: attempt.walk + [last] }.mended()
-  run = run_on(generated, strays: more + [pair[0], pair[1]])
-  expect run.exit_code == 1 and run.stdout == ""
-}
-
 const street_codes: [u8] = embed "../examples/street.codes"
 const street_points: [u8] = embed "../examples/street.csv"
 
@@ -408,37 +340,6 @@ test "rows that differ in code or position, or have no id, aren't repeats" with 
     point(6, none, "-1.256,51.753", "GAS", gas("GAS")),
     point(7, none, "-1.256,51.753", "GAS", gas("GAS")),
   ])
-}
-
-const site_spec = """
-  line EL electric
-  line SV electric
-  line GAS gas
-  line TEL telecom
-  start ST
-  end END
-  branch BR:
-  lost LS
-  depth D m
-  asset MH manhole
-  asset VLV stop valve # on a pipe
-  mark CP control point
-  poor PF
-  """
-
-// Runs the command on a new machine, with the points on its standard input.
-fn run_text(input: Str, codes: Str = site_spec) -> CommandResult {
-  var run = CommandResult {}
-  with_tool(() => {
-    write_file("codes", codes)
-    run = run_command("codes", input)
-  })
-
-  run
-}
-
-fn run_rows(rows: [Str], codes: Str = site_spec) -> CommandResult {
-  run_text(rows.join("\n") + "\n", codes)
 }
 
 test "a row can't have two objects" with scenarios {
