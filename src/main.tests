@@ -1,8 +1,9 @@
-// These tests run the real main on a simulated machine.
+// Runs the real main on a simulated machine. The tests here are of its files, streams and exit
+// codes. Those of its maps and refusals are in end_to_end/, with a file for each subject.
 import server/scenarios {
   CommandResult, check_all_or_nothing, read_file, run_command, start_command, write_file,
 }
-import ./end_to_end/expected { electric, line, map_of, point, refusal }
+import ./end_to_end/expected { refusal }
 import ./samples { sample_csv, sample_spec }
 
 pub const site_spec = """
@@ -41,47 +42,8 @@ pub fn run_rows(rows: [Str], codes: Str = site_spec) -> CommandResult {
   run_text(rows.join("\n") + "\n", codes)
 }
 
-test "lines come first, and a lone point has none" with scenarios {
-  expected = [
-    `{"type":"FeatureCollection","features":[`,
-    `{"type":"Feature","geometry":{"type":"LineString","coordinates":[[0,50],[2,50]]},`
-      + `"properties":{"cable":"EL","utility":"electric","begins":"start","ends":"end",`
-      + `"branches_from":null,"rows":[2,4],"depths":[null,0.75],"depth_unit":"m"}},`,
-    `{"type":"Feature","geometry":{"type":"Point","coordinates":[0,50]},`
-      + `"properties":{"cable":"EL","utility":"electric","row":2,"id":"100","code":"EL ST",`
-      + `"signal_lost":false,"depth":null,"depth_unit":"m"}},`,
-    `{"type":"Feature","geometry":{"type":"Point","coordinates":[1,50]},`
-      + `"properties":{"cable":"W","utility":"water","row":3,"id":"101","code":"W ST",`
-      + `"signal_lost":false,"depth":null,"depth_unit":"m"}},`,
-    `{"type":"Feature","geometry":{"type":"Point","coordinates":[2,50]},`
-      + `"properties":{"cable":"EL","utility":"electric","row":4,"id":"102","code":"EL END D0.75",`
-      + `"signal_lost":false,"depth":0.75,"depth_unit":"m"}}`,
-    "]}\n",
-  ]
-  expect run_text(sample_csv(["EL ST", "W ST", "EL END D0.75"]), sample_spec)
-    == CommandResult { stdout: expected.join("\n") }
-}
-
-test "a survey with no points gives an empty collection" with scenarios {
-  expect run_text(sample_csv([]), sample_spec)
-    == CommandResult { stdout: `{"type":"FeatureCollection","features":[` + "\n]}\n" }
-}
-
-test "a survey with problems gives no map" with scenarios {
-  stderr = """
-    locator: row 3: unknown code "LE"
-    locator: row 4: unknown code "FIN"
-    locator: 2 problems, so no map was written
-
-    """
-  expect run_text(sample_csv(["EL ST", "LE", "EL FIN"]), sample_spec)
-    == CommandResult { exit_code: 1, stderr }
-}
-
-test "an unreadable start isn't also reported at the rows that follow it" with scenarios {
-  stderr = "locator: row 2: unknown code \"TS\"\nlocator: 1 problem, so no map was written\n"
-  expect run_text(sample_csv(["EL TS", "EL", "SV BR:EL"]), sample_spec)
-    == CommandResult { exit_code: 1, stderr }
+fn overwrite_refusal() -> CommandResult {
+  CommandResult { exit_code: 2, stderr: "locator: --out would overwrite an input\n" }
 }
 
 test "text that isn't UTF-8 is reported with its line" with scenarios {
@@ -118,10 +80,6 @@ test "--out saves what would be printed, and a bad survey leaves it alone" with 
     expect run_command("codes -o map", input: sample_csv(["EL"])).exit_code == 1
     expect read_file("map") == printed
   })
-}
-
-fn overwrite_refusal() -> CommandResult {
-  CommandResult { exit_code: 2, stderr: "locator: --out would overwrite an input\n" }
 }
 
 test "--out can't be an input" with scenarios {
@@ -178,63 +136,4 @@ test "whatever fails, the saved map is the old one or the whole new one" with sc
     write_file("map", "the old map")
     check_all_or_nothing("codes points -o map")
   })
-}
-
-const street_codes: [u8] = embed "../examples/street.codes"
-const street_points: [u8] = embed "../examples/street.csv"
-
-test "the README's example has branches, a gap, missing depths, objects and a poor fix"
-    with scenarios {
-  with_tool(() => {
-    write_file("street.codes", street_codes)
-    write_file("street.csv", street_points)
-    map = run_command("street.codes street.csv").stdout
-    expect map.count("LineString") == 5
-    expect map.contains(`"rows":[2,4,6,10],"depths":[0.6,null,0.65,null]`)
-    expect map.contains(`"ends":"signal_lost","branches_from":null,"rows":[3,5]`)
-    expect map.contains(`"branches_from":"EL1","rows":[4,7],"depths":[null,0.45]`)
-    expect map.contains(`"begins":"after_gap","ends":"end","branches_from":null,"rows":[8,9]`)
-    expect map.contains(`"branches_from":"MH12","rows":[11,12,14],"depths":[null,0.6,null]`)
-    expect map.contains(`"depth":1.1,"depth_unit":"m","object":"VLV3","object_type":"stop valve"`)
-    expect map.contains(`"depth":1.8,"depth_unit":"m","object":"MH12","object_type":"manhole"`)
-    expect map.contains(`"object":"CP1","object_type":"control point"`)
-    expect map.contains(`"depth":0.55,"depth_unit":"m","poor_fix":true`)
-  })
-}
-
-test "other spaces give the same map as ordinary ones, except inside a code" with scenarios {
-  spec_lines = [
-    "#1 crew's codes",
-    "line EL electric # 11 kV",
-    "line SV\u{a0}electric\u{a0} #service",
-    "start ST #1",
-    "end END",
-    "branch BR:",
-    "depth D m",
-  ]
-  rows = [
-    "id,\u{a0}lon,lat,code\u{a0},note",
-    "1\u{a0},-1.258\u{a0},51.752,EL\u{a0}ST D0.6,\"by wall, 4\"\" duct\"",
-    "\u{a0},-1.257,51.752,EL\u{a0},",
-    "\u{a0},-1.257,51.752,EL,",
-    "4,-1.258,\u{202f}51.753,SV BR:1 END\u{3000},\"\"\"\"",
-  ]
-  mains = "[-1.258,51.752],[-1.257,51.752],[-1.257,51.752]"
-  service = "[-1.258,51.752],[-1.258,51.753]"
-  expect run_text(rows.join("\r\n") + "\r\n", codes: spec_lines.join("\n") + "\n") == map_of([
-    line(electric("EL"), mains, "2,3,4", "0.6,null,null", ends: "open"),
-    line(electric("SV"), service, "2,5", "null,null", ends: "end", begins: "branch", from: "EL"),
-    point(2, "1", "-1.258,51.752", "EL\u{a0}ST D0.6", electric("EL"), depth: "0.6"),
-    point(3, none, "-1.257,51.752", "EL", electric("EL")),
-    point(4, none, "-1.257,51.752", "EL", electric("EL")),
-    point(5, "4", "-1.258,51.753", "SV BR:1 END", electric("SV")),
-  ])
-}
-
-test "two fuel oils that differ by a # number aren't mapped as one" with scenarios {
-  codes = "line A fuel oil #2\nline B fuel oil #6\nstart ST\nbranch BR:\n"
-  input = "id,lon,lat,code\n1,-1.258,51.752,A ST\n2,-1.257,51.752,B BR:A\n"
-  stderr = "locator: code spec: line 1: a # before a digit could be part of the name or begin a "
-    + "comment, so leave it out of a name, or put a space after it for a comment\n"
-  expect run_text(input, codes) == CommandResult { exit_code: 2, stderr }
 }

@@ -1,0 +1,82 @@
+// Whole maps of ordinary surveys.
+import server/scenarios { CommandResult, run_command, write_file }
+import ../main { run_text, with_tool }
+import ../samples { sample_csv, sample_spec }
+import ./expected { electric, line, map_of, point }
+
+const street_codes: [u8] = embed "../../examples/street.codes"
+const street_points: [u8] = embed "../../examples/street.csv"
+
+test "lines come first, and a lone point has none" with scenarios {
+  expected = [
+    `{"type":"FeatureCollection","features":[`,
+    `{"type":"Feature","geometry":{"type":"LineString","coordinates":[[0,50],[2,50]]},`
+      + `"properties":{"cable":"EL","utility":"electric","begins":"start","ends":"end",`
+      + `"branches_from":null,"rows":[2,4],"depths":[null,0.75],"depth_unit":"m"}},`,
+    `{"type":"Feature","geometry":{"type":"Point","coordinates":[0,50]},`
+      + `"properties":{"cable":"EL","utility":"electric","row":2,"id":"100","code":"EL ST",`
+      + `"signal_lost":false,"depth":null,"depth_unit":"m"}},`,
+    `{"type":"Feature","geometry":{"type":"Point","coordinates":[1,50]},`
+      + `"properties":{"cable":"W","utility":"water","row":3,"id":"101","code":"W ST",`
+      + `"signal_lost":false,"depth":null,"depth_unit":"m"}},`,
+    `{"type":"Feature","geometry":{"type":"Point","coordinates":[2,50]},`
+      + `"properties":{"cable":"EL","utility":"electric","row":4,"id":"102","code":"EL END D0.75",`
+      + `"signal_lost":false,"depth":0.75,"depth_unit":"m"}}`,
+    "]}\n",
+  ]
+  expect run_text(sample_csv(["EL ST", "W ST", "EL END D0.75"]), sample_spec)
+    == CommandResult { stdout: expected.join("\n") }
+}
+
+test "a survey with no points gives an empty collection" with scenarios {
+  expect run_text(sample_csv([]), sample_spec)
+    == CommandResult { stdout: `{"type":"FeatureCollection","features":[` + "\n]}\n" }
+}
+
+test "the README's example has branches, a gap, missing depths, objects and a poor fix"
+    with scenarios {
+  with_tool(() => {
+    write_file("street.codes", street_codes)
+    write_file("street.csv", street_points)
+    map = run_command("street.codes street.csv").stdout
+    expect map.count("LineString") == 5
+    expect map.contains(`"rows":[2,4,6,10],"depths":[0.6,null,0.65,null]`)
+    expect map.contains(`"ends":"signal_lost","branches_from":null,"rows":[3,5]`)
+    expect map.contains(`"branches_from":"EL1","rows":[4,7],"depths":[null,0.45]`)
+    expect map.contains(`"begins":"after_gap","ends":"end","branches_from":null,"rows":[8,9]`)
+    expect map.contains(`"branches_from":"MH12","rows":[11,12,14],"depths":[null,0.6,null]`)
+    expect map.contains(`"depth":1.1,"depth_unit":"m","object":"VLV3","object_type":"stop valve"`)
+    expect map.contains(`"depth":1.8,"depth_unit":"m","object":"MH12","object_type":"manhole"`)
+    expect map.contains(`"object":"CP1","object_type":"control point"`)
+    expect map.contains(`"depth":0.55,"depth_unit":"m","poor_fix":true`)
+  })
+}
+
+test "other spaces give the same map as ordinary ones, except inside a code" with scenarios {
+  spec_lines = [
+    "#1 crew's codes",
+    "line EL electric # 11 kV",
+    "line SV\u{a0}electric\u{a0} #service",
+    "start ST #1",
+    "end END",
+    "branch BR:",
+    "depth D m",
+  ]
+  rows = [
+    "id,\u{a0}lon,lat,code\u{a0},note",
+    "1\u{a0},-1.258\u{a0},51.752,EL\u{a0}ST D0.6,\"by wall, 4\"\" duct\"",
+    "\u{a0},-1.257,51.752,EL\u{a0},",
+    "\u{a0},-1.257,51.752,EL,",
+    "4,-1.258,\u{202f}51.753,SV BR:1 END\u{3000},\"\"\"\"",
+  ]
+  mains = "[-1.258,51.752],[-1.257,51.752],[-1.257,51.752]"
+  service = "[-1.258,51.752],[-1.258,51.753]"
+  expect run_text(rows.join("\r\n") + "\r\n", codes: spec_lines.join("\n") + "\n") == map_of([
+    line(electric("EL"), mains, "2,3,4", "0.6,null,null", ends: "open"),
+    line(electric("SV"), service, "2,5", "null,null", ends: "end", begins: "branch", from: "EL"),
+    point(2, "1", "-1.258,51.752", "EL\u{a0}ST D0.6", electric("EL"), depth: "0.6"),
+    point(3, none, "-1.257,51.752", "EL", electric("EL")),
+    point(4, none, "-1.257,51.752", "EL", electric("EL")),
+    point(5, "4", "-1.258,51.753", "SV BR:1 END", electric("SV")),
+  ])
+}
