@@ -121,6 +121,19 @@ test "a repeat may be written differently, and have another note" with scenarios
   expect run_rows(rows) == refusal(["row 5: this repeats row 3"])
 }
 
+test "a row that's refused for a blank heading can still be repeated" with scenarios {
+  rows = [
+    "id,lon,lat,code,",
+    "1,-1.259,51.752,EL ST,",
+    "2,-1.258,51.752,EL,LS",
+    "2,-1.258,51.752,EL,",
+  ]
+  expect run_rows(rows) == refusal([
+    "row 3: column 5 has no heading, so its text may be part of the code",
+    "row 4: this repeats row 3",
+  ])
+}
+
 test "no-break spaces after the heading id and after an id don't hide a repeat" with scenarios {
   rows = [
     "id\u{a0},lon,lat,code",

@@ -27,6 +27,7 @@ pub fn line(
   ends: Str,
   begins: Str = "start",
   from: Str? = none,  // What a branch leaves.
+  unit: Str? = "m",
 ) -> Text {
   feature("LineString", positions, cable, [
     ("begins", quoted(begins)),
@@ -34,7 +35,7 @@ pub fn line(
     ("branches_from", quoted(from)),
     ("rows", "[{rows}]"),
     ("depths", "[{depths}]"),
-    ("depth_unit", quoted("m")),
+    ("depth_unit", quoted(unit)),
   ])
 }
 
@@ -49,6 +50,7 @@ pub fn point(
   signal_lost: Bool = false,
   object: (Str, Str)? = none,
   poor_fix: Bool = false,
+  unit: Str? = "m",
 ) -> Text {
   var properties: List<Member> = [
     ("row", "{row}"),
@@ -56,7 +58,7 @@ pub fn point(
     ("code", quoted(code)),
     ("signal_lost", "{signal_lost}"),
     ("depth", depth),
-    ("depth_unit", quoted("m")),
+    ("depth_unit", quoted(unit)),
   ]
   if object is some((name, object_type)) {
     properties.push(("object", quoted(name)))

@@ -1,8 +1,8 @@
 // Whole maps of ordinary surveys.
 import server/scenarios { CommandResult, run_command, write_file }
-import ../main { run_text, with_tool }
+import ../main { run_rows, run_text, with_tool }
 import ../samples { sample_csv, sample_spec }
-import ./expected { electric, line, map_of, point }
+import ./expected { Cable, electric, line, map_of, point }
 
 const street_codes: [u8] = embed "../../examples/street.codes"
 const street_points: [u8] = embed "../../examples/street.csv"
@@ -31,6 +31,30 @@ test "lines come first, and a lone point has none" with scenarios {
 test "a survey with no points gives an empty collection" with scenarios {
   expect run_text(sample_csv([]), sample_spec)
     == CommandResult { stdout: `{"type":"FeatureCollection","features":[` + "\n]}\n" }
+}
+
+test "a name is free after an end with a loss, and W01 is another cable than W1" with scenarios {
+  codes = "line W storm water\nstart ST\nstart B\nend END\nlost LS\n"
+  rows = [
+    "CODE,Latitude,Longitude",
+    "W1 ST,51.752,-1.259",
+    ",,",
+    "W1 END LS,51.752,-1.258",
+    "W1 B,51.753,-1.257",
+    "W01 ST,51.754,-1.257",
+    "W1,51.753,-1.256",
+  ]
+  w1 = Cable { name: "W1", utility: "storm water" }
+  w01 = Cable { name: "W01", utility: "storm water" }
+  expect run_rows(rows, codes) == map_of([
+    line(w1, "[-1.259,51.752],[-1.258,51.752]", "2,4", "null,null", "signal_lost", unit: none),
+    line(w1, "[-1.257,51.753],[-1.256,51.753]", "5,7", "null,null", "open", unit: none),
+    point(2, none, "-1.259,51.752", "W1 ST", w1, unit: none),
+    point(4, none, "-1.258,51.752", "W1 END LS", w1, signal_lost: true, unit: none),
+    point(5, none, "-1.257,51.753", "W1 B", w1, unit: none),
+    point(6, none, "-1.257,51.754", "W01 ST", w01, unit: none),
+    point(7, none, "-1.256,51.753", "W1", w1, unit: none),
+  ])
 }
 
 test "the README's example has branches, a gap, missing depths, objects and a poor fix"

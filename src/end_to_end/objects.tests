@@ -139,3 +139,18 @@ test "a mark is never on a line" with scenarios {
   ]
   expect run_rows(on_cable) == refusal(["row 3: a mark has to be the only word in its code"])
 }
+
+test "a branch from a mark is reported as that, even if its cable is open" with scenarios {
+  rows = [
+    "id,lon,lat,code",
+    "1,-1.259,51.751,CP1",
+    "2,-1.259,51.752,EL ST",
+    "3,-1.258,51.752,EL BR:CP1",
+  ]
+  expect run_rows(rows) == refusal(["row 4: EL can't branch from row 2, which is a mark"])
+}
+
+test "a mark with a poor fix is reported for its mark" with scenarios {
+  expect run_rows(["id,lon,lat,code", "1,-1.259,51.751,CP1 PF"])
+    == refusal(["row 2: a mark has to be the only word in its code"])
+}

@@ -1,6 +1,6 @@
 // Shots that keep their Points, but are left out of their lines.
 import server/scenarios
-import ../main { run_rows }
+import ../main { run_rows, site_spec }
 import ./expected { electric, gas, line, map_of, point, refusal }
 
 test "a line runs straight past its poor fixes, without their depths" with scenarios {
@@ -87,6 +87,43 @@ test "a poor fix may stray across longitude 180, or be on a branch" with scenari
   ])
 }
 
+test "a loss at a poor fix leaves a gap, and a branch may leave the point before" with scenarios {
+  rows = [
+    "id,lon,lat,code",
+    "1,-1.259,51.752,EL ST D2",
+    "2,-1.258,51.752,EL",
+    "3,-1.257,51.7529,EL PF LS D2.5",
+    "4,-1.256,51.752,EL D0",
+    "5,-1.255,51.752,EL END",
+    "6,-1.258,51.751,SV BR:2 END",
+  ]
+  (el, sv) = (electric("EL"), electric("SV"))
+  before_gap = "[-1.259,51.752],[-1.258,51.752]"
+  after_gap = "[-1.256,51.752],[-1.255,51.752]"
+  service = "[-1.258,51.752],[-1.258,51.751]"
+  expect run_rows(rows, codes: site_spec.replace("depth D m", "depth D ft")) == map_of([
+    line(el, before_gap, "2,3", "2,null", ends: "signal_lost", unit: "ft"),
+    line(el, after_gap, "5,6", "0,null", ends: "end", begins: "after_gap", unit: "ft"),
+    line(sv, service, "3,7", "null,null", ends: "end", begins: "branch", from: "EL", unit: "ft"),
+    point(2, "1", "-1.259,51.752", "EL ST D2", el, depth: "2", unit: "ft"),
+    point(3, "2", "-1.258,51.752", "EL", el, unit: "ft"),
+    point(
+      4,
+      "3",
+      "-1.257,51.7529",
+      "EL PF LS D2.5",
+      el,
+      depth: "2.5",
+      signal_lost: true,
+      poor_fix: true,
+      unit: "ft",
+    ),
+    point(5, "4", "-1.256,51.752", "EL D0", el, depth: "0", unit: "ft"),
+    point(6, "5", "-1.255,51.752", "EL END", el, unit: "ft"),
+    point(7, "6", "-1.258,51.751", "SV BR:2 END", sv, unit: "ft"),
+  ])
+}
+
 test "a poor fix can't end a cable" with scenarios {
   rows = [
     "id,lon,lat,code",
@@ -117,4 +154,15 @@ test "a branch can't leave a poor fix, by its cable's name or its id" with scena
     == refusal(["row 4: SV can't branch from row 3, which is a poor fix"])
   expect run_rows(first + ["3,-1.257,51.752,EL1 END", "4,-1.258,51.751,SV BR:2 END"])
     == refusal(["row 5: SV can't branch from row 3, which is a poor fix"])
+}
+
+test "an id that a good point shares with a poor fix is an ambiguous target" with scenarios {
+  rows = [
+    "id,lon,lat,code",
+    "1,-1.259,51.752,EL ST",
+    "1,-1.258,51.7529,EL PF",
+    "2,-1.258,51.751,SV BR:1",
+  ]
+  expect run_rows(rows)
+    == refusal([`row 4: ambiguous branch: "1" names more than one earlier point`])
 }
