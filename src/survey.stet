@@ -31,6 +31,10 @@ data Columns {
   padding: List<Size>,
 }
 
+// A row below the header, as it reads by itself. It has a point if its position and code can be
+// read, even if it has other faults, so that a repeat of a damaged row is reported too.
+data Entry { point: Point?, faults: List<Text> }
+
 // What a repeated row has in common with its original. A key can't hold a float, so the position
 // is kept as bits.
 data Identity { id: Text, longitude: u64, latitude: u64, typed_code: Text }
@@ -129,7 +133,7 @@ fn read_entries(
     proof blank_rows_change_nothing(codes, layout, before, above, points, problems, first_rows)
     proof repeat_is_found(codes, layout, reader.seen.rows, first_rows)
     cells = reader.records.row
-    point = read_point(codes, columns, cells, reader.row_number, edit first_rows) catch rejected {
+    point = accept_row(codes, columns, cells, reader.row_number, edit first_rows) catch rejected {
       proof bad_row_is_listed(codes, layout, reader.seen.rows, problems, rejected.problems)
       problems.extend(rejected.problems)
       continue
@@ -153,7 +157,8 @@ fn find_columns(header: [Text], row: Int) -> Columns {
     rejected.problems.size > 0 and every columns: Columns { not columns.describes(header) }
   }
 
-  require_one_line(header, row)
+  if line_break_fault(header) is some(fault) { fail rejection(row, fault) }
+
   id = find_column(header, row, :id)
   longitude = require_column(header, row, :longitude)
   latitude = require_column(header, row, :latitude)
@@ -193,19 +198,18 @@ fn find_column(header: [Text], row: Int, heading: Heading) -> Size? {
 
 // Stray quotes in two rows, such as ditto marks, make one cell of all that lies between them. That
 // can't be told from a note of several lines, so both are refused.
-fn require_one_line(cells: [Text], row: Int) {
-  if cells.find_where(cell => cell.has('\n') or cell.has('\r')) is some(at) {
-    message = "column {at + 1} has a line break, so a stray quote may be hiding other rows"
-    fail rejection(row, message)
-  }
+fn line_break_fault(cells: [Text]) -> Text? {
+  at = try cells.find_where(cell => cell.has('\n') or cell.has('\r'))
+  "column {at + 1} has a line break, so a stray quote may be hiding other rows"
 }
 
 fn rejection(row: Int, message: Str) -> Rejected {
   Rejected { problems: [problem.at_row(row, message)] }
 }
 
-// A point goes into `first_rows` even if its row is damaged, so that its repeats are reported too.
-fn read_point(
+// Returns the row's point, or fails with the row's own faults and then with any row that it
+// repeats. Either way its point is recorded in `first_rows`, for the rows below.
+fn accept_row(
   codes: CodeSpec,
   columns: Columns,
   cells: [Text],
@@ -229,55 +233,56 @@ fn read_point(
     rejected.problems.size > 0 and every each in rejected.problems { each.place == :row(row) }
   }
 
-  require_one_line(cells, row)
-  if cells.size != columns.count {
-    fail rejection(row, "expected {columns.count} cells, but found {cells.size}")
+  var entry = read_entry(codes, columns, cells, row)
+  if entry.point is some(point) and record_first_row(edit first_rows, point) is some(first) {
+    entry.faults.push("this repeats row {first}")
   }
 
-  var problems = List<Problem>()
-  if columns.padding.first_where(at => not cells[at].is_blank()) is some(at) {
-    message = "column {at + 1} has no heading, so its text may be part of the code"
-    problems.push(problem.at_row(row, message))
-  }
-
-  longitude = read_degrees(cells[columns.longitude], 180.0)
-  if longitude is none {
-    problems.push(problem.at_row(row, "the longitude isn't a number from -180 to 180"))
-  }
-
-  latitude = read_degrees(cells[columns.latitude], 90.0)
-  if latitude is none {
-    problems.push(problem.at_row(row, "the latitude isn't a number from -90 to 90"))
-  }
-
-  if longitude == 0.0 and latitude == 0.0 {
-    problems.push(problem.at_row(row, "the position is 0,0, so the receiver had no fix"))
-  }
-
-  typed_code = unicode.trim(cells[columns.code])
-  code = field_code.read(codes, unicode.words(typed_code)) catch BadCode(bad) {
-    for each in bad.problems { problems.push(problem.at_row(row, each.message())) }
-    fail Rejected { problems }
-  }
-
-  (some(x), some(y)) = (longitude, latitude) else fail Rejected { problems }
-  id = read_id(columns, cells)
-  if id is some(named) {
-    identity = Identity { id: named, longitude: bits_of(x), latitude: bits_of(y), typed_code }
-    if first_rows.get(identity) is some(first) {
-      problems.push(problem.at_row(row, "this repeats row {first}"))
-    } else {
-      first_rows.put(identity, row)
-    }
-  }
-
-  if not problems.is_empty() { fail Rejected { problems } }
-  Point { row, id, position: Position { longitude: x, latitude: y }, typed_code, code }
+  if entry.faults.is_empty() and entry.point is some(point) { return point }
+  fail Rejected { problems: entry.faults.map(fault => problem.at_row(row, fault)) }
 }
 
-// Zero and minus zero are the only two floats that are equal and have different bits.
-fn bits_of(degrees: F64) -> u64 {
-  if degrees == 0.0 { 0 } else { degrees.bits() }
+// A row of the wrong shape has that fault alone, since its cells may be under the wrong headings.
+// Any other row has all of its faults, in the order that they're found here.
+fn read_entry(codes: CodeSpec, columns: Columns, cells: [Text], row: Int) -> Entry {
+  if shape_fault(columns, cells) is some(fault) { return Entry { point: none, faults: [fault] } }
+
+  var faults = List<Text>()
+  if padding_fault(columns, cells) is some(fault) { faults.push(fault) }
+
+  typed_code = unicode.trim(cells[columns.code])
+  position = read_position(cells[columns.longitude], cells[columns.latitude], edit faults)
+  code = read_code(codes, typed_code, edit faults)
+  (some(place), some(reading)) = (position, code) else return Entry { point: none, faults }
+  point = Point { row, id: read_id(columns, cells), position: place, typed_code, code: reading }
+  Entry { point, faults }
+}
+
+fn shape_fault(columns: Columns, cells: [Text]) -> Text? {
+  if line_break_fault(cells) is some(fault) { return fault }
+  if cells.size != columns.count {
+    return "expected {columns.count} cells, but found {cells.size}"
+  }
+
+  none
+}
+
+fn padding_fault(columns: Columns, cells: [Text]) -> Text? {
+  at = try columns.padding.first_where(column => not cells[column].is_blank())
+  "column {at + 1} has no heading, so its text may be part of the code"
+}
+
+// 0,0 is a fault, but it's still a position.
+fn read_position(longitude_cell: Str, latitude_cell: Str, edit faults: List<Text>) -> Position? {
+  longitude = read_degrees(longitude_cell, 180.0)
+  latitude = read_degrees(latitude_cell, 90.0)
+  if longitude is none { faults.push("the longitude isn't a number from -180 to 180") }
+  if latitude is none { faults.push("the latitude isn't a number from -90 to 90") }
+  if longitude == 0.0 and latitude == 0.0 {
+    faults.push("the position is 0,0, so the receiver had no fix")
+  }
+
+  Position { longitude: try longitude, latitude: try latitude }
 }
 
 fn read_degrees(cell: Str, limit: F64) -> F64? {
@@ -285,7 +290,35 @@ fn read_degrees(cell: Str, limit: F64) -> F64? {
   if -limit <= degrees <= limit { degrees } else { none }
 }
 
+fn read_code(codes: CodeSpec, typed_code: Str, edit faults: List<Text>) -> FieldCode? {
+  field_code.read(codes, unicode.words(typed_code)) catch BadCode(bad) {
+    for each in bad.problems { faults.push(each.message()) }
+    none
+  }
+}
+
 fn read_id(columns: Columns, cells: [Text]) -> Text? {
   cell = cells[try columns.id]
   if cell.is_blank() { none } else { unicode.trim(cell) }
+}
+
+// Records the point's row as the first with its identity, or returns the row that already is. A
+// point with no id has no identity, and never repeats.
+fn record_first_row(edit first_rows: Map<Identity, Int>, point: Point) -> Int? {
+  identity = Identity {
+    id: try point.id,
+    longitude: bits_of(point.position.longitude),
+    latitude: bits_of(point.position.latitude),
+    typed_code: point.typed_code,
+  }
+
+  if first_rows.get(identity) is some(first) { return first }
+
+  first_rows.put(identity, point.row)
+  none
+}
+
+// Zero and minus zero are the only two floats that are equal and have different bits.
+fn bits_of(degrees: F64) -> u64 {
+  if degrees == 0.0 { 0 } else { degrees.bits() }
 }
