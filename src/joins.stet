@@ -195,12 +195,15 @@ fn Conflict.message(self, cable: Str) -> Text {
   }
 }
 
-// The points that have been walked so far, by the names that a later code can call them.
+// What a later point needs to know of those that have been walked so far.
 type Walked {
+  // The points, by the names that a later code can call them.
   latest_of_cable: Map<Text, Size> = Map(),
   latest_with_object: Map<Text, Size> = Map(),
   latest_with_id: Map<Text, Size> = Map(),
   repeated_ids: Set<Text> = Set(),
+  // For a poor fix, the good point before it that its line will go on from, so that a long run of
+  // poor fixes isn't searched again. There's none if the signal was lost at that point or since.
   loose_end_at_poor_fix: Map<Size, Size> = Map(),
 }
 
@@ -254,6 +257,12 @@ fn Walked.add(edit self, points: [Point], at: Size) {
     if @latest_with_id.has(id) { @repeated_ids.add(id) }
     @latest_with_id[id] = at
   }
+}
+
+// Returns the cable's latest point, unless it has none or has ended there.
+fn Walked.open_tip(self, points: [Point], cable: Str) -> Size? {
+  last = try @latest_of_cable.get(cable)
+  if points[last].code.is_end { none } else { last }
 }
 
 // Returns the good point that a cable's line would go on from, if `last` is its latest point.
@@ -311,50 +320,96 @@ pub fn find(points: [Point]) -> List<Join> {
   joins
 }
 
-// A cable never starts by itself, so that a mistyped number, such as EL11 for EL1, is reported and
-// doesn't become a new cable.
 fn join_for(points: [Point], at: Size, cable: Cable, walked: Walked) -> Join {
   proved require at < points.size and points[at].code.cable == cable and walked.covers(points, at)
   claim succeeds == is_allowed(points, at)
+
+  // A refused point is still walked, so that its mistake is reported only once. If that's a poor
+  // fix on a cable that wasn't started, the cable then has neither a loose end nor a loss, and its
+  // next good point is wrongly `after_gap`. That does no harm, since such a survey gets no map.
   claim if succeeds and (every earlier in 0..at { is_allowed(points, earlier) }) {
     is_right_join(points, at, result)
   }
 
-  code = points[at].code
-  if walked.latest_of_cable.get(cable.name) is some(last) and not points[last].code.is_end {
-    if code.branch_target is some(target) {
-      // Ending the cable wouldn't mend a branch from a mark or a poor fix, so those are reported
-      // first.
-      named = walked.resolve(target) catch _ { fail Conflict.not_ended(points[last].row) }
-      check_junction(points[named])
-      fail Conflict.not_ended(points[last].row)
-    }
-
-    if code.is_start {
-      if not points[last].code.loses_signal { fail Conflict.not_ended(points[last].row) }
-      return :opens(:start)
-    }
-
-    loose_end = walked.loose_end(points, last)
-    if code.is_poor_fix {
-      return if code.loses_signal and loose_end is some(from) { :cuts(from) } else { :skipped }
-    }
-
-    proof open_cable_has_loose_end_or_loss(points, cable.name, last, at)
-    from = loose_end else return :opens(:after_gap)
-    check_span(points[from], points[at])
-    return :follows(from)
+  tip = walked.open_tip(points, cable.name) else return join_new_cable(points, at, cable, walked)
+  if points[at].code.is_poor_fix {
+    return join_poor_fix(points[at], walked.loose_end(points, tip))
   }
 
+  proof open_cable_has_loose_end_or_loss(points, cable.name, tip, at)
+  join_open_cable(points, at, tip, walked)
+}
+
+// A cable never starts by itself, so that a mistyped number, such as EL11 for EL1, is reported and
+// doesn't become a new cable.
+fn join_new_cable(points: [Point], at: Size, cable: Cable, walked: Walked) -> Join {
+  code = points[at].code
   if code.branch_target is some(target) {
     junction = walked.resolve(target)
-    check_branch(points[junction], cable)
+    if conflict_for_any_branch(points[junction]) is some(conflict) { fail conflict }
+    if conflict_with_parent(points[junction], cable) is some(conflict) { fail conflict }
     check_span(points[junction], points[at])
     return :opens(:branch(junction))
   }
 
   if not code.is_start { fail Conflict.not_started }
   :opens(:start)
+}
+
+fn join_poor_fix(point: Point, loose_end: Size?) -> Join {
+  if point.code.loses_signal and loose_end is some(from) { :cuts(from) } else { :skipped }
+}
+
+// Joins a good point to its cable, whose latest point is `tip`.
+fn join_open_cable(points: [Point], at: Size, tip: Size, walked: Walked) -> Join {
+  code = points[at].code
+  if code.branch_target is some(target) {
+    fail conflict_for_open_branch(points, tip, target, walked)
+  }
+
+  if code.is_start {
+    if not points[tip].code.loses_signal { fail Conflict.not_ended(points[tip].row) }
+    return :opens(:start)
+  }
+
+  from = walked.loose_end(points, tip) else return :opens(:after_gap)
+  check_span(points[from], points[at])
+  :follows(from)
+}
+
+// An open cable can never branch, so this only chooses the message. Ending the cable wouldn't mend
+// a branch from a mark or a poor fix, so those come first.
+fn conflict_for_open_branch(points: [Point], tip: Size, target: Str, walked: Walked) -> Conflict {
+  not_ended = Conflict.not_ended(points[tip].row)
+  junction = walked.resolve(target) catch _ { return not_ended }
+  conflict_for_any_branch(points[junction]) else not_ended
+}
+
+// Returns why no cable at all may branch from this point.
+fn conflict_for_any_branch(junction: Point) -> Conflict? {
+  if junction.code.is_mark() { return :branch_from_mark(junction.row) }
+  if junction.code.is_poor_fix { return :branch_from_poor_fix(junction.row) }
+  none
+}
+
+// Returns why this branch can't leave the cable that its junction is on.
+fn conflict_with_parent(junction: Point, branch: Cable) -> Conflict? {
+  parent = try junction.code.cable  // Any cable may leave an asset that has none.
+  if parent.name == branch.name { return :branch_from_itself }
+  if parent.utility != branch.utility {
+    return :branch_from_other_utility(junction.row, parent.utility)
+  }
+
+  // The code doesn't say which way the signal was lost, so the branch might cross the gap.
+  if junction.code.loses_signal { return :branch_from_loss(junction.row) }
+  none
+}
+
+// GeoJSON would draw such a segment the long way round the globe.
+fn check_span(from: Point, to: Point) {
+  if (from.position.longitude - to.position.longitude).abs() > 180.0 {
+    fail Conflict.crosses_antimeridian(from.row)
+  }
 }
 
 // Going back over an open cable's poor fixes leads to a loss or a good point, since no cable begins
@@ -381,30 +436,5 @@ proof fn open_cable_has_loose_end_or_loss(points: [Point], cable: Str, last: Int
       and points[..last].find_last_where(point => point.is_on(cable)) is some(previous)
       and not points[previous].code.is_end {
     open_cable_has_loose_end_or_loss(points, cable, previous, at)
-  }
-}
-
-// No cable at all may leave these.
-fn check_junction(junction: Point) {
-  if junction.code.is_mark() { fail Conflict.branch_from_mark(junction.row) }
-  if junction.code.is_poor_fix { fail Conflict.branch_from_poor_fix(junction.row) }
-}
-
-fn check_branch(junction: Point, branch: Cable) {
-  check_junction(junction)
-  parent = junction.code.cable else return  // Any cable may leave an asset that has none.
-  if parent.name == branch.name { fail Conflict.branch_from_itself }
-  if parent.utility != branch.utility {
-    fail Conflict.branch_from_other_utility(junction.row, parent.utility)
-  }
-
-  // The code doesn't say which way the signal was lost, so the branch might cross the gap.
-  if junction.code.loses_signal { fail Conflict.branch_from_loss(junction.row) }
-}
-
-// GeoJSON would draw such a segment the long way round the globe.
-fn check_span(from: Point, to: Point) {
-  if (from.position.longitude - to.position.longitude).abs() > 180.0 {
-    fail Conflict.crosses_antimeridian(from.row)
   }
 }
