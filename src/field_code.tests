@@ -114,3 +114,18 @@ test "a poor fix needs a cable" {
 test "a word that fits a cable and a poor fix is ambiguous" {
   expect messages("W EL9") == [`ambiguous code "EL9": it could be a cable (electric) or a poor fix`]
 }
+
+test "words that break several rules are reported for the first" {
+  (code, message) = each(
+    ("MH1 CP1 EL W PF BR:1 BR:2 D1 D2", "ambiguous code: it has more than one object"),
+    ("CP1 EL W PF BR:1 BR:2 D1 D2", "a mark has to be the only word in its code"),
+    ("EL W PF BR:1 BR:2 D1 D2", "ambiguous code: it has more than one cable"),
+    ("MH1 PF BR:1 BR:2 D1 D2", "the code has a poor fix, but names no cable"),
+    ("EL PF ST D1 D2", "a poor fix can't have a start, end or branch, which need a good position"),
+    ("MH1 BR:1 BR:2 D1 D2", "the code has a start, end, loss or branch, but names no cable"),
+    ("BR:1 BR:2 D1 D2", "ambiguous code: it has more than one branch"),
+    ("D1 D2", "ambiguous code: it has more than one depth"),
+    ("D1", "the code names no cable"),
+  )
+  expect messages(code) == [message]
+}
