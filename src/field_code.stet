@@ -32,7 +32,7 @@ pub type CodeProblem =
   | asset_needs_cable
   | mark_not_alone
   | poor_fix_needs_cable
-  | needs_good_fix
+  | poor_fix_begins_or_ends
   | several(Kind)
 
 // The kinds of word that a point may have only one of.
@@ -51,7 +51,8 @@ pub fn CodeProblem.message(self) -> Text {
     :asset_needs_cable => "the code has a start, end, loss or branch, but names no cable"
     :mark_not_alone => "a mark has to be the only word in its code"
     :poor_fix_needs_cable => "the code has a poor fix, but names no cable"
-    :needs_good_fix => "a poor fix can't have a start, end or branch, which need a good position"
+    :poor_fix_begins_or_ends =>
+      "a poor fix can't have a start, end or branch, which need a good position"
     :several(kind) => "ambiguous code: it has more than one {kind.name}"
   }
 }
@@ -151,48 +152,112 @@ pub fn read(codes: CodeSpec, words: [Str]) -> FieldCode {
     bad.problems.size > 0 and names_unclear_words(codes, words, bad.problems)
   }
 
-  meanings = sole_meanings(codes, words)
-  proof kinds_are_counted(codes, words, meanings)
-
-  objects = meanings.filter_map(meaning => meaning.as_object())
-  if objects.size > 1 { fail BadCode { problems: [:several(:object)] } }
-  if words.size > 1 and meanings.any(is_mark) { fail BadCode { problems: [:mark_not_alone] } }
-
-  cables = meanings.filter_map(meaning => meaning.as_cable())
-  if cables.size > 1 { fail BadCode { problems: [:several(:cable)] } }
-
-  is_poor_fix = meanings.any(meaning => meaning is :poor)
-  if is_poor_fix and cables.is_empty() { fail BadCode { problems: [:poor_fix_needs_cable] } }
-  if is_poor_fix and meanings.any(needs_good_fix) { fail BadCode { problems: [:needs_good_fix] } }
-  if cables.is_empty() and not objects.is_empty() and meanings.any(acts_on_cable) {
-    fail BadCode { problems: [:asset_needs_cable] }
+  Lookup { meanings, problems } = look_up(codes, words)
+  draft = gather(meanings, words.size)
+  if not problems.is_empty() {
+    // Most rules depend on what the unclear words were meant to be, but no word can go with a mark.
+    if draft.has_crowded_mark() { fail BadCode { problems: problems + [:mark_not_alone] } }
+    fail BadCode { problems }
   }
 
-  targets = meanings.filter_map(meaning => meaning.as_branch())
-  if targets.size > 1 { fail BadCode { problems: [:several(:branch)] } }
-
-  depths = meanings.filter_map(meaning => meaning.as_depth())
-  if depths.size > 1 { fail BadCode { problems: [:several(:depth)] } }
-  if cables.is_empty() and objects.is_empty() { fail BadCode { problems: [:no_cable] } }
+  proof kinds_are_counted(codes, words, meanings)
+  if draft.first_misfit() is some(problem) { fail BadCode { problems: [problem] } }
 
   proof firsts_are_all_that_is_said(codes, words, meanings)
   FieldCode {
-    cable: cables.first(),
-    is_start: meanings.any(meaning => meaning is :start),
-    is_end: meanings.any(meaning => meaning is :end),
-    branch_target: targets.first(),
-    loses_signal: meanings.any(meaning => meaning is :lost),
-    is_poor_fix,
-    depth: depths.first(),
-    object: objects.first().map(object => Frozen.of(object)),
+    cable: draft.cables.first(),
+    is_start: draft.is_start,
+    is_end: draft.is_end,
+    branch_target: draft.targets.first(),
+    loses_signal: draft.loses_signal,
+    is_poor_fix: draft.is_poor_fix,
+    depth: draft.depths.first(),
+    object: draft.objects.first().map(object => Frozen.of(object)),
   }
 }
 
-fn is_mark(meaning: Meaning) -> Bool { meaning is :object(object) and object.is_mark }
+// The meanings of the words that have just one, and a problem for each of the others.
+data Lookup { meanings: List<Meaning>, problems: List<CodeProblem> }
 
-fn acts_on_cable(meaning: Meaning) -> Bool { meaning is :start | :end | :lost | :branch(_) }
+fn look_up(codes: CodeSpec, words: [Str]) -> Lookup {
+  claim result.problems.is_empty() == every word in words { codes.fit_count(word) == 1 }
+  claim if result.problems.is_empty() {
+    result.meanings.size == words.size
+      and every at, word in words { is_sole_meaning(codes, word, result.meanings[at]) }
+  }
 
-fn needs_good_fix(meaning: Meaning) -> Bool { meaning is :start | :end | :branch(_) }
+  claim names_unclear_words(codes, words, result.problems)
+
+  var meanings = List<Meaning>(), problems = List<CodeProblem>()
+  for at, word in words {
+    invariant if problems.is_empty() {
+      meanings.size == at
+        and every done in 0..at { is_sole_meaning(codes, words[done], meanings[done]) }
+    }
+
+    invariant names_unclear_words(codes, words[..at], problems)
+
+    candidates = codes.meanings(word)
+    match candidates {
+      [] => problems.push(:unknown(word))
+      [meaning] => meanings.push(meaning)
+      else => problems.push(:ambiguous(word, candidates))
+    }
+  }
+
+  Lookup { meanings, problems }
+}
+
+// All that a code's words say, whether or not they go together.
+data Draft {
+  word_count: Size,  // This counts unknown and ambiguous words too.
+  cables: List<Cable>,
+  objects: List<Object>,
+  targets: List<Text>,
+  depths: List<F64>,
+  is_start: Bool,
+  is_end: Bool,
+  loses_signal: Bool,
+  is_poor_fix: Bool,
+}
+
+fn gather(meanings: [Meaning], word_count: Size) -> Draft {
+  Draft {
+    word_count,
+    cables: meanings.filter_map(meaning => meaning.as_cable()),
+    objects: meanings.filter_map(meaning => meaning.as_object()),
+    targets: meanings.filter_map(meaning => meaning.as_branch()),
+    depths: meanings.filter_map(meaning => meaning.as_depth()),
+    is_start: meanings.any(meaning => meaning is :start),
+    is_end: meanings.any(meaning => meaning is :end),
+    loses_signal: meanings.any(meaning => meaning is :lost),
+    is_poor_fix: meanings.any(meaning => meaning is :poor),
+  }
+}
+
+// Returns why the words don't go together. The user is told only of the first rule that's broken,
+// so the order here decides the message: `CP1 PF` is reported for its mark, not for its poor fix.
+fn Draft.first_misfit(self) -> CodeProblem? {
+  has_cable = not @cables.is_empty()
+  has_object = not @objects.is_empty()
+  begins_or_ends = @is_start or @is_end or not @targets.is_empty()
+  acts_on_cable = begins_or_ends or @loses_signal
+
+  if @objects.size > 1 { return :several(:object) }
+  if @has_crowded_mark() { return :mark_not_alone }
+  if @cables.size > 1 { return :several(:cable) }
+  if @is_poor_fix and not has_cable { return :poor_fix_needs_cable }
+  if @is_poor_fix and begins_or_ends { return :poor_fix_begins_or_ends }
+  if has_object and not has_cable and acts_on_cable { return :asset_needs_cable }
+  if @targets.size > 1 { return :several(:branch) }
+  if @depths.size > 1 { return :several(:depth) }
+  if not has_cable and not has_object { return :no_cable }
+  none
+}
+
+fn Draft.has_crowded_mark(self) -> Bool {
+  @word_count > 1 and @objects.any(object => object.is_mark)
+}
 
 spec fn is_sole_meaning(codes: CodeSpec, word: Str, meaning: Meaning) -> Bool {
   every other: Meaning { codes.gives(word, other) == identical(other, meaning) }
@@ -249,40 +314,4 @@ proof fn firsts_are_all_that_is_said(codes: CodeSpec, words: [Str], meanings: [M
   claim every depth: F64 {
     says(codes, words, :depth(depth)) == identical(depths.first(), some(depth))
   }
-}
-
-// Returns the one meaning of each word, or fails with every word that has none or several.
-fn sole_meanings(codes: CodeSpec, words: [Str]) -> List<Meaning> {
-  claim succeeds == every word in words { codes.fit_count(word) == 1 }
-  claim if succeeds {
-    result.size == words.size
-      and every at, word in words { is_sole_meaning(codes, word, result[at]) }
-  }
-
-  claim if fails BadCode(bad) {
-    bad.problems.size > 0 and names_unclear_words(codes, words, bad.problems)
-  }
-
-  var meanings = List<Meaning>(), problems = List<CodeProblem>()
-  for at, word in words {
-    invariant if problems.is_empty() {
-      meanings.size == at
-        and every done in 0..at { is_sole_meaning(codes, words[done], meanings[done]) }
-    }
-
-    invariant names_unclear_words(codes, words[..at], problems)
-
-    candidates = codes.meanings(word)
-    match candidates {
-      [] => problems.push(:unknown(word))
-      [meaning] => meanings.push(meaning)
-      else => problems.push(:ambiguous(word, candidates))
-    }
-  }
-
-  if problems.is_empty() { return meanings }
-
-  // Whatever those words were meant to be, they can't go with a mark.
-  if meanings.any(is_mark) { problems.push(:mark_not_alone) }
-  fail BadCode { problems }
 }
