@@ -125,6 +125,24 @@ test "an empty --out isn't a copy of an empty input" with scenarios {
   })
 }
 
+test "--out can't be an input, even one that's empty or can't be read as text" with scenarios {
+  with_tool(() => {
+    write_file("empty", "")
+    expect run_command("codes empty -o empty") == overwrite_refusal()
+    write_file("latin1", [0xe9])
+    expect run_command("latin1 points -o latin1") == overwrite_refusal()
+  })
+}
+
+test "a spec that isn't UTF-8 is reported as that, even if --out is a copy of it" with scenarios {
+  with_tool(() => {
+    write_file("latin1", [0xe9])
+    write_file("out", [0xe9])
+    expect run_command("latin1 points -o out")
+      == CommandResult { exit_code: 2, stderr: "locator: \"latin1\": it isn't UTF-8 text\n" }
+  })
+}
+
 test "a map that can't be saved exits with 3" with scenarios {
   with_tool(() => {
     expect run_command("codes points -o missing/map").exit_code == 3
