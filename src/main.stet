@@ -83,40 +83,63 @@ fn write_map(points: [Point], all_lines: [Line], depth_unit: Text?, out: cli.Fil
 }
 
 fn read_spec(options: Options) -> Text {
-  refuse_to_overwrite(io.stat(options.codes.path()), options.out)
-  text = io.read_text(options.codes.path())
-  refuse_to_overwrite_copy(text, options.out)
-  text
+  bytes = read_input(:text_file(options.codes.path()), options.out)
+  bytes.into_text() else panic("a text file's UTF-8 is checked as it's read")
 }
 
 fn read_points(options: Options) -> List<u8> {
-  bytes = if options.points is some(named) {
-    refuse_to_overwrite(io.stat(named.path()), options.out)
-    io.reader(named.path()).read_all()
-  } else if io.open_stdin() is some(redirected) {
-    refuse_to_overwrite(redirected.stat(), options.out)
-    redirected.read_all()
+  input: Input = if options.points is some(named) {
+    :file(named.path())
+  } else if io.open_stdin() is some(file) {
+    :redirected(file)
   } else {
-    io.read_stdin()
+    :piped
   }
 
-  refuse_to_overwrite_copy(bytes, options.out)
+  read_input(input, options.out)
+}
+
+// Reads an input, and fails if saving the map would replace it. That takes two checks:
+// - A pipe doesn't say which file its bytes came from, so only comparing the bytes can find it.
+// - The bytes don't find a file that's empty, isn't a regular file or has changed since it was
+//   read. So where the input's own file is known, that's compared too, before any error in reading
+//   it.
+fn read_input(input: Input, out: cli.File?) -> List<u8> {
+  if is_same_file(out, input.stat()) { fail OutputIsInput {} }
+
+  bytes = input.read_all()
+  if has_same_bytes(out, bytes) { fail OutputIsInput {} }
   bytes
 }
 
-fn refuse_to_overwrite(input: io.Stat?, out: cli.File?) {
-  (some(input_stat), some(out_file)) = (input, out) else return
-  if io.stat(out_file.path()) is some(out_stat) and out_stat.is_same_file(input_stat) {
-    fail OutputIsInput {}
+fn is_same_file(out: cli.File?, input: io.Stat?) -> Bool {
+  (some(out_file), some(input_stat)) = (out, input) else return false
+  io.stat(out_file.path()) is some(out_stat) and out_stat.is_same_file(input_stat)
+}
+
+fn has_same_bytes(out: cli.File?, input: [u8]) -> Bool {
+  path = out?.path() else return false
+  stat = io.stat(path) else return false
+  stat.kind is :file and 0 < stat.size and stat.size == input.size and io.read(path) == input
+}
+
+// The last two are standard input.
+type Input = text_file(Path) | file(Path) | redirected(io.File) | piped
+
+fn Input.stat(self) -> io.Stat? {
+  match self {
+    :text_file(path) | :file(path) => io.stat(path)
+    :redirected(file) => file.stat()
+    :piped => none
   }
 }
 
-// A pipe doesn't say which file its bytes came from, so any file that has just those is kept.
-fn refuse_to_overwrite_copy(input: [u8], out: cli.File?) {
-  path = out?.path() else return
-  stat = io.stat(path) else return
-  if stat.kind is :file and 0 < stat.size and stat.size == input.size and io.read(path) == input {
-    fail OutputIsInput {}
+fn Input.read_all(self) -> List<u8> {
+  match self {
+    :text_file(path) => io.read_text(path).into_bytes()
+    :file(path) => io.reader(path).read_all()
+    :redirected(file) => file.read_all()
+    :piped => io.read_stdin()
   }
 }
 
