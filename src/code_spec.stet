@@ -73,16 +73,7 @@ pub fn parse(text: Str) -> CodeSpec {
 
   var definitions = List<Definition>(), depth_unit: Text? = none
   for index, line in text.trim_prefix("\u{feff}").lines() {
-    (words, after_hash) = cut_at_comment(line)
-    if words.is_empty() { continue }
-
-    definition = parse_definition(words, index + 1)
-    if definition.role is :line(_) | :asset(_) | :mark(_) and starts_with_digit(after_hash) {
-      reason = "a # before a digit could be part of the name or begin a comment, "
-        + "so leave it out of a name, or put a space after it for a comment"
-      fail SpecError.bad_line(index + 1, reason)
-    }
-
+    definition = parse_line(line, index + 1) else continue
     if definitions.any(earlier => earlier.code == definition.code) {
       fail SpecError.bad_line(index + 1, "\"{definition.code}\" is already defined")
     }
@@ -103,23 +94,39 @@ pub fn parse(text: Str) -> CodeSpec {
   CodeSpec { definitions, depth_unit }
 }
 
+// Checks all that one line shows by itself. Returns none if it's blank, or only a comment.
+fn parse_line(text: Str, line_number: Int) -> Definition? {
+  line = cut_at_comment(text)
+  if line.words.is_empty() { return none }
+
+  definition = parse_definition(line.words, line_number)
+  ends_in_name = definition.role is :line(_) | :asset(_) | :mark(_)
+  if ends_in_name and line.comment_starts_with_digit {
+    reason = "a # before a digit could be part of the name or begin a comment, "
+      + "so leave it out of a name, or put a space after it for a comment"
+    fail SpecError.bad_line(line_number, reason)
+  }
+
+  definition
+}
+
+// A line's words before any comment, and whether a digit comes straight after the comment's #.
+data CutLine { words: List<Str>, comment_starts_with_digit: Bool }
+
 // A # begins a comment, unless it's part of the code, which is the second word, as in `branch BR#`.
-// Returns the words before the comment, and the rest of the word that its # is in.
-fn cut_at_comment(line: Str) -> (List<Str>, Str) {
+fn cut_at_comment(line: Str) -> CutLine {
   var words = List<Str>()
   for word in unicode.words(line) {
-    if word.strip_prefix("#") is some(after) { return (words, after) }
-
-    is_code = words.size == 1
-    if not is_code and word.cut('#') is (before, some(after)) {
-      words.push(before)
-      return (words, after)
+    is_code = words.size == 1 and not word.starts_with("#")
+    if not is_code and word.cut('#') is (before, some(comment)) {
+      if not before.is_empty() { words.push(before) }
+      return CutLine { words, comment_starts_with_digit: starts_with_digit(comment) }
     }
 
     words.push(word)
   }
 
-  (words, "")
+  CutLine { words, comment_starts_with_digit: false }
 }
 
 fn starts_with_digit(text: Str) -> Bool { text.get(0) is some(byte) and byte.is_digit() }
