@@ -1,11 +1,13 @@
 // A slow, plain model of the whole command. It calls none of the program's code, and finds
 // everything by searching the walk again.
-import ./paperwork { BadWord, BlankRows, Dialect, Jottings, Notation, Paperwork, StrayQuote }
+import ./paperwork {
+  BadWord, BlankRows, Codes, Jottings, Notation, Paperwork, StrayQuote, usual_codes,
+}
 
 // There are few names, so that a generated walk often returns to one.
 type Name = main | feeder | service | water
 
-fn Name.text(self, codes: Dialect) -> Text {
+fn Name.text(self, codes: Codes) -> Text {
   match self {
     :main => "{codes.main}1"
     :feeder => "{codes.main}11"
@@ -14,25 +16,25 @@ fn Name.text(self, codes: Dialect) -> Text {
   }
 }
 
-fn Name.utility(self, codes: Dialect) -> Str {
+fn Name.utility(self, codes: Codes) -> Str {
   if self is :water { codes.water_utility } else { "electric" }
 }
 
 type Object = manhole | numbered_manhole | valve | control_point
 
-fn Object.text(self, codes: Dialect) -> Text {
+fn Object.text(self, codes: Codes) -> Text {
   match self {
-    :manhole => "{codes.manhole()}"
-    :numbered_manhole => "{codes.manhole()}1"
-    :valve => "{codes.valve()}12"
-    :control_point => "{codes.control_point()}1"
+    :manhole => "{codes.manhole}"
+    :numbered_manhole => "{codes.manhole}1"
+    :valve => "{codes.valve}12"
+    :control_point => "{codes.control_point}1"
   }
 }
 
-fn Object.type_text(self, codes: Dialect) -> Str {
+fn Object.type_text(self, codes: Codes) -> Str {
   match self {
     :manhole | :numbered_manhole => "manhole"
-    :valve => codes.valve_type()
+    :valve => codes.valve_type
     :control_point => "control point"
   }
 }
@@ -44,7 +46,7 @@ type Subject = cable | just_cable | on_cable(Object) | alone(Object) | two_on_ca
 type Label = cable(Name) | object(Object) | point(Position) | shared
 type Position = Int where 0 <= it <= 5
 
-fn Label.text(self, codes: Dialect) -> Text {
+fn Label.text(self, codes: Codes) -> Text {
   match self {
     :cable(name) => name.text(codes)
     :object(object) => object.text(codes)
@@ -100,7 +102,7 @@ const crowded_mark = "a mark has to be the only word in its code"
 // Returns why the shot's words don't go together.
 fn Shot.misfit(self) -> Str? {
   if @objects().size > 1 { return "ambiguous code: it has more than one object" }
-  if @has_mark() and @code(:usual).contains(" ") { return crowded_mark }
+  if @has_mark() and @code(usual_codes).contains(" ") { return crowded_mark }
   if @is_poor and @cable() is none { return "the code has a poor fix, but names no cable" }
   if @is_poor and (@beginning is not :plain or @ends()) {
     return "a poor fix can't have a start, end or branch, which need a good position"
@@ -116,7 +118,7 @@ fn Shot.misfit(self) -> Str? {
 fn Shot.ends(self) -> Bool { @stop is :end | :lost_and_end }
 fn Shot.is_lost(self) -> Bool { @stop is :lost | :lost_and_end }
 
-fn Shot.target(self, codes: Dialect) -> Text? {
+fn Shot.target(self, codes: Codes) -> Text? {
   match @beginning {
     :plain | :start => none
     :branch(label) | :start_and_branch(label) => label.text(codes)
@@ -127,7 +129,7 @@ fn Shot.depth(self) -> Text {
   if @quarter_metres is some(n) { "{F64(n) / 4.0}" } else { "null" }
 }
 
-fn Shot.code(self, codes: Dialect) -> Text {
+fn Shot.code(self, codes: Codes) -> Text {
   suffix: Str = if @uses_second_codes { "!" } else { "" }
   var words = List<Text>()
   if @cable() is some(name) { words.push(name.text(codes)) }
@@ -136,7 +138,7 @@ fn Shot.code(self, codes: Dialect) -> Text {
   if @target(codes) is some(target) { words.push("{codes.branch}{target}") }
   if @ends() { words.push("{codes.end}{suffix}") }
   if @is_lost() { words.push("{codes.lost}{suffix}") }
-  if @is_poor { words.push("{codes.poor()}{suffix}") }
+  if @is_poor { words.push("{codes.poor}{suffix}") }
   if @quarter_metres is not none { words.push("{codes.depth}{suffix}{@depth()}") }
   first = Int(@first_word) % words.size
   (words[first..] + words[..first]).join(" ")
@@ -153,12 +155,14 @@ fn json_number(number: F64) -> Text {
 
 pub data Survey { paperwork: Paperwork, blank_rows_on_top: BlankRows, walk: List<Shot> }
 
+fn Survey.codes(self) -> Codes { @paperwork.dialect.codes }
+
 fn Survey.id(self, at: Int) -> Text? {
   if not @paperwork.has_ids { return none }
   match @walk[at].id {
     :own => "P{at}"
     :missing => none
-    :other(label) => label.text(@paperwork.dialect)
+    :other(label) => label.text(@codes())
   }
 }
 
@@ -223,7 +227,7 @@ fn Survey.original(self, slips: [Slip], at: Int) -> Int? {
     if @id(earlier) == id
         and @longitude(earlier) == @longitude(at)
         and @latitude(earlier) == @latitude(at)
-        and @walk[earlier].code(@paperwork.dialect) == @walk[at].code(@paperwork.dialect)
+        and @walk[earlier].code(@codes()) == @walk[at].code(@codes())
         and not slips.any(slip => [earlier, at].has(Int(slip.shot) % @walk.size)) {
       return earlier
     }
@@ -271,7 +275,7 @@ pub fn Survey.expected_complaints(self, slips: [Slip]) -> List<Text> {
 pub data Stray { shot: u8, quote: StrayQuote }
 
 pub fn Survey.csv(self, slips: [Slip], strays: [Stray] = []) -> Text {
-  codes = @paperwork.dialect
+  codes = @codes()
   var rows = @blank_rows_on_top.map(blank => "{blank.text}")
   rows.push(@paperwork.header())
   for at, shot in @walk {
@@ -298,8 +302,8 @@ fn Survey.open_tip(self, at: Int) -> Shot? {
 
 // Returns the point that the shot's branch code names, if it names just one.
 fn Survey.junction(self, at: Int) -> Int? {
-  target = try @walk[at].target(@paperwork.dialect)
-  codes = @paperwork.dialect
+  target = try @walk[at].target(@codes())
+  codes = @codes()
   latest = @walk[..at].find_last_where(shot => {
     shot.cable()?.text(codes) == target or shot.objects().any(each => each.text(codes) == target)
   })
@@ -325,7 +329,7 @@ fn Survey.accepts(self, at: Int) -> Bool {
 
   tip is none
     and parent.name != shot.name
-    and parent.name.utility(@paperwork.dialect) == shot.name.utility(@paperwork.dialect)
+    and parent.name.utility(@codes()) == shot.name.utility(@codes())
     and not parent.is_lost()
     and not parent.is_poor
 }
@@ -396,7 +400,7 @@ pub fn Survey.mended(take self) -> Survey {
 }
 
 fn Survey.feature(self, kind: Str, coordinates: Str, shot: Shot, properties: Str) -> Text {
-  codes = @paperwork.dialect
+  codes = @codes()
   var object_properties = ""
   if kind == "Point" and shot.objects() is [object] {
     object_properties = ",\"object\":{json_text(object.text(codes))},"
@@ -443,7 +447,7 @@ fn Survey.line_from(self, first: Int) -> Text? {
     path.push(at)
     depths.push("null")
     begins = "branch"
-    codes = @paperwork.dialect
+    codes = @codes()
     parent = json_text(match @walk[at].subject {
       :alone(asset) => asset.text(codes)
       else => @walk[at].name.text(codes)
@@ -477,7 +481,7 @@ pub fn Survey.expected_map(self) -> Text {
 
   for at, shot in @walk {
     properties = "\"row\":{@row(at)},\"id\":{json_text(@id(at))},"
-      + "\"code\":{json_text(shot.code(@paperwork.dialect))},"
+      + "\"code\":{json_text(shot.code(@codes()))},"
       + "\"signal_lost\":{shot.is_lost()},\"depth\":{shot.depth()}"
     features.push("\n{@feature("Point", @position(at), shot, properties)}")
   }

@@ -1,40 +1,85 @@
 // The ways that a crew may write the same walk down: its codes, and the layout of its CSV.
 
-// In `terse`, some codes begin with others. In `foreign`, a utility has to be escaped in JSON.
-pub table Dialect | main: Str | service: Str | water: Str | start: Str | end: Str | branch: Str
-    | lost: Str | depth: Str | unit: Str | water_utility: Str {
-  usual   | "EL"    | "SV" | "W"   | "ST" | "END" | "BR:" | "LS"   | "D" | "m"  | "water"
-  terse   | "E"     | "ES" | "EW"  | "+"  | "-"   | "<"   | "E?"   | "@" | "ft" | "storm water"
-  foreign | "Ström" | "H"  | "VA-" | "A"  | "Z"   | "von" | "weg#" | "T" | "cm" | "6\" main"
+// A crew's codes, and then the unit and the names that its spec gives them.
+pub data Codes {
+  main: Text,
+  service: Text,
+  water: Text,
+  start: Text,
+  end: Text,
+  branch: Text,
+  lost: Text,
+  poor: Text,
+  depth: Text,
+  manhole: Text,
+  valve: Text,
+  control_point: Text,
+  unit: Text,
+  water_utility: Text,
+  valve_type: Text,
 }
 
-// The objects' codes. In `terse` they begin with other codes.
-pub table Dialect.manhole(self) -> Str {
-  :usual   => "MH"
-  :terse   => "EM"
-  :foreign => "Schacht#"
+pub const usual_codes = Codes {
+  main: "EL",
+  service: "SV",
+  water: "W",
+  start: "ST",
+  end: "END",
+  branch: "BR:",
+  lost: "LS",
+  poor: "PF",
+  depth: "D",
+  manhole: "MH",
+  valve: "VLV",
+  control_point: "CP",
+  unit: "m",
+  water_utility: "water",
+  valve_type: "stop valve",
 }
 
-pub table Dialect.valve(self) -> Str {
-  :usual   => "VLV"
-  :terse   => "EWV"
-  :foreign => "V-"
+// Some of these begin with others.
+const terse_codes = Codes {
+  main: "E",
+  service: "ES",
+  water: "EW",
+  start: "+",
+  end: "-",
+  branch: "<",
+  lost: "E?",
+  poor: "E??",
+  depth: "@",
+  manhole: "EM",
+  valve: "EWV",
+  control_point: "EMC",
+  unit: "ft",
+  water_utility: "storm water",
+  valve_type: "stop valve",
 }
 
-pub table Dialect.control_point(self) -> Str {
-  :usual   => "CP"
-  :terse   => "EMC"
-  :foreign => "Festpunkt"
+// Some of these have a #, and the names have to be escaped in JSON.
+const foreign_codes = Codes {
+  main: "Ström",
+  service: "H",
+  water: "VA-",
+  start: "A",
+  end: "Z",
+  branch: "von",
+  lost: "weg#",
+  poor: "ungenau",
+  depth: "T",
+  manhole: "Schacht#",
+  valve: "V-",
+  control_point: "Festpunkt",
+  unit: "cm",
+  water_utility: "6\" main",
+  valve_type: "6\" valve",
 }
 
-pub table Dialect.poor(self) -> Str {
-  :usual   => "PF"
-  :terse   => "E??"
-  :foreign => "ungenau"
-}
-
-pub fn Dialect.valve_type(self) -> Str {
-  if self is :foreign { "6\" valve" } else { "stop valve" }
+// A generated survey draws one of these, since codes of random text wouldn't make a spec.
+pub table Dialect | codes: Codes {
+  usual           | usual_codes
+  terse           | terse_codes
+  foreign         | foreign_codes
 }
 
 // The last two have a blank heading.
@@ -55,7 +100,7 @@ pub data Paperwork {
 
 // The start, end, loss, poor fix and depth each have a second code, which ends in "!".
 pub fn Paperwork.spec_text(self, defines_objects: Bool = true, defines_poor: Bool = true) -> Text {
-  codes = @dialect
+  codes = @dialect.codes
   var lines: List<Text> = [
     "line {codes.main} electric",
     "line {codes.service} electric  # may branch from {codes.main}",
@@ -74,15 +119,15 @@ pub fn Paperwork.spec_text(self, defines_objects: Bool = true, defines_poor: Boo
   lines.push("line {codes.depth}99 drain")
   lines.push("lost {codes.branch}X")
   if defines_poor {
-    lines.push("poor {codes.poor()}")
-    lines.push("poor {codes.poor()}!")
+    lines.push("poor {codes.poor}")
+    lines.push("poor {codes.poor}!")
     lines.push("poor {codes.service}7")  // This overlaps too.
   }
 
   if defines_objects {
-    lines.push("asset {codes.manhole()} manhole")
-    lines.push("asset {codes.valve()} {codes.valve_type()}# on a pipe")
-    lines.push("mark {codes.control_point()} control point")
+    lines.push("asset {codes.manhole} manhole")
+    lines.push("asset {codes.valve} {codes.valve_type}# on a pipe")
+    lines.push("mark {codes.control_point} control point")
     lines.push("asset {codes.main}8 pole")  // This overlaps too.
   }
 
@@ -214,7 +259,7 @@ pub type BadWord =
   | numbered_poor_fix
   | cable_or_poor_fix
 
-pub fn BadWord.text(self, codes: Dialect) -> Text {
+pub fn BadWord.text(self, codes: Codes) -> Text {
   match self {
     :nonsense => "XYZ"
     :wrong_case => codes.main.lower_ascii()
@@ -226,18 +271,18 @@ pub fn BadWord.text(self, codes: Dialect) -> Text {
     :cable_or_end => "{codes.water}9"
     :depth_or_cable => "{codes.depth}99"
     :branch_or_loss => "{codes.branch}X"
-    :lettered_asset => "{codes.manhole()}1a"
+    :lettered_asset => "{codes.manhole}1a"
     :cable_or_asset => "{codes.main}81"
-    :numbered_poor_fix => "{codes.poor()}1"
+    :numbered_poor_fix => "{codes.poor}1"
     :cable_or_poor_fix => "{codes.service}7"
   }
 }
 
 // An ambiguous word's meanings are listed in the order of the spec.
 pub fn Paperwork.complaint(self, word: BadWord) -> Text {
-  typed = word.text(@dialect)
+  typed = word.text(@dialect.codes)
   var meanings: List<Text> = match word {
-    :cable_or_end => ["a cable ({@dialect.water_utility})", "an end"]
+    :cable_or_end => ["a cable ({@dialect.codes.water_utility})", "an end"]
     :depth_or_cable => ["a depth", "a cable (drain)"]
     :branch_or_loss => ["a branch from X", "a signal loss"]
     :cable_or_asset => ["a cable (electric)", "an asset (pole)"]
