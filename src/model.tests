@@ -43,8 +43,10 @@ fn Object.type_text(self, codes: Codes) -> Str {
 type Subject = cable | just_cable | on_cable(Object) | alone(Object) | two_on_cable(Object, Object)
 
 // What a branch code can name. Any of these may also be a point's id.
-type Label = cable(Name) | object(Object) | point(Position) | shared
-type Position = Int where 0 <= it <= 5
+type Label = cable(Name) | object(Object) | point(ShotIndex) | shared
+
+// One of the walk's first few shots.
+type ShotIndex = Int where 0 <= it <= 5
 
 fn Label.text(self, codes: Codes) -> Text {
   match self {
@@ -57,11 +59,11 @@ fn Label.text(self, codes: Codes) -> Text {
 
 type Beginning = plain | start | branch(Label) | start_and_branch(Label)
 
-// A point's own id is that of its position in the walk.
+// A point's own id comes from its index in the walk.
 type Id = own | missing | other(Label)
 
-// A shot's own longitude or latitude is that of its position in the walk.
-type Degrees = own | zero | minus_zero | of(Position)
+// A shot's own longitude or latitude comes from its index in the walk.
+type Degrees = own | zero | minus_zero | of(ShotIndex)
 
 // Two cases mean the same, so that more of the generated lines are long.
 type Stop = carry_on | keep_going | end | lost | lost_and_end
@@ -179,6 +181,7 @@ fn Survey.longitude(self, at: Int) -> F64 { @walk[at].east.value(at, 0.0, 0.125)
 fn Survey.latitude(self, at: Int) -> F64 { @walk[at].north.value(at, 50.0, -0.0625) }
 fn Survey.lacks_fix(self, at: Int) -> Bool { @longitude(at) == 0.0 and @latitude(at) == 0.0 }
 
+// Returns the shot's place on the globe, as GeoJSON writes it.
 fn Survey.position(self, at: Int) -> Text {
   "{json_number(@longitude(at))},{json_number(@latitude(at))}"
 }
@@ -197,7 +200,7 @@ fn Survey.bad_words(self, slips: [Slip], at: Int, comes_first: Bool) -> List<Bad
 }
 
 // One of the first shots, exported again. It may be written differently, or differ in one thing.
-pub data Paste { of: Position, change: Change?, notation: Notation, jottings: Jottings }
+pub data Paste { of: ShotIndex, change: Change?, notation: Notation, jottings: Jottings }
 
 type Change = id(Id) | east(Degrees) | north(Degrees) | stop(Stop) | first_word(u8)
 
