@@ -153,13 +153,14 @@ pub fn read(codes: CodeSpec, words: [Str]) -> FieldCode {
   }
 
   Lookup { meanings, problems } = look_up(codes, words)
-  draft = gather(meanings, words.size)
+  has_crowded_mark = words.size > 1 and meanings.any(is_mark)
   if not problems.is_empty() {
     // Most rules depend on what the unclear words were meant to be, but no word can go with a mark.
-    if draft.has_crowded_mark() { fail BadCode { problems: problems + [:mark_not_alone] } }
+    if has_crowded_mark { fail BadCode { problems: problems + [:mark_not_alone] } }
     fail BadCode { problems }
   }
 
+  draft = gather(meanings, has_crowded_mark)
   proof kinds_are_counted(codes, words, meanings)
   if draft.first_misfit() is some(problem) { fail BadCode { problems: [problem] } }
 
@@ -175,6 +176,8 @@ pub fn read(codes: CodeSpec, words: [Str]) -> FieldCode {
     object: draft.objects.first().map(object => Frozen.of(object)),
   }
 }
+
+fn is_mark(meaning: Meaning) -> Bool { meaning is :object(object) and object.is_mark }
 
 // The meanings of the words that have just one, and a problem for each of the others.
 data Lookup { meanings: List<Meaning>, problems: List<CodeProblem> }
@@ -200,7 +203,7 @@ fn look_up(codes: CodeSpec, words: [Str]) -> Lookup {
     candidates = codes.meanings(word)
     match candidates {
       [] => problems.push(:unknown(word))
-      [meaning] => meanings.push(meaning)
+      [_] => meanings.append(candidates)
       else => problems.push(:ambiguous(word, candidates))
     }
   }
@@ -210,7 +213,6 @@ fn look_up(codes: CodeSpec, words: [Str]) -> Lookup {
 
 // All that a code's words say, whether or not they go together.
 data Draft {
-  word_count: Size,  // This counts unknown and ambiguous words too.
   cables: List<Cable>,
   objects: List<Object>,
   targets: List<Text>,
@@ -219,11 +221,11 @@ data Draft {
   is_end: Bool,
   loses_signal: Bool,
   is_poor_fix: Bool,
+  has_crowded_mark: Bool,
 }
 
-fn gather(meanings: [Meaning], word_count: Size) -> Draft {
+fn gather(meanings: [Meaning], has_crowded_mark: Bool) -> Draft {
   Draft {
-    word_count,
     cables: meanings.filter_map(meaning => meaning.as_cable()),
     objects: meanings.filter_map(meaning => meaning.as_object()),
     targets: meanings.filter_map(meaning => meaning.as_branch()),
@@ -232,6 +234,7 @@ fn gather(meanings: [Meaning], word_count: Size) -> Draft {
     is_end: meanings.any(meaning => meaning is :end),
     loses_signal: meanings.any(meaning => meaning is :lost),
     is_poor_fix: meanings.any(meaning => meaning is :poor),
+    has_crowded_mark,
   }
 }
 
@@ -244,7 +247,7 @@ fn Draft.first_misfit(self) -> CodeProblem? {
   acts_on_cable = begins_or_ends or @loses_signal
 
   if @objects.size > 1 { return :several(:object) }
-  if @has_crowded_mark() { return :mark_not_alone }
+  if @has_crowded_mark { return :mark_not_alone }
   if @cables.size > 1 { return :several(:cable) }
   if @is_poor_fix and not has_cable { return :poor_fix_needs_cable }
   if @is_poor_fix and begins_or_ends { return :poor_fix_begins_or_ends }
@@ -253,10 +256,6 @@ fn Draft.first_misfit(self) -> CodeProblem? {
   if @depths.size > 1 { return :several(:depth) }
   if not has_cable and not has_object { return :no_cable }
   none
-}
-
-fn Draft.has_crowded_mark(self) -> Bool {
-  @word_count > 1 and @objects.any(object => object.is_mark)
 }
 
 spec fn is_sole_meaning(codes: CodeSpec, word: Str, meaning: Meaning) -> Bool {

@@ -135,7 +135,7 @@ fn read_entries(
     cells = reader.records.row
     point = accept_row(codes, columns, cells, reader.row_number, edit first_rows) catch rejected {
       proof bad_row_is_listed(codes, layout, reader.seen.rows, problems, rejected.problems)
-      problems.extend(rejected.problems)
+      problems.append(rejected.problems)
       continue
     }
 
