@@ -4,8 +4,17 @@ import ../main { run_rows, run_text, with_tool }
 import ../samples { sample_csv, sample_spec }
 import ./expected { Cable, electric, line, map_of, point }
 
+const readme: [u8] = embed "../../README.md"
+const gap_codes: [u8] = embed "../../examples/gap.codes"
+const gap_points: [u8] = embed "../../examples/gap.csv"
 const street_codes: [u8] = embed "../../examples/street.codes"
 const street_points: [u8] = embed "../../examples/street.csv"
+
+// Whether README.md has these lines, as a block of their own.
+fn readme_shows(text: [u8]) -> Bool {
+  block = text.utf8_lossy().lines().map(each => "    {each}\n").join("")
+  readme.contains("\n\n{block}\n")
+}
 
 test "lines come first, and a lone point has none" with scenarios {
   expected = [
@@ -57,7 +66,17 @@ test "a name is free after an end with a loss, and W01 is another cable than W1"
   ])
 }
 
-test "the README's example has branches, a gap, missing depths, objects and a poor fix"
+test "the README's first map is what its codes and points give" with scenarios {
+  with_tool(() => {
+    write_file("gap.codes", gap_codes)
+    write_file("gap.csv", gap_points)
+    run = run_command("gap.codes gap.csv")
+    expect run.exit_code == 0
+    expect readme_shows(gap_codes) and readme_shows(gap_points) and readme_shows(run.stdout)
+  })
+}
+
+test "the README's street has branches, a gap, missing depths, objects and a poor fix"
     with scenarios {
   with_tool(() => {
     write_file("street.codes", street_codes)
