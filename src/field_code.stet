@@ -198,6 +198,7 @@ fn look_up(codes: CodeSpec, words: [Str]) -> Lookup {
         and every done in 0..at { is_sole_meaning(codes, words[done], meanings[done]) }
     }
 
+    // Each unclear word so far has its problem.
     invariant names_unclear_words(codes, words[..at], problems)
 
     candidates = codes.meanings(word)

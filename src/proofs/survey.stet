@@ -91,6 +91,7 @@ proof fn repeat_is_found(
       == (identity_in(codes, layout.columns, rows[last].cells) is some(key)
         and identity_in(codes, layout.columns, rows[earlier].cells) == key)
   } by {
+    // Two rows have the same point just when they have the same key.
     identities_match(codes, layout.columns, rows[earlier].cells, rows[last].cells)
   }
 }
